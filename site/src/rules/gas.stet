@@ -1,0 +1,75 @@
+// Gas is counted in whole nanoliters, so that rounding can never make or lose any.
+
+pub const milliliter = 1_000_000
+
+// No place can hold more of a gas than this, which is more than there is in the whole room.
+pub type Amount = Int where 0 <= it <= 100_000_000 * milliliter
+
+pub table Gas    | label: Str {
+  oxygen         | "Oxygen"
+  carbon_dioxide | "Carbon dioxide"
+  nitrogen       | "Nitrogen"
+}
+
+// The gas that's in one place.
+pub data Mix { oxygen: Amount = 0, carbon_dioxide: Amount = 0, nitrogen: Amount = 0 }
+
+// Outdoor air is 20.9% oxygen and 0.04% carbon dioxide. Its argon is counted as nitrogen.
+pub fn fresh_air(volume: Amount) -> Mix {
+  claim result.volume() == volume
+
+  (oxygen, carbon_dioxide) = (volume / 1000 * 209, volume / 2500)
+  Mix { oxygen, carbon_dioxide, nitrogen: volume - oxygen - carbon_dioxide }
+}
+
+pub fn Mix.amount(self, gas: Gas) -> Amount {
+  match gas {
+    :oxygen => @oxygen
+    :carbon_dioxide => @carbon_dioxide
+    :nitrogen => @nitrogen
+  }
+}
+
+pub fn Mix.volume(self) -> Int { @oxygen + @carbon_dioxide + @nitrogen }
+
+// How much of one gas there is in all of these places.
+pub fn total(places: [Mix], gas: Gas) -> Int { places.sum(mix => mix.amount(gas)) }
+
+pub fn Mix.add(edit self, more: Mix) {
+  claim every gas: Gas { @amount(gas) == old @amount(gas) + more.amount(gas) }
+
+  @oxygen += more.oxygen
+  @carbon_dioxide += more.carbon_dioxide
+  @nitrogen += more.nitrogen
+}
+
+// Takes out the same share of each gas, from 0.0 to 1.0, and returns what it took.
+pub fn Mix.remove(edit self, share: F64) -> Mix {
+  claim every gas: Gas { @amount(gas) + result.amount(gas) == old @amount(gas) }
+
+  part = Mix {
+    oxygen: share_of(@oxygen, share),
+    carbon_dioxide: share_of(@carbon_dioxide, share),
+    nitrogen: share_of(@nitrogen, share),
+  }
+
+  @oxygen -= part.oxygen
+  @carbon_dioxide -= part.carbon_dioxide
+  @nitrogen -= part.nitrogen
+  part
+}
+
+fn share_of(amount: Amount, share: F64) -> Amount {
+  (F64(amount) * share + 0.5).to_int_clamped(0, amount)
+}
+
+// Moves a share of the gas in one place to another.
+pub fn pour(edit places: [Mix], from: Size, to: Size, share: F64) {
+  claim every gas: Gas { total(places, gas) == total(old places, gas) }
+  claim every other in 0..places.size {
+    other == from or other == to or places[other] == (old places)[other]
+  }
+
+  part = places[from].remove(share)
+  places[to].add(part)
+}
