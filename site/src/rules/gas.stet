@@ -15,10 +15,12 @@ pub table Gas    | label: Str {
 pub data Mix { oxygen: Amount = 0, carbon_dioxide: Amount = 0, nitrogen: Amount = 0 }
 
 // Outdoor air is 20.9% oxygen and 0.04% carbon dioxide. Its argon is counted as nitrogen.
-pub fn fresh_air(volume: Amount) -> Mix {
-  claim result.volume() == volume
+pub fn fresh_air(volume: Amount) -> Mix { air(volume, volume * 209 / 1000, volume / 2500) }
 
-  (oxygen, carbon_dioxide) = (volume / 1000 * 209, volume / 2500)
+// The air in a resting person's sacs is about 14% oxygen and 6% carbon dioxide.
+pub fn used_air(volume: Amount) -> Mix { air(volume, volume * 14 / 100, volume * 6 / 100) }
+
+fn air(volume: Amount, oxygen: Amount, carbon_dioxide: Amount) -> Mix {
   Mix { oxygen, carbon_dioxide, nitrogen: volume - oxygen - carbon_dioxide }
 }
 
@@ -33,7 +35,7 @@ pub fn Mix.amount(self, gas: Gas) -> Amount {
 pub fn Mix.volume(self) -> Int { @oxygen + @carbon_dioxide + @nitrogen }
 
 // How much of one gas there is in all of these places.
-pub fn total(places: [Mix], gas: Gas) -> Int { places.sum(mix => mix.amount(gas)) }
+pub spec fn total(places: [Mix], gas: Gas) -> Int { places.sum(mix => mix.amount(gas)) }
 
 pub fn Mix.add(edit self, more: Mix) {
   claim every gas: Gas { @amount(gas) == old @amount(gas) + more.amount(gas) }

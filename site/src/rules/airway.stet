@@ -1,0 +1,98 @@
+// The air in the room, the tubes and the sacs. They form a tree of cells, with the room at its root
+// and a sac at each tip, and air only ever moves between a cell and its parent.
+import ./gas { Amount, Gas, Mix, fresh_air, milliliter, pour, total, used_air }
+
+pub const room = 0
+pub const room_volume = 40_000_000 * milliliter
+
+// What a sac holds when the diaphragm is relaxed, and the most that a breath can add to that.
+pub const sac_volume = 320_000
+pub const max_stretch = 700_000
+pub type Stretch = Int where 0 <= it <= max_stretch
+
+// A cell of tube holds this much for each sac that it feeds. So when every sac draws this much, all
+// the air in the tubes moves on by one cell.
+pub const sip = 1600
+
+// `volume` is what the cell holds when nothing stretches it.
+pub data Cell { parent: Size, volume: Amount }
+
+// The room comes first, each cell comes after its parent, and the sacs come last.
+pub data Tree { cells: List<Cell>, first_sac: Size }
+  where 0 < first_sac <= cells.size and every cell in 1..cells.size { cells[cell].parent < cell }
+
+// A pinch shuts the way between a cell and its parent.
+pub type Airway {
+  pub readonly tree: Tree,
+  pub readonly air: List<Mix>,
+  pub readonly is_pinched: List<Bool>,
+  pub readonly is_cut_off: List<Bool>,
+  pub readonly stretch: Stretch = 0,
+}
+  claim @air.size == @is_pinched.size == @is_cut_off.size == @tree.cells.size
+  // A cell is cut off just when there's a pinch somewhere between it and the room.
+  claim not @is_cut_off[room]
+  claim every cell in 1..@air.size {
+    @is_cut_off[cell] == (@is_pinched[cell] or @is_cut_off[@tree.cells[cell].parent])
+  }
+
+// It begins as it would be after a breath out, with used air in every tube.
+pub fn Airway.new(take tree: Tree) -> Airway {
+  var air = tree.cells.map(cell => used_air(cell.volume))
+  air[room] = fresh_air(tree.cells[room].volume)
+  all_open = List.filled(air.size, false)
+  Airway { tree, air, is_pinched: all_open, is_cut_off: all_open }
+}
+
+pub fn Airway.sacs(self) -> [Mix] { @air[@tree.first_sac..] }
+
+pub fn Airway.set_pinched(edit self, pinched: Size, is_shut: Bool) {
+  require room < pinched < @air.size
+  claim @is_pinched == (old @is_pinched).with_item_at(pinched, is_shut)
+  claim @air == old @air and @tree == old @tree
+
+  @is_pinched[pinched] = is_shut
+  for cell in 1..@air.size {
+    @is_cut_off[cell] = @is_pinched[cell] or @is_cut_off[@tree.cells[cell].parent]
+  }
+}
+
+// Stretches or relaxes every sac that air can reach. It's done a sip at a time, so that no air
+// skips a cell on its way in.
+pub fn Airway.breathe(edit self, stretch: Stretch) {
+  claim every gas: Gas { total(@air, gas) == total(old @air, gas) }
+
+  // No air passes a pinch, in either direction.
+  claim every cell in 0..@air.size {
+    if @is_cut_off[cell] { @air[cell] == (old @air)[cell] }
+  }
+
+  claim identical(self, Airway { ..old self, air: @air, stretch })
+
+  sips = max((stretch - @stretch).abs().ceil_div(sip), 1)
+  @stretch = stretch
+  for _ in 0..sips {
+    invariant every gas: Gas { total(@air, gas) == total(old @air, gas) }
+
+    for cell in reverse 1..@air.size {
+      invariant every gas: Gas { total(@air, gas) == total(old @air, gas) }
+
+      if not @is_cut_off[cell] {
+        draw(edit @air, cell, @tree.cells[cell].parent, @shortfall(cell))
+      }
+    }
+  }
+}
+
+// How much air a cell lacks, which is negative if it has too much. A sac asks for a sip at most,
+// and a tube asks for whatever its children have just taken.
+fn Airway.shortfall(self, cell: Size) -> Int {
+  missing = @tree.cells[cell].volume - @air[cell].volume()
+  if cell < @tree.first_sac { missing } else { (missing + @stretch).clamp(-sip, sip) }
+}
+
+// Draws air into a cell from its parent, or pushes it back if the amount is negative.
+fn draw(edit air: [Mix], cell: Size, parent: Size, amount: Int) {
+  (from, to) = if amount > 0 { (parent, cell) } else { (cell, parent) }
+  pour(edit air, from, to, F64(amount.abs()) / F64(max(air[from].volume(), 1)))
+}

@@ -1,0 +1,67 @@
+import ./samples { far_branch, far_sac, fork, near_sac }
+
+// Only the room has any oxygen, so oxygen marks where the room's air has been.
+fn stale_fork() -> Airway {
+  var airway = Airway(fork())
+  for cell in 1..airway.air.size {
+    airway.air[cell] = Mix { nitrogen: airway.air[cell].volume() }
+  }
+
+  airway
+}
+
+fn reached(airway: Airway) -> List<Int> {
+  var cells = List<Int>()
+  for cell in 1..airway.air.size {
+    if airway.air[cell].oxygen > 0 { cells.push(cell) }
+  }
+
+  cells
+}
+
+test "each sip draws the room's air one cell farther in" {
+  var airway = stale_fork()
+  airway.breathe(sip)
+  expect reached(airway) == [1]
+  airway.breathe(2 * sip)
+  expect reached(airway) == [1, 2]
+  airway.breathe(3 * sip)
+  expect reached(airway) == [1, 2, 3, 4]
+}
+
+test "a shallow breath reaches the near sac, and only a deeper one reaches the far sac" {
+  var airway = stale_fork()
+  airway.breathe(6 * sip)
+  expect reached(airway).has(near_sac) and not reached(airway).has(far_sac)
+  airway.breathe(7 * sip)
+  expect reached(airway).has(far_sac)
+}
+
+test "the sacs swell by what the room loses, and give it back" {
+  var airway = Airway(fork())
+  airway.breathe(50_000)
+  expect airway.sacs().all(sac => (sac.volume() - sac_volume - 50_000).abs() <= 50)
+  expect (room_volume - airway.air[room].volume() - 100_000).abs() <= 100
+  airway.breathe(0)
+  expect (room_volume - airway.air[room].volume()).abs() <= 100
+}
+
+test "a pinched branch's sac stays as it was, and catches up once it's let go" {
+  var airway = stale_fork()
+  airway.set_pinched(far_branch, true)
+  airway.breathe(20 * sip)
+  expect reached(airway) == [1, 2, 3, near_sac]
+  expect airway.air[far_sac].volume() == sac_volume
+
+  airway.set_pinched(far_branch, false)
+  for _ in 0..21 { airway.breathe(20 * sip) }
+  expect (airway.air[far_sac].volume() - sac_volume - 20 * sip).abs() <= 1
+}
+
+test "letting go of one pinch leaves another beyond it shut" {
+  var airway = stale_fork()
+  airway.set_pinched(1, true)
+  airway.set_pinched(far_branch, true)
+  airway.set_pinched(1, false)
+  expect airway.is_cut_off[far_sac] and not airway.is_cut_off[near_sac]
+}
