@@ -1,0 +1,80 @@
+// The wall between a sac's air and the blood that's wrapped around it.
+//
+// A liter of blood and a liter of air hold gas differently, so their counts can't be compared.
+// "Less" means a lower level, which a textbook calls partial pressure. Air's level is the gas's
+// share of it, in parts per million, and blood's is the level of the air that it would balance.
+import ./gas { Amount, Gas, Mix }
+
+// The oxygen in one sac's blood when its hemoglobin is full.
+pub const full_load = 6400
+
+pub fn level_in_air(air: Mix, gas: Gas) -> Int {
+  air.amount(gas) * 1_000_000 / max(air.volume(), 1)
+}
+
+// Hemoglobin takes its first oxygen easily and its last with difficulty. These four lines follow
+// its curve, and meet where it's 75%, 90% and 97% full.
+pub fn oxygen_level(blood: Mix) -> Int {
+  held = blood.oxygen
+  max(max(12 * held, 28 * held - 76_800), max(94 * held - 456_960, 435 * held - 2_573_888))
+}
+
+pub fn carbon_dioxide_level(blood: Mix) -> Int { 8 * blood.carbon_dioxide }
+
+// The most oxygen that blood can hold without passing this level.
+fn oxygen_held_at(level: Size) -> Size {
+  min(
+    min(level / 12, (level + 76_800) / 28),
+    min((level + 456_960) / 94, (level + 2_573_888) / 435),
+  )
+}
+
+// The blood only gains if it has less than the air, and only loses if it has more.
+pub spec fn goes_toward_less(in_air: Int, in_blood: Int, gain: Int) -> Bool {
+  (gain <= 0 or in_blood < in_air) and (gain >= 0 or in_blood > in_air)
+}
+
+// Whether blood could become `after`, beside this air, if each gas only crossed toward less.
+pub spec fn is_downhill(air: Mix, blood: Mix, after: Mix) -> Bool {
+  goes_toward_less(level_in_air(air, :oxygen), oxygen_level(blood), after.oxygen - blood.oxygen)
+    and goes_toward_less(
+      level_in_air(air, :carbon_dioxide),
+      carbon_dioxide_level(blood),
+      after.carbon_dioxide - blood.carbon_dioxide,
+    )
+    and after.nitrogen == blood.nitrogen
+}
+
+// Takes the blood halfway to a balance with the air.
+pub fn exchange(edit air: Mix, edit blood: Mix) {
+  claim every gas: Gas {
+    air.amount(gas) + blood.amount(gas) == (old air).amount(gas) + (old blood).amount(gas)
+  }
+
+  claim is_downhill(old air, old blood, blood)
+
+  // The wall isn't sealed: a difference of a tenth of a percent always moves some gas.
+  claim if (level_in_air(old air, :oxygen) - oxygen_level(old blood)).abs() >= 1000 {
+    blood.oxygen != old blood.oxygen
+  }
+
+  claim if (level_in_air(old air, :carbon_dioxide) - carbon_dioxide_level(old blood)).abs()
+      >= 1000 {
+    blood.carbon_dioxide != old blood.carbon_dioxide
+  }
+
+  oxygen = crossing(air.oxygen, blood.oxygen, oxygen_held_at(level_in_air(air, :oxygen)))
+  carbon_dioxide =
+    crossing(air.carbon_dioxide, blood.carbon_dioxide, level_in_air(air, :carbon_dioxide) / 8)
+  air.oxygen -= oxygen
+  blood.oxygen += oxygen
+  air.carbon_dioxide -= carbon_dioxide
+  blood.carbon_dioxide += carbon_dioxide
+}
+
+// How much of a gas crosses into the blood, which is negative if it crosses out. The balance was
+// rounded down, so gas that leaves aims one higher, or it could overshoot.
+fn crossing(in_air: Amount, in_blood: Amount, balance: Size) -> Int {
+  if in_blood > balance { return (balance + 1 - in_blood) / 2 }
+  min((balance - in_blood) / 2, in_air)
+}

@@ -1,0 +1,50 @@
+import ./airway { sac_volume }
+import ./gas { fresh_air }
+
+const spent_blood = Mix { oxygen: 4800, carbon_dioxide: 8000 }
+
+test "oxygen crosses into spent blood, and carbon dioxide crosses out" {
+  var air = Mix { oxygen: 42_240, carbon_dioxide: 20_000, nitrogen: 437_760 }, blood = spent_blood
+  exchange(edit air, edit blood)
+
+  // This air would balance 5760 of oxygen and 5000 of carbon dioxide.
+  expect blood == Mix { oxygen: 5280, carbon_dioxide: 6501 }
+  expect air == Mix { oxygen: 41_760, carbon_dioxide: 21_499, nitrogen: 437_760 }
+}
+
+test "each gas crosses the other way if the sac is staler than the blood" {
+  var air = Mix { carbon_dioxide: 50_000, nitrogen: 450_000 }, blood = spent_blood
+  exchange(edit air, edit blood)
+  expect blood == Mix { oxygen: 2401, carbon_dioxide: 10_250 }
+}
+
+test "fresh air all but fills the blood" {
+  var air = fresh_air(1_000_000), blood = spent_blood
+  for _ in 0..20 { exchange(edit air, edit blood) }
+  expect full_load - 10 <= blood.oxygen <= full_load
+}
+
+test "a last nanoliter stays put if it would tip the balance" {
+  var air = Mix { carbon_dioxide: 3, nitrogen: 213_333 }, blood = Mix { carbon_dioxide: 3 }
+  exchange(edit air, edit blood)
+  expect blood.carbon_dioxide == 3
+}
+
+type InSac = Int where 0 <= it <= 200_000
+type InBlood = Int where 0 <= it <= 30_000
+
+// A sac keeps its nitrogen even behind a pinch, and that's over two thirds of it. Each gas is
+// judged by itself, since one that leaves a sac makes the other a larger share of what's left.
+test "the side that had less never ends with more" (
+  in_sac: (InSac, InSac),
+  held: (InBlood, InBlood),
+) {
+  sac = Mix { oxygen: in_sac.0, carbon_dioxide: in_sac.1, nitrogen: sac_volume * 2 / 3 }
+  var air = copy sac, blood = Mix { oxygen: held.0, carbon_dioxide: held.1 }
+  exchange(edit air, edit blood)
+
+  oxygen = level_in_air(Mix { ..sac, oxygen: air.oxygen }, :oxygen)
+  expect (blood.oxygen - held.0) * (oxygen - oxygen_level(blood)) >= 0
+  carbon_dioxide = level_in_air(Mix { ..sac, carbon_dioxide: air.carbon_dioxide }, :carbon_dioxide)
+  expect (blood.carbon_dioxide - held.1) * (carbon_dioxide - carbon_dioxide_level(blood)) >= 0
+}
