@@ -1,0 +1,59 @@
+// The gas in the blood. It runs from the sacs through a ring of vessels, which passes through the
+// body halfway round, and is then shared out among the sacs again.
+import ./gas { Gas, Mix, pour, total }
+import ./wall { full_load }
+
+pub const vessel_count = 20
+pub const in_body = 10
+
+// What one sac's worth of blood carries in a resting person, before the body and after it.
+const bright = Mix { oxygen: 6200, carbon_dioxide: 7400 }
+const spent = Mix { oxygen: 5000, carbon_dioxide: 8600 }
+
+// There's a capillary for each sac, and each vessel holds half as much blood as all of them.
+pub data Blood { capillaries: List<Mix>, vessels: List<Mix> } where vessels.size == vessel_count
+
+pub fn Blood.new(sac_count: Size) -> Blood {
+  vessels = List.filled_by(vessel_count, at => {
+    load = if at < in_body { bright } else { spent }
+    Mix { oxygen: load.oxygen * sac_count / 2, carbon_dioxide: load.carbon_dioxide * sac_count / 2 }
+  })
+
+  Blood { capillaries: List.filled(sac_count, bright), vessels }
+}
+
+pub spec fn Blood.holds(self, gas: Gas) -> Int { total(@capillaries, gas) + total(@vessels, gas) }
+
+// How full of oxygen a vessel's blood is, from 0.0 to 1.0.
+pub fn Blood.saturation(self, vessel: Size) -> F64 {
+  F64(@vessels[vessel].oxygen) / F64(full_load * @capillaries.size / 2)
+}
+
+// Moves the same volume of blood past every point: an eighth of a vessel, which is a sixteenth of
+// each capillary.
+pub fn Blood.flow(edit self) {
+  claim every gas: Gas { @holds(gas) == (old self).holds(gas) }
+  claim @capillaries.size == old @capillaries.size
+
+  var returning = @vessels[vessel_count - 1].remove(1.0 / 8.0)
+  for at in reverse 1..vessel_count {
+    invariant every gas: Gas { @holds(gas) + returning.amount(gas) == (old self).holds(gas) }
+
+    pour(edit @vessels, at - 1, at, 1.0 / 8.0)
+  }
+
+  var leaving = Mix {}
+  for at in 0..@capillaries.size {
+    invariant every gas: Gas {
+      @holds(gas) + returning.amount(gas) + leaving.amount(gas) == (old self).holds(gas)
+    }
+
+    leaving.add(@capillaries[at].remove(1.0 / 16.0))
+    share = returning.remove(1.0 / F64(@capillaries.size - at))
+    @capillaries[at].add(share)
+  }
+
+  // The last capillary takes all that's left, so this is nothing unless there are no sacs.
+  leaving.add(returning)
+  @vessels[0].add(leaving)
+}
