@@ -1,6 +1,7 @@
 // The air in the room, the tubes and the sacs. They form a tree of cells, with the room at its root
 // and a sac at each tip, and air only ever moves between a cell and its parent.
 import ./gas { Amount, Gas, Mix, fresh_air, milliliter, pour, total, used_air }
+import ./wall
 
 pub const room = 0
 pub const room_volume = 40_000_000 * milliliter
@@ -95,4 +96,28 @@ fn Airway.shortfall(self, cell: Size) -> Int {
 fn draw(edit air: [Mix], cell: Size, parent: Size, amount: Int) {
   (from, to) = if amount > 0 { (parent, cell) } else { (cell, parent) }
   pour(edit air, from, to, F64(amount.abs()) / F64(max(air[from].volume(), 1)))
+}
+
+// Lets gas cross the wall of every sac, to or from that sac's own blood.
+pub fn Airway.exchange(edit self, edit blood: [Mix]) {
+  require blood.size == @air.size - @tree.first_sac
+  claim every gas: Gas {
+    total(@air, gas) + total(blood, gas) == total(old @air, gas) + total(old blood, gas)
+  }
+
+  claim every sac in 0..blood.size {
+    wall.is_downhill((old @air)[@tree.first_sac + sac], (old blood)[sac], blood[sac])
+  }
+
+  claim every tube in 0..@tree.first_sac { @air[tube] == (old @air)[tube] }
+  claim every cell in 0..@air.size { @air[cell].nitrogen == (old @air)[cell].nitrogen }
+  claim identical(self, Airway { ..old self, air: @air })
+
+  for sac in 0..blood.size {
+    invariant every gas: Gas {
+      total(@air, gas) + total(blood, gas) == total(old @air, gas) + total(old blood, gas)
+    }
+
+    wall.exchange(edit @air[@tree.first_sac + sac], edit blood[sac])
+  }
 }

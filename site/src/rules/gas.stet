@@ -75,3 +75,12 @@ pub fn pour(edit places: [Mix], from: Size, to: Size, share: F64) {
   part = places[from].remove(share)
   places[to].add(part)
 }
+
+// All the gas in these places, added together.
+pub fn pooled(places: [Mix]) -> Mix {
+  claim every gas: Gas { result.amount(gas) == total(places, gas) }
+
+  var pool = Mix {}
+  for mix in places { pool.add(mix) }
+  pool
+}

@@ -1,0 +1,93 @@
+// A person in a closed room. Other modules can only change one through these methods, so the count
+// of each gas holds whatever they do.
+import ./airway { Airway, Stretch, Tree, room }
+import ./blood { Blood, in_body }
+import ./gas { Amount, Gas, Mix, pooled, total }
+
+pub data Tally { room: Mix, airway: Mix, blood: Mix, body: Mix }
+
+// The body's tissue holds as much gas as this many vessels of blood would.
+const tissue_vessels = 3
+
+// Burning sugar makes one molecule of carbon dioxide for each one of oxygen that it uses.
+pub table made_by_burning(gas: Gas) -> Int {
+  :oxygen         => -1
+  :carbon_dioxide => 1
+  :nitrogen       => 0
+}
+
+// `burned` is all the oxygen that the body has used.
+pub type Person {
+  pub readonly airway: Airway,
+  pub readonly blood: Blood,
+  pub readonly tissue: Mix,
+  pub readonly burned: Size = 0,
+  pub readonly at_start: Mix,
+}
+  claim @blood.capillaries.size == @airway.air.size - @airway.tree.first_sac
+  // Burning is the only way that any gas is made or lost.
+  claim every gas: Gas {
+    total(@airway.air, gas) + @blood.holds(gas) + @tissue.amount(gas)
+      == @at_start.amount(gas) + made_by_burning(gas) * @burned
+  }
+
+pub fn Person.new(take tree: Tree) -> Person {
+  claim result.burned == 0
+
+  lungs = Airway(tree)
+  stream = Blood(lungs.sacs().size)
+  var tissue = Mix {}
+  for _ in 0..tissue_vessels { tissue.add(stream.vessels[in_body]) }
+
+  var at_start = copy tissue
+  at_start.add(pooled(lungs.air))
+  at_start.add(pooled(stream.capillaries))
+  at_start.add(pooled(stream.vessels))
+  Person { airway: lungs, blood: stream, tissue, at_start }
+}
+
+pub fn Person.breathe(edit self, stretch: Stretch) {
+  claim @burned == old @burned and @at_start == old @at_start
+
+  @airway.breathe(stretch)
+}
+
+pub fn Person.set_pinched(edit self, cell: Size, is_shut: Bool) {
+  claim @burned == old @burned and @at_start == old @at_start
+
+  @airway.set_pinched(cell, is_shut)
+}
+
+// Moves the blood on, and lets it trade gas with the sacs and the body, which burns the oxygen that
+// it needs if it has that much.
+pub fn Person.circulate(edit self, need: Amount) {
+  claim @burned == old @burned + min(need, old @tissue.oxygen) and @at_start == old @at_start
+
+  fuel = min(need, @tissue.oxygen)
+  @tissue.oxygen -= fuel
+  @tissue.carbon_dioxide += fuel
+  @burned += fuel
+
+  @blood.flow()
+  @airway.exchange(edit @blood.capillaries)
+  even_out(edit @tissue, edit @blood.vessels[in_body])
+}
+
+fn even_out(edit tissue: Mix, edit vessel: Mix) {
+  tissue.add(vessel)
+  vessel = tissue.remove(1.0 / F64(tissue_vessels + 1))
+}
+
+// Counts the gas afresh, cell by cell.
+pub fn Person.tally(self) -> Tally {
+  // The four counts that a pupil sees leave nothing out, and have nothing twice.
+  claim every gas: Gas {
+    total([result.room, result.airway, result.blood, result.body], gas)
+      == @at_start.amount(gas) + made_by_burning(gas) * @burned
+  }
+
+  var in_blood = pooled(@blood.capillaries)
+  in_blood.add(pooled(@blood.vessels))
+  in_airway = pooled(@airway.air[room + 1..])
+  Tally { room: @airway.air[room], airway: in_airway, blood: in_blood, body: @tissue }
+}
