@@ -8,12 +8,12 @@ pub const room_volume = 40_000_000 * milliliter
 
 // What a sac holds when the diaphragm is relaxed, and the most that a breath can add to that.
 pub const sac_volume = 320_000
-pub const max_stretch = 700_000
+pub const max_stretch = 600_000
 pub type Stretch = Int where 0 <= it <= max_stretch
 
 // A cell of tube holds this much for each sac that it feeds. So when every sac draws this much, all
 // the air in the tubes moves on by one cell.
-pub const sip = 1600
+pub const sip = 1400
 
 // `volume` is what the cell holds when nothing stretches it.
 pub data Cell { parent: Size, volume: Amount }

@@ -1,0 +1,151 @@
+// Grows the airway. The lungs are filled with sacs first, and a tube then heads for the middle of
+// them, and sends off a branch whenever it has drawn level with enough on one side.
+import shading { Vec2, random, vec2 }
+import ../rules/airway { Cell, Tree, room, room_volume, sac_volume, sip }
+import ./chest
+
+pub const sac_spacing: F32 = 1.36
+
+// Where one cell of the airway is. A sac is centered on `to`, and has a stalk that starts at
+// `from`. `distance` counts the cells that air passes on its way from the room, and `feeds` counts
+// sacs.
+pub data Shape { from: Vec2, to: Vec2, parent: u32, distance: u32, feeds: u32 }
+
+pub fn Shape.radius(self) -> F32 { tube_radius(F32(@feeds)) }
+
+fn tube_radius(sacs: F32) -> F32 { 0.105 * sacs.pow(0.42) }
+
+// The shapes are in the same order as the airway's cells.
+pub data Anatomy { shapes: List<Shape>, first_sac: Size }
+
+pub fn Anatomy.new() -> Anatomy {
+  (left, right) = (sac_places(-1), sac_places(1))
+  outside = Shape {
+    from: chest.mouth - vec2(0, 1),
+    to: chest.mouth,
+    parent: 0,
+    distance: 0,
+    feeds: 0,
+  }
+
+  var growth = Growth { tubes: [outside] }
+  windpipe = growth.add_tube(room, chest.windpipe_end, left.size + right.size)
+  growth.add_lung(windpipe, chest.lung_root(-1), left)
+  growth.add_lung(windpipe, chest.lung_root(1), right)
+  Anatomy { first_sac: growth.tubes.size, shapes: growth.tubes + growth.sacs }
+}
+
+pub fn Anatomy.tree(self) -> Tree {
+  cells = List.filled_by(@shapes.size, cell => {
+    shape = @shapes[cell]
+    volume = if cell >= @first_sac { sac_volume } else { Int(shape.feeds) * sip }
+    Cell { parent: shape.parent, volume: if cell == room { room_volume } else { volume } }
+  })
+
+  Tree { cells, first_sac: @first_sac }
+}
+
+// The sacs of one lung lie on a honeycomb that has been shaken a little.
+fn sac_places(side: F32) -> List<Vec2> {
+  var places = List<Vec2>()
+  for row in 0..90 {
+    for column in 0..40 {
+      seed = 2 * (row * 40 + column)
+      shake = (vec2(random(seed), random(seed + 1)) - 0.5) * 0.3
+      at = (vec2((F32(column) + F32(row % 2) / 2) * side, F32(row) * 0.866) + shake) * sac_spacing
+      if chest.lung_distance(at) < -0.5 { places.push(at) }
+    }
+  }
+
+  places
+}
+
+type Growth { tubes: List<Shape>, sacs: List<Shape> = [] }
+
+fn Growth.add_lung(edit self, windpipe: Size, root: Vec2, places: [Vec2]) {
+  bronchus = @add_tube(windpipe, root, places.size)
+  (upper, lower) = (places.filter(at => at.y < root.y), places.filter(at => at.y >= root.y))
+  @add_branch(bronchus, upper)
+  @add_branch(bronchus, lower)
+}
+
+// Grows tubes from the end of the parent to a sac at each of these places.
+fn Growth.add_branch(edit self, parent: Size, places: [Vec2]) {
+  if places is [only] {
+    @sacs.push(@shape_after(parent, only, 1))
+    return
+  }
+
+  fork = plan_fork(@tubes[parent].to, bunched(places))
+  tube = @add_tube(parent, fork.at, places.size)
+  @add_branch(tube, fork.side)
+  @add_branch(tube, fork.onward)
+}
+
+// Adds a row of cells that curves away from the parent's heading, and returns the last of them.
+fn Growth.add_tube(edit self, parent: Size, end: Vec2, feeds: Size) -> Size {
+  start = @tubes[parent].to
+  length = (end - start).length()
+  ahead = start + (start - @tubes[parent].from).normalize_or_zero() * (length / 2)
+  bend = start.mix(end, 0.5).mix(ahead, 0.3)
+
+  count = (length / cell_length(end) + 0.5).to_int_clamped(1, 100)
+  var last = parent
+  for step in 1..=count {
+    along = F32(step) / F32(count)
+    @tubes.push(@shape_after(last, start.mix(bend, along).mix(bend.mix(end, along), along), feeds))
+    last = @tubes.size - 1
+  }
+
+  last
+}
+
+// Air slows as it spreads out through the lungs, so the cells get shorter.
+fn cell_length(at: Vec2) -> F32 {
+  4.6 / (1 + ((at - chest.windpipe_end).length() / 20).powi(2))
+}
+
+fn Growth.shape_after(self, parent: Size, to: Vec2, feeds: Size) -> Shape {
+  before = @tubes[parent]
+  Shape {
+    from: before.to,
+    to,
+    parent: u32(parent),
+    distance: before.distance + 1,
+    feeds: u32(feeds),
+  }
+}
+
+type Fork { at: Vec2, side: List<Vec2>, onward: List<Vec2> }
+
+// A tube forks on whichever side it first draws level with a third of its sacs.
+fn plan_fork(start: Vec2, places: [Vec2]) -> Fork {
+  (left, right) = (fork_toward(start, places, -1), fork_toward(start, places, 1))
+  if left.0 < right.0 { left.1 } else { right.1 }
+}
+
+// The fork that sends a branch to one side, and how far ahead the tube is level with its sacs.
+fn fork_toward(start: Vec2, places: [Vec2], side: F32) -> (F32, Fork) {
+  to_middle = middle(places) - start
+  heading = to_middle.normalize_or_zero()
+
+  // A sac is level with the tube once it's 45 degrees off the heading.
+  slant = heading - heading.perpendicular() * side
+  sorted = places.sorted_by(at => (at - start).dot(slant))
+  count = places.size.ceil_div(3)
+  level = (sorted[count - 1] - start).dot(slant)
+  length = level.clamp(to_middle.length() * 0.2, to_middle.length() * 0.7)
+  (level, Fork { at: start + heading * length, side: sorted[..count], onward: sorted[count..] })
+}
+
+// Each branch pulls its sacs a little closer together, which parts them into bunches like grapes.
+fn bunched(places: [Vec2]) -> List<Vec2> {
+  center = middle(places)
+  places.map(at => at.mix(center, 0.12 / F32(places.size + 8).sqrt()))
+}
+
+fn middle(places: [Vec2]) -> Vec2 {
+  var sum = Vec2.zero()
+  for at in places { sum += at }
+  sum / F32(places.size)
+}
