@@ -1,0 +1,33 @@
+// Runs a person through time: the diaphragm moves the air, and the heart moves the blood.
+import ./diaphragm { Diaphragm, Pattern, Rhythm }
+import ./rules/airway { Tree, max_stretch }
+import ./rules/gas { Amount, milliliter }
+import ./rules/person { Person }
+
+pub const step_seconds = 1.0 / 60.0
+
+// A busier body has faster blood, and takes more from it. `need` is the oxygen that it burns at
+// each flow of the blood, which comes to 240, 540 or 1,260 mL a minute.
+pub table Activity | label: Str | steps_per_flow: Int | need: Amount {
+  sitting          | "Sitting"  | 3                   | 200_000
+  walking          | "Walking"  | 2                   | 300_000
+  running          | "Running"  | 1                   | 350_000
+}
+
+pub data Simulation {
+  person: Person,
+  diaphragm: Diaphragm = Diaphragm(),
+  rhythm: Rhythm = Pattern.calm.rhythm,
+  activity: Activity = :sitting,
+  steps: Int = 0,
+}
+
+pub fn Simulation.new(take tree: Tree) -> Simulation { Simulation { person: Person(tree) } }
+
+pub fn Simulation.step(edit self) {
+  @steps += 1
+  @diaphragm.step(@rhythm, step_seconds)
+  stretch = @diaphragm.pull * F64(milliliter) / F64(@person.airway.sacs().size)
+  @person.breathe(stretch.to_int_clamped(0, max_stretch))
+  if @steps % @activity.steps_per_flow == 0 { @person.circulate(@activity.need) }
+}
