@@ -64,9 +64,11 @@ type Growth { tubes: List<Shape>, sacs: List<Shape> = [] }
 
 fn Growth.add_lung(edit self, windpipe: Size, root: Vec2, places: [Vec2]) {
   bronchus = @add_tube(windpipe, root, places.size)
-  (upper, lower) = (places.filter(at => at.y < root.y), places.filter(at => at.y >= root.y))
-  @add_branch(bronchus, upper)
-  @add_branch(bronchus, lower)
+
+  // The upper and lower lobes part along a line that slopes down toward the ribs.
+  downward = vec2(-0.02 * root.x, 1)
+  @add_branch(bronchus, places.filter(at => (at - root).dot(downward) < 0))
+  @add_branch(bronchus, places.filter(at => (at - root).dot(downward) >= 0))
 }
 
 // Grows tubes from the end of the parent to a sac at each of these places.
@@ -118,7 +120,7 @@ fn Growth.shape_after(self, parent: Size, to: Vec2, feeds: Size) -> Shape {
 
 type Fork { at: Vec2, side: List<Vec2>, onward: List<Vec2> }
 
-// A tube forks on whichever side it first draws level with a third of its sacs.
+// A tube forks on whichever side it first draws level with two sevenths of its sacs.
 fn plan_fork(start: Vec2, places: [Vec2]) -> Fork {
   (left, right) = (fork_toward(start, places, -1), fork_toward(start, places, 1))
   if left.0 < right.0 { left.1 } else { right.1 }
@@ -129,19 +131,22 @@ fn fork_toward(start: Vec2, places: [Vec2], side: F32) -> (F32, Fork) {
   to_middle = middle(places) - start
   heading = to_middle.normalize_or_zero()
 
-  // A sac is level with the tube once it's 45 degrees off the heading.
-  slant = heading - heading.perpendicular() * side
-  sorted = places.sorted_by(at => (at - start).dot(slant))
-  count = places.size.ceil_div(3)
-  level = (sorted[count - 1] - start).dot(slant)
-  length = level.clamp(to_middle.length() * 0.2, to_middle.length() * 0.7)
-  (level, Fork { at: start + heading * length, side: sorted[..count], onward: sorted[count..] })
+  // A sac is level with the tube once it's 40 degrees off the heading.
+  slant = heading - heading.perpendicular() * (side * 1.2)
+  count = (places.size * 2).ceil_div(7)
+  level = places.map(place => (place - start).dot(slant)).sorted()[count - 1]
+  at = start + heading * level.clamp(to_middle.length() * 0.16, to_middle.length() * 0.7)
+
+  // The branch takes the sacs that are farthest round on its side, so it needn't cross the tube.
+  sorted =
+    places.sorted_by(place => -side * heading.cross(place - at).atan2(heading.dot(place - at)))
+  (level, Fork { at, side: sorted[..count], onward: sorted[count..] })
 }
 
 // Each branch pulls its sacs a little closer together, which parts them into bunches like grapes.
 fn bunched(places: [Vec2]) -> List<Vec2> {
   center = middle(places)
-  places.map(at => at.mix(center, 0.12 / F32(places.size + 8).sqrt()))
+  places.map(at => at.mix(center, 0.1 / F32(places.size + 8).sqrt()))
 }
 
 fn middle(places: [Vec2]) -> Vec2 {

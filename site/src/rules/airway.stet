@@ -13,7 +13,7 @@ pub type Stretch = Int where 0 <= it <= max_stretch
 
 // A cell of tube holds this much for each sac that it feeds. So when every sac draws this much, all
 // the air in the tubes moves on by one cell.
-pub const sip = 1400
+pub const sip = 1600
 
 // `volume` is what the cell holds when nothing stretches it.
 pub data Cell { parent: Size, volume: Amount }

@@ -1,0 +1,28 @@
+import test_tabs { css, open_tab, wait }
+import ./looking { count_near, hue_at, open_lungs, watch }
+
+with test_tabs
+
+test "the first screen has a windpipe, and sacs of air wrapped in blood in both lungs" {
+  set_time_limit(3m)
+  tab = open_lungs()
+  watch(tab, 200ms)
+  expect hue_at(tab, 0.0, 20.0) == :cyan and hue_at(tab, -50.0, 20.0) == :dark
+  for x in [-42.0, 42.0] {
+    expect count_near(tab, x, 66.0, :cyan) >= 4 and count_near(tab, x, 66.0, :red) >= 2
+  }
+}
+
+test "the picture comes back after the GPU is lost" {
+  set_time_limit(3m)
+  tab = open_lungs()
+  watch(tab, 100ms)
+  tab.lose_gpu(missing_for: 1s)
+  watch(tab, 3s)
+  expect hue_at(tab, 0.0, 20.0) == :cyan
+}
+
+test "a browser with no GPU is told so" {
+  tab = open_tab("/")
+  expect tab.is_visible("This page needs WebGPU.")
+}

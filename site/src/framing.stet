@@ -1,0 +1,19 @@
+// How the figure fits in the canvas.
+import shading { Camera2d, Vec2, vec2 }
+
+// There's room for close-ups beside the chest on a wide canvas, and under it on a tall one.
+const wide_figure = Camera2d { top_left: vec2(-60, 0), size: vec2(160, 120) }
+const tall_figure = Camera2d { top_left: vec2(-58, 0), size: vec2(116, 174) }
+
+// The canvas's size is in CSS pixels.
+pub data Framing { width: F64 = 1.0, height: F64 = 1.0 }
+
+pub fn Framing.is_wide(self) -> Bool { @width > @height * 0.92 }
+
+pub fn Framing.camera(self) -> Camera2d {
+  figure = if @is_wide() { wide_figure } else { tall_figure }
+  size = @size() * max(figure.size.x / F32(@width), figure.size.y / F32(@height))
+  Camera2d { top_left: figure.top_left + (figure.size - size) / 2, size }
+}
+
+fn Framing.size(self) -> Vec2 { vec2(F32(@width), F32(@height)) }

@@ -1,0 +1,40 @@
+// Helpers for the tests that look at the picture. Places are in the figure's units.
+import test_tabs { BrowserTab, css, open_blank_tab, wait }
+
+// The canvas is 800 by 600, so the figure fills it at five pixels to a unit.
+pub fn open_lungs() -> BrowserTab {
+  tab = open_blank_tab()
+  tab.add_gpu()
+  tab.resize(800, 600)
+  tab.visit("/")
+  tab.set_gpu_drawing(false)
+  tab
+}
+
+// Drawing is slow here, so only the last two frames of a wait are drawn.
+pub fn watch(tab: BrowserTab, time: Duration) {
+  wait(time - 35ms)
+  tab.set_gpu_drawing(true)
+  wait(35ms)
+  tab.set_gpu_drawing(false)
+}
+
+pub type Hue = dark | white | cyan | amber | red | violet | other
+
+pub fn hue_at(tab: BrowserTab, x: F64, y: F64) -> Hue {
+  color = tab.color_at(css("canvas"), (x + 60.0) * 5.0, y * 5.0)
+  (r, g, b) = (color.r, color.g, color.b)
+  if max(r, max(g, b)) < 70 { return :dark }
+  if min(r, min(g, b)) > 200 { return :white }
+  if b > r + 50 and g > r + 30 { return :cyan }
+  if r > g + 20 and g > b + 40 { return :amber }
+  if r > g + 50 and r > b + 30 { return :red }
+  if b > g + 40 and b > r and r >= g { :violet } else { :other }
+}
+
+// How many of 25 points near a place have this hue. They span a few sacs.
+pub fn count_near(tab: BrowserTab, x: F64, y: F64, hue: Hue) -> Int {
+  List
+    .filled_by(25, k => hue_at(tab, x + F64(k % 5 - 2) * 0.8, y + F64(k / 5 - 2) * 0.8))
+    .count(seen => seen == hue)
+}

@@ -1,0 +1,62 @@
+// The colors and small helpers that all the shaders share. style.css has the same colors.
+import shading { Camera2d, Rgb, Rgba, Vec2, floor, fract, rgb, sin, smoothstep, step, vec2 }
+import ../anatomy/chest
+
+pub const oxygen_color = rgb(0.04, 0.66, 1)
+pub const carbon_dioxide_color = rgb(1, 0.45, 0.03)
+pub const tissue_color = rgb(0.8, 0.4, 0.42)
+
+// What every shader needs to know of this frame. `pixel` is the size of one, in the figure's units.
+// `fullness` runs from 0.0 to 1.0, and `draft` is the liters a second that are being breathed in.
+// `blood_travel` counts seconds, but runs faster when the blood does.
+pub data Stage {
+  camera: Camera2d,
+  pixel: F32,
+  time: F32,
+  fullness: F32,
+  draft: F32,
+  blood_travel: F32,
+}
+
+// Where a point of the resting chest is now.
+pub fn Stage.place(self, at: Vec2) -> Vec2 { chest.stretched(at, @fullness) }
+
+// How much of a pixel a shape covers, from the pixel's distance outside it.
+pub fn Stage.cover(self, distance: F32) -> F32 { smoothstep(@pixel * 0.7, @pixel * -0.7, distance) }
+
+// Air takes the color of whichever gas it has more of. Each is given as a share, from 0.0 to 1.0.
+pub fn air_color(oxygen: F32, carbon_dioxide: F32) -> Rgb {
+  lead = oxygen - carbon_dioxide
+  stale = rgb(0.62, 0.17, 0.01).mix(carbon_dioxide_color * 0.85, smoothstep(-0.2, -0.05, lead))
+  fresh = rgb(0.01, 0.36, 0.5).mix(oxygen_color, smoothstep(0.04, 0.21, lead))
+  stale
+    .mix(rgb(0.62, 0.66, 0.42), smoothstep(-0.06, 0, lead))
+    .mix(fresh, smoothstep(-0.005, 0.055, lead))
+}
+
+// Blood is drawn as a textbook draws it: scarlet when it's full of oxygen, and violet when spent.
+pub fn blood_color(saturation: F32) -> Rgb {
+  spent = rgb(0.04, 0.03, 0.24).mix(rgb(0.15, 0.05, 0.42), smoothstep(0.3, 0.75, saturation))
+  spent.mix(rgb(0.8, 0.025, 0.05), smoothstep(0.74, 0.99, saturation))
+}
+
+// A number from 0.0 to 1.0 that looks random, for each square of a grid.
+pub fn hash(square: Vec2) -> F32 {
+  spread = (square * vec2(0.1031, 0.1237)).map(fract)
+  mixed = spread + spread.dot(vec2(spread.y, spread.x) + 33.33)
+  fract((mixed.x + mixed.y) * mixed.x)
+}
+
+// Molecules that jiggle, one at most in each unit square. There are as many of each color as there
+// is of its gas. `blur` is the size of a pixel in the same units.
+pub fn molecules(at: Vec2, oxygen: F32, carbon_dioxide: F32, time: F32, blur: F32) -> Rgba {
+  square = at.map(floor)
+  lot = hash(square)
+  jiggle = vec2(sin(time * (1 + lot) + lot * 91), sin(time * (2 - lot) + lot * 57)) * 0.25
+  dot = smoothstep(0.17 + blur, 0.17 - blur, (at - square - 0.5 - jiggle).length())
+
+  is_oxygen = step(lot, oxygen * 4)
+  is_there = max(is_oxygen, step(1 - lot, carbon_dioxide * 4))
+  color = (carbon_dioxide_color * 1.2).mix(oxygen_color * 1.2 + 0.3, is_oxygen)
+  color.with_alpha(dot * is_there * smoothstep(0.3, 0.15, blur))
+}

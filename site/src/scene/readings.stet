@@ -1,0 +1,35 @@
+// Turns the whole numbers of the rules into the fractions that the shaders draw.
+import ../anatomy/branching { Anatomy }
+import ../rules/airway { sac_volume }
+import ../rules/person { Person }
+import ../rules/wall { full_load }
+
+// `swell` is a sac's volume over its resting volume, and `saturation` is how full of oxygen its
+// blood is. For a tube, both are the average of the sacs that it feeds.
+pub data Reading { oxygen: F32, carbon_dioxide: F32, swell: F32, saturation: F32, is_cut_off: Bool }
+
+// There's a reading for each cell of the airway.
+pub fn read_cells(person: Person, anatomy: Anatomy) -> List<Reading> {
+  var readings = List.filled_by(anatomy.shapes.size, cell => read_cell(person, cell))
+  for cell in reverse 2..readings.size {
+    shape = anatomy.shapes[cell]
+    share = F32(shape.feeds) / F32(anatomy.shapes[shape.parent].feeds)
+    readings[shape.parent].swell += readings[cell].swell * share
+    readings[shape.parent].saturation += readings[cell].saturation * share
+  }
+
+  readings
+}
+
+pub fn read_cell(person: Person, cell: Size) -> Reading {
+  air = person.airway.air[cell]
+  volume = F32(max(air.volume(), 1))
+  sac = cell - person.airway.tree.first_sac
+  Reading {
+    oxygen: F32(air.oxygen) / volume,
+    carbon_dioxide: F32(air.carbon_dioxide) / volume,
+    swell: if sac < 0 { 0 } else { volume / sac_volume },
+    saturation: if sac < 0 { 0 } else { F32(person.blood.capillaries[sac].oxygen) / full_load },
+    is_cut_off: person.airway.is_cut_off[cell],
+  }
+}

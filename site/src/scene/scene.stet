@@ -1,0 +1,44 @@
+// Draws the whole picture, from back to front.
+import browser
+import gpu
+import graphics { Frame }
+import shading { rgb }
+import ../anatomy/branching { Anatomy }
+import ../framing { Framing }
+import ../world { World }
+import ./readings
+import ./sacs { Sac }
+import ./tubes { Tube }
+
+// The shapes that stay on the GPU. They can be made again from the anatomy if it's lost.
+pub type Scene { branches: gpu.Buffer<Tube>, twigs: gpu.Buffer<Tube>, sacs: gpu.Buffer<Sac> }
+
+pub fn Scene.new(anatomy: Anatomy) -> Scene {
+  first = anatomy.first_sac
+  bubbles = List.filled_by(
+    anatomy.shapes.size - first,
+    sac => Sac(anatomy.shapes[first + sac], first + sac),
+  )
+
+  // The finest tubes go behind the sacs, which they would otherwise hide.
+  laid = tubes.lay(anatomy)
+  twig_count = laid.partition_point(tube => tube.to_radius < 0.18)
+  Scene {
+    twigs: gpu.Buffer.of(laid[..twig_count]),
+    branches: gpu.Buffer.of(laid[twig_count..]),
+    sacs: gpu.Buffer.of(bubbles.sorted_by(sac => sac.lot)),
+  }
+}
+
+pub fn Scene.draw(self, canvas: HTMLCanvasElement, world: World, framing: Framing) {
+  var frame = Frame.new(canvas)
+  stage = world.stage(framing.camera(), frame.height)
+  cells = gpu.Buffer.of(readings.read_cells(world.simulation.person, world.anatomy))
+  depths = tubes.render_depths(edit frame, stage, @branches)
+  frame.render_to_screen(rgb(0.004, 0.006, 0.016), (edit pass) => {
+    pass.camera = stage.camera
+    tubes.draw_twigs(edit pass, stage, @twigs, cells)
+    sacs.draw(edit pass, stage, @sacs, cells)
+    tubes.draw(edit pass, stage, @branches, cells, depths)
+  })
+}
