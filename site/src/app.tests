@@ -3,11 +3,12 @@ import ./looking { count_near, hue_at, open_lungs, watch }
 
 with test_tabs
 
-test "the first screen has a windpipe, and sacs of air wrapped in blood in both lungs" {
+test "the first screen has a windpipe, a diaphragm, and two lungs of sacs wrapped in blood" {
   set_time_limit(3m)
   tab = open_lungs()
   watch(tab, 200ms)
   expect hue_at(tab, 0.0, 20.0) == :cyan and hue_at(tab, -50.0, 20.0) == :dark
+  expect hue_at(tab, -20.0, 81.0) == :red and hue_at(tab, -20.0, 90.0) == :dark
   for x in [-42.0, 42.0] {
     expect count_near(tab, x, 66.0, :cyan) >= 4 and count_near(tab, x, 66.0, :red) >= 2
   }

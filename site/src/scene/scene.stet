@@ -2,12 +2,14 @@
 import browser
 import gpu
 import graphics { Frame }
-import shading { rgb }
+import shading { transparent, vec2 }
 import ../anatomy/branching { Anatomy }
 import ../framing { Framing }
 import ../world { World }
+import ./glow
 import ./readings
 import ./sacs { Sac }
+import ./torso
 import ./tubes { Tube }
 
 // The shapes that stay on the GPU. They can be made again from the anatomy if it's lost.
@@ -35,10 +37,13 @@ pub fn Scene.draw(self, canvas: HTMLCanvasElement, world: World, framing: Framin
   stage = world.stage(framing.camera(), frame.height)
   cells = gpu.Buffer.of(readings.read_cells(world.simulation.person, world.anatomy))
   depths = tubes.render_depths(edit frame, stage, @branches)
-  frame.render_to_screen(rgb(0.004, 0.006, 0.016), (edit pass) => {
+  picture = frame.render_to_texture(frame.width, frame.height, transparent, (edit pass) => {
     pass.camera = stage.camera
+    pass.fill(pixel => torso.color_at(pixel.position_2d(), stage))
     tubes.draw_twigs(edit pass, stage, @twigs, cells)
     sacs.draw(edit pass, stage, @sacs, cells)
     tubes.draw(edit pass, stage, @branches, cells, depths)
   })
+
+  glow.finish(frame, picture, vec2(3, 3) / stage.camera.size)
 }

@@ -80,7 +80,7 @@ pub fn draw(
       air = tube.air_at(spot, depth, stage, cells.items()[tube.cell], cells.items()[tube.parent])
       is_air = stage.cover((0.2 - depth) * spot.radius)
       wall = air.mix(tube.wall_at(spot, depth), smoothstep(0.5, 2.5, spot.radius / stage.pixel))
-      wall.mix(air, is_air).with_alpha(stage.cover(spot.outside))
+      wall.mix(air, is_air).with_alpha(stage.cover(spot.outside) * tube.past_mouth(spot))
     },
   )
 }
@@ -114,10 +114,8 @@ fn draw_shadows(edit pass: RenderPass, stage: Stage, tubes: gpu.Buffer<Tube>) {
     tube => Quad.stroke(stage.place(tube.from), stage.place(tube.to), tube.from_radius * 1.7 + 0.3),
     (pixel, tube) => {
       spot = tube.locate(pixel.position_2d(), stage)
-      black.with_alpha(
-        smoothstep(spot.radius * 0.7 + 0.3, 0, spot.outside) * saturate(spot.radius * 3 - 0.25)
-          * 0.8
-      )
+      strength = saturate(spot.radius * 3 - 0.25) * tube.past_mouth(spot) * 0.8
+      black.with_alpha(smoothstep(spot.radius * 0.7 + 0.3, 0, spot.outside) * strength)
     },
   )
 }
@@ -138,6 +136,9 @@ pub fn Tube.locate(self, at: Vec2, stage: Stage) -> Spot {
   outside = (at - from.mix(to, progress)).length() - radius
   Spot { along, across: (at - from).cross(heading), progress, radius, outside }
 }
+
+// The windpipe's first cell has no cap, but fades away into the room.
+fn Tube.past_mouth(self, spot: Spot) -> F32 { smoothstep(-1.5, 1, @path + spot.along) }
 
 // Rings of cartilage hold the wide tubes open.
 fn Tube.wall_at(self, spot: Spot, depth: F32) -> Rgb {
