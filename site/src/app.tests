@@ -1,5 +1,5 @@
 import test_tabs { css, open_tab, wait }
-import ./looking { count_near, hue_at, open_lungs, watch }
+import ./looking { count_near, hue_at, open_lungs, point_to, watch }
 
 with test_tabs
 
@@ -12,6 +12,20 @@ test "the first screen has a windpipe, a diaphragm, and two lungs of sacs wrappe
   for x in [-42.0, 42.0] {
     expect count_near(tab, x, 66.0, :cyan) >= 4 and count_near(tab, x, 66.0, :red) >= 2
   }
+}
+
+test "dragging the handle lowers the diaphragm, and the sacs follow it down" {
+  set_time_limit(3m)
+  tab = open_lungs()
+  watch(tab, 50ms)
+  expect hue_at(tab, 0.0, 86.5) == :white
+
+  point_to(tab, 0.0, 88.0)
+  tab.pointer_down()
+  point_to(tab, 0.0, 110.0)
+  watch(tab, 1s)
+  expect hue_at(tab, 0.0, 97.5) == :white and hue_at(tab, -22.0, 92.5) == :red
+  expect count_near(tab, -22.0, 85.0, :cyan) >= 4
 }
 
 test "the picture comes back after the GPU is lost" {

@@ -16,4 +16,10 @@ pub fn Framing.camera(self) -> Camera2d {
   Camera2d { top_left: figure.top_left + (figure.size - size) / 2, size }
 }
 
+// The place in the figure that's drawn at a point of the canvas.
+pub fn Framing.place_at(self, x: F64, y: F64) -> Vec2 {
+  camera = @camera()
+  camera.top_left + vec2(F32(x), F32(y)) / @size() * camera.size
+}
+
 fn Framing.size(self) -> Vec2 { vec2(F32(@width), F32(@height)) }

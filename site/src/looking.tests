@@ -19,6 +19,10 @@ pub fn watch(tab: BrowserTab, time: Duration) {
   tab.set_gpu_drawing(false)
 }
 
+pub fn point_to(tab: BrowserTab, x: F64, y: F64) {
+  tab.point_at(css("canvas"), (x + 60.0) * 5.0, y * 5.0)
+}
+
 pub type Hue = dark | white | cyan | amber | red | violet | other
 
 pub fn hue_at(tab: BrowserTab, x: F64, y: F64) -> Hue {

@@ -3,16 +3,30 @@ import browser
 import gpu
 import graphics
 import ./framing { Framing }
+import ./hand { Hand }
 import ./scene/scene { Scene }
 import ./simulation { step_seconds }
 import ./world { World }
 
 var world = World()
+pub var pointer = Hand()
 var screen: HTMLCanvasElement? = none
 pub var framing = Framing {}
 pub var has_gpu: Bool? = none
 
 pub fn show_on(canvas: HTMLCanvasElement) { @screen = canvas }
+
+pub fn press(event: PointerEvent) {
+  if event.button == 0 {
+    @pointer.press(edit @world, @framing.place_at(event.x, event.y))
+  }
+}
+
+pub fn move(event: PointerEvent) {
+  @pointer.move(edit @world, @framing.place_at(event.x, event.y))
+}
+
+pub fn let_go() { @pointer.let_go(edit @world) }
 
 // A browser may take its GPU away, as after a long sleep, and then have none for a while.
 task find_gpu {
@@ -44,7 +58,7 @@ task play {
     }
 
     fit(canvas)
-    picture.draw(canvas, @world, @framing)
+    picture.draw(canvas, @world, @pointer, @framing)
   }
 }
 

@@ -1,6 +1,7 @@
 // The simulation, and where its parts are. It has nothing on the GPU, so it outlives a lost one.
-import shading { Camera2d }
+import shading { Camera2d, Vec2, vec2 }
 import ./anatomy/branching { Anatomy }
+import ./anatomy/chest
 import ./diaphragm { max_depth }
 import ./rules/airway { sac_volume }
 import ./rules/gas { milliliter }
@@ -31,12 +32,24 @@ pub fn World.step(edit self) {
   @blood_travel += step_seconds * 3.0 / F64(@simulation.activity.steps_per_flow)
 }
 
+// How far the chest is stretched, from 0.0 to 1.0.
+pub fn World.fullness(self) -> F32 { F32(@inhaled) / max_depth }
+
+pub fn World.handle_drop(self) -> F32 {
+  F32(@simulation.diaphragm.pull) / max_depth * chest.diaphragm_travel
+}
+
+// Air that's trapped behind a pinch keeps the diaphragm down, and its handle with it.
+pub fn World.handle(self) -> Vec2 {
+  vec2(0, 88 + max(@handle_drop(), @fullness() * chest.diaphragm_travel))
+}
+
 pub fn World.stage(self, camera: Camera2d, pixels_high: Size) -> Stage {
   Stage {
     camera,
     pixel: camera.size.y / F32(pixels_high),
     time: F32(F64(@simulation.steps) * step_seconds),
-    fullness: F32(@inhaled) / max_depth,
+    fullness: @fullness(),
     draft: F32(@draft),
     blood_travel: F32(@blood_travel),
   }

@@ -5,8 +5,10 @@ import graphics { Frame }
 import shading { transparent, vec2 }
 import ../anatomy/branching { Anatomy }
 import ../framing { Framing }
+import ../hand { Hand }
 import ../world { World }
 import ./glow
+import ./handle { Handle }
 import ./readings
 import ./sacs { Sac }
 import ./torso
@@ -32,7 +34,7 @@ pub fn Scene.new(anatomy: Anatomy) -> Scene {
   }
 }
 
-pub fn Scene.draw(self, canvas: HTMLCanvasElement, world: World, framing: Framing) {
+pub fn Scene.draw(self, canvas: HTMLCanvasElement, world: World, hand: Hand, framing: Framing) {
   var frame = Frame.new(canvas)
   stage = world.stage(framing.camera(), frame.height)
   cells = gpu.Buffer.of(readings.read_cells(world.simulation.person, world.anatomy))
@@ -43,6 +45,7 @@ pub fn Scene.draw(self, canvas: HTMLCanvasElement, world: World, framing: Framin
     tubes.draw_twigs(edit pass, stage, @twigs, cells)
     sacs.draw(edit pass, stage, @sacs, cells)
     tubes.draw(edit pass, stage, @branches, cells, depths)
+    handle.draw(edit pass, stage, Handle { at: world.handle(), is_lit: hand.over is :diaphragm })
   })
 
   glow.finish(frame, picture, vec2(3, 3) / stage.camera.size)
