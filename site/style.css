@@ -1,5 +1,57 @@
-html, body { margin: 0; height: 100%; overflow: hidden; font: 16px/1.5 system-ui, sans-serif; color: white; background: black; }
-canvas { position: fixed; inset: 0; width: 100%; height: 100%; touch-action: none; }
-p { position: fixed; margin: 1rem; }
+@import "stet/look";
+
+@palette { color: #38d4ff; gray: cool }
+
+/* src/scene/paint.stet has the same colors. */
+:root {
+  --font-size: 14px;
+  --spacing: 3.5px;
+  --oxygen: #38d4ff;
+  --carbon-dioxide: #ffb330;
+  --blood: #ff5c68;
+}
+
+html, body { margin: 0; height: 100%; overflow: hidden; }
+
+main {
+  display: grid;
+  grid-template: "panel figure" 100dvh / 360px minmax(0, 1fr);
+  background: #0b1122;
+}
+
+.figure { grid-area: figure; position: relative; overflow: hidden; container-type: size; }
+.figure > .alert { position: absolute; inset: 1rem 1rem auto; }
+
+canvas { display: block; width: 100%; height: 100%; touch-action: none; outline-offset: -3px; }
 canvas.can-grip { cursor: grab; }
 canvas.gripping { cursor: grabbing; }
+
+.panel {
+  grid-area: panel;
+  display: flex;
+  flex-direction: column;
+  gap: 15px;
+  padding: 16px 20px;
+  overflow-y: auto;
+  background: #080c18;
+  border-right: 1px solid #1c2540;
+}
+
+.panel h1 { font: 600 25px/1.2 Georgia, "Iowan Old Style", serif; }
+.panel h2 { font-size: 13px; font-weight: 600; color: var(--muted-foreground); }
+.panel section { display: grid; grid-template-columns: minmax(0, 1fr); gap: 7px; }
+
+.choices { display: flex; gap: 5px; }
+.choices button { flex: auto; padding-inline: 6px; font-size: 12.5px; background: #18213a; }
+.choices button:hover { background: #243154; }
+.choices button[aria-pressed="true"] { color: #04121c; background: var(--oxygen); }
+
+.slider { grid-template-columns: 44px 1fr 92px; align-items: center; gap: 8px; font-size: 13px; }
+.slider input { grid-column: auto; min-width: 0; min-height: 20px; height: 20px; }
+.slider span { text-align: right; font-variant-numeric: tabular-nums; }
+
+@media (max-width: 900px) and (orientation: portrait) {
+  main { grid-template: "figure" 66dvh "panel" 34dvh / minmax(0, 1fr); }
+  .panel { border-right: 0; border-top: 1px solid #1c2540; }
+  .panel h1 { font-size: 19px; }
+}

@@ -1,19 +1,36 @@
+// The page: a panel of controls beside the figure that the GPU draws.
 import browser
+import ./controls
 import ./session
 
 view Page() {
-  <main>
-    <canvas
-      role="img"
-      aria-label="A pair of lungs"
-      class.can-grip={session.pointer.over is :diaphragm}
-      class.gripping={session.pointer.is_gripping()}
-      on.mount={session.show_on(element)}
-      on.pointerdown={session.press(event)}
-      on.pointermove={session.move(event)}
-      on.pointerup={session.let_go()}
-      on.pointercancel={session.let_go()}
-    ></canvas>
-    if session.has_gpu == false { <p>"This page needs WebGPU."</p> }
+  <main class="dark">
+    <aside class="panel">
+      <h1>"One Breath at a Time"</h1>
+      <controls.Breathing/>
+      <controls.Experiments/>
+    </aside>
+    <div class="figure">
+      <Canvas/>
+      if session.has_gpu == false { <p class="alert">"This page needs WebGPU."</p> }
+    </div>
   </main>
+}
+
+view Canvas() {
+  <canvas
+    role="img"
+    aria-label="Two lungs, whose airway branches out to thousands of sacs. Drag the diaphragm down, or hold the down arrow, to breathe in."
+    tabindex="0"
+    class.can-grip={session.pointer.over is :diaphragm}
+    class.gripping={session.pointer.is_gripping()}
+    on.mount={session.show_on(element)}
+    on.pointerdown={session.press(event)}
+    on.pointermove={session.move(event)}
+    on.pointerup={session.let_go()}
+    on.pointercancel={session.let_go()}
+    on.keydown.down.prevent={session.pull_by_key(true)}
+    on.keyup={if event.key == "ArrowDown" { session.pull_by_key(false) }}
+    on.blur={session.pull_by_key(false)}
+  ></canvas>
 }

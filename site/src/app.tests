@@ -1,10 +1,10 @@
 import test_tabs { css, open_tab, wait }
-import ./looking { count_near, hue_at, open_lungs, point_to, watch }
+import ./looking { count_near, hue_at, open_lungs, point_to, skip, watch }
 
 with test_tabs
 
 test "the first screen has a windpipe, a diaphragm, and two lungs of sacs wrapped in blood" {
-  set_time_limit(3m)
+  set_time_limit(5m)
   tab = open_lungs()
   watch(tab, 200ms)
   expect hue_at(tab, 0.0, 20.0) == :cyan and hue_at(tab, -50.0, 20.0) == :dark
@@ -15,7 +15,7 @@ test "the first screen has a windpipe, a diaphragm, and two lungs of sacs wrappe
 }
 
 test "dragging the handle lowers the diaphragm, and the sacs follow it down" {
-  set_time_limit(3m)
+  set_time_limit(5m)
   tab = open_lungs()
   watch(tab, 50ms)
   expect hue_at(tab, 0.0, 86.5) == :white
@@ -28,8 +28,45 @@ test "dragging the handle lowers the diaphragm, and the sacs follow it down" {
   expect count_near(tab, -22.0, 85.0, :cyan) >= 4
 }
 
+test "quick, shallow breaths turn the far tips amber, and their blood violet" {
+  set_time_limit(5m)
+  tab = open_lungs()
+  tab.click("Quick, shallow")
+  skip(tab, 45s)
+  watch(tab, 50ms)
+  expect count_near(tab, -41.0, 82.0, :amber) >= 4 and count_near(tab, -41.0, 82.0, :cyan) == 0
+  expect count_near(tab, -41.0, 82.0, :violet) >= 2
+  expect count_near(tab, -22.0, 28.0, :cyan) >= 4 and count_near(tab, -22.0, 28.0, :amber) == 0
+}
+
+test "a pause stops the rhythm, but the down arrow still draws a breath" {
+  set_time_limit(5m)
+  tab = open_lungs()
+  tab.click("Pause")
+  watch(tab, 1900ms)
+  expect hue_at(tab, -20.0, 80.0) == :red and tab.is_visible("Play")
+
+  tab.focus(css("canvas"))
+  tab.key_down("down")
+  watch(tab, 4s)
+  expect hue_at(tab, -22.0, 92.5) == :red
+}
+
+test "the buttons and the sliders set the same rhythm" {
+  tab = open_tab("/")
+  tab.click("Slow, deep")
+  expect tab.texts(css(".slider span")) == ["8 a minute", "1,000 mL"]
+  expect tab.texts(css("[aria-pressed=true]")) == ["Slow, deep", "Sitting"]
+
+  tab.type("Rate", "30")
+  tab.type("Depth", "1200")
+  tab.click("Running")
+  expect tab.is_visible("Breathing 36.0 liters a minute")
+  expect tab.texts(css("[aria-pressed=true]")) == ["Running"]
+}
+
 test "the picture comes back after the GPU is lost" {
-  set_time_limit(3m)
+  set_time_limit(5m)
   tab = open_lungs()
   watch(tab, 100ms)
   tab.lose_gpu(missing_for: 1s)

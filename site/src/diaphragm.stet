@@ -18,7 +18,7 @@ pub table Pattern | label: Str       | rhythm: Rhythm {
   calm            | "Calm"           | Rhythm { rate: 16, depth: 500 }
   shallow         | "Quick, shallow" | Rhythm { rate: 40, depth: 200 }
   deep            | "Slow, deep"     | Rhythm { rate: 8, depth: 1000 }
-  held            | "Hold breath"    | Rhythm { rate: 0, depth: 500 }
+  held            | "Hold"           | Rhythm { rate: 0, depth: 500 }
 }
 
 // No breath can be faster than this many milliliters a second.

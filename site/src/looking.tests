@@ -1,11 +1,11 @@
 // Helpers for the tests that look at the picture. Places are in the figure's units.
 import test_tabs { BrowserTab, css, open_blank_tab, wait }
 
-// The canvas is 800 by 600, so the figure fills it at five pixels to a unit.
+// Beside the panel, the canvas is 800 by 600, so the figure fills it at five pixels to a unit.
 pub fn open_lungs() -> BrowserTab {
   tab = open_blank_tab()
   tab.add_gpu()
-  tab.resize(800, 600)
+  tab.resize(1160, 600)
   tab.visit("/")
   tab.set_gpu_drawing(false)
   tab
@@ -17,6 +17,13 @@ pub fn watch(tab: BrowserTab, time: Duration) {
   tab.set_gpu_drawing(true)
   wait(35ms)
   tab.set_gpu_drawing(false)
+}
+
+// A frame can take four steps, so a quarter of the frames still keep time.
+pub fn skip(tab: BrowserTab, time: Duration) {
+  tab.set_frame_rate(15)
+  wait(time)
+  tab.set_frame_rate(60)
 }
 
 pub fn point_to(tab: BrowserTab, x: F64, y: F64) {

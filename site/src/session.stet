@@ -2,10 +2,11 @@
 import browser
 import gpu
 import graphics
+import ./diaphragm { Rhythm }
 import ./framing { Framing }
 import ./hand { Hand }
 import ./scene/scene { Scene }
-import ./simulation { step_seconds }
+import ./simulation { Activity, step_seconds }
 import ./world { World }
 
 var world = World()
@@ -13,6 +14,22 @@ pub var pointer = Hand()
 var screen: HTMLCanvasElement? = none
 pub var framing = Framing {}
 pub var has_gpu: Bool? = none
+pub var is_paused = false
+var is_key_down = false
+
+pub live rhythm = @world.simulation.rhythm
+pub live activity = @world.simulation.activity
+
+pub fn set_rhythm(chosen: Rhythm) { @world.simulation.rhythm = chosen }
+
+pub fn set_activity(chosen: Activity) { @world.simulation.activity = chosen }
+
+pub fn toggle_pause() { @is_paused = not @is_paused }
+
+pub fn pull_by_key(is_down: Bool) {
+  if @is_key_down and not is_down { @world.simulation.diaphragm.let_go() }
+  @is_key_down = is_down
+}
 
 pub fn show_on(canvas: HTMLCanvasElement) { @screen = canvas }
 
@@ -53,13 +70,23 @@ task play {
     unspent = min(unspent + (now - last_frame) / 1000.0, 4.25 * step_seconds)
     last_frame = now
     while unspent >= step_seconds {
-      @world.step()
+      step()
       unspent -= step_seconds
     }
 
     fit(canvas)
     picture.draw(canvas, @world, @pointer, @framing)
   }
+}
+
+// Time goes on during a pause for as long as someone holds the diaphragm.
+fn step() {
+  // A key keeps a little ahead of the diaphragm, which makes a slow and steady breath.
+  if @is_key_down {
+    @world.simulation.diaphragm.hold(@world.simulation.diaphragm.pull + 15.0)
+  }
+
+  if not @is_paused or @world.simulation.diaphragm.is_held() { @world.step() }
 }
 
 fn fit(canvas: HTMLCanvasElement) {

@@ -24,20 +24,19 @@ pub fn Stage.place(self, at: Vec2) -> Vec2 { chest.stretched(at, @fullness) }
 // How much of a pixel a shape covers, from the pixel's distance outside it.
 pub fn Stage.cover(self, distance: F32) -> F32 { smoothstep(@pixel * 0.7, @pixel * -0.7, distance) }
 
-// Air takes the color of whichever gas it has more of. Each is given as a share, from 0.0 to 1.0.
-pub fn air_color(oxygen: F32, carbon_dioxide: F32) -> Rgb {
-  lead = oxygen - carbon_dioxide
-  stale = rgb(0.62, 0.17, 0.01).mix(carbon_dioxide_color * 0.85, smoothstep(-0.2, -0.05, lead))
-  fresh = rgb(0.01, 0.36, 0.5).mix(oxygen_color, smoothstep(0.04, 0.21, lead))
-  stale
-    .mix(rgb(0.62, 0.66, 0.42), smoothstep(-0.06, 0, lead))
-    .mix(fresh, smoothstep(-0.005, 0.055, lead))
+// Air goes from oxygen's color to carbon dioxide's as it trades one for the other. It passes
+// through green on the way, since a plain blend of the two is gray.
+pub fn air_color(oxygen: F32) -> Rgb {
+  stale = rgb(0.55, 0.13, 0.005).mix(carbon_dioxide_color * 0.9, smoothstep(0.01, 0.085, oxygen))
+  turning = stale.mix(rgb(0.3, 0.6, 0.1), smoothstep(0.095, 0.122, oxygen))
+  used = turning.mix(rgb(0.01, 0.44, 0.52), smoothstep(0.112, 0.132, oxygen))
+  used.mix(oxygen_color, smoothstep(0.125, 0.2, oxygen))
 }
 
 // Blood is drawn as a textbook draws it: scarlet when it's full of oxygen, and violet when spent.
 pub fn blood_color(saturation: F32) -> Rgb {
   spent = rgb(0.04, 0.03, 0.24).mix(rgb(0.15, 0.05, 0.42), smoothstep(0.3, 0.75, saturation))
-  spent.mix(rgb(0.8, 0.025, 0.05), smoothstep(0.74, 0.99, saturation))
+  spent.mix(rgb(0.8, 0.025, 0.05), smoothstep(0.78, 0.995, saturation))
 }
 
 // A number from 0.0 to 1.0 that looks random, for each square of a grid.

@@ -59,8 +59,7 @@ fn Sac.blood_at(self, local: Vec2, stage: Stage, reading: Reading) -> Rgb {
 fn Sac.air_at(self, local: Vec2, stage: Stage, reading: Reading, stalk: Reading) -> Rgb {
   dome = sqrt(saturate(1 - local.length_squared() / (wall * wall)))
   shine = smoothstep(0.3, 0, (local + vec2(0.25, 0.3)).length())
-  air = air_color(reading.oxygen, reading.carbon_dioxide) * (0.2 + dome * 0.8)
-    + white * (shine * 0.15)
+  air = air_color(reading.oxygen) * (0.2 + dome * 0.8) + white * (shine * 0.15)
 
   // A sac lights up from its stalk while the room's air is arriving.
   inflow = if reading.is_cut_off { 0 } else { smoothstep(0, 0.15, stage.draft) }

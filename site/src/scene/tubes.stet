@@ -99,9 +99,7 @@ pub fn draw_twigs(
     (pixel, twig) => {
       spot = twig.locate(pixel.position_2d(), stage)
       reading = cells.items()[twig.cell]
-      (air_color(reading.oxygen, reading.carbon_dioxide) * 0.6).with_alpha(
-        stage.cover(spot.outside)
-      )
+      (air_color(reading.oxygen) * 0.6).with_alpha(stage.cover(spot.outside))
     },
   )
 }
@@ -150,8 +148,7 @@ fn Tube.air_at(self, spot: Spot, depth: F32, stage: Stage, here: Reading, before
   entered = smoothstep(0, 0.4, spot.progress)
   oxygen = mix(before.oxygen, here.oxygen, entered)
   carbon_dioxide = mix(before.carbon_dioxide, here.carbon_dioxide, entered)
-  air = air_color(oxygen, carbon_dioxide)
-    * mix(0.85, 0.3, smoothstep(0.2, 0.8, depth) * saturate(spot.radius))
+  air = air_color(oxygen) * mix(0.85, 0.3, smoothstep(0.2, 0.8, depth) * saturate(spot.radius))
 
   // The molecules move with the sacs' swelling, though slower than the air, or they'd be a blur.
   drifted = vec2(@path + spot.along - here.swell * 70, spot.across)
