@@ -24,6 +24,7 @@ main {
 
 canvas { display: block; width: 100%; height: 100%; touch-action: none; outline-offset: -3px; }
 canvas.can-grip { cursor: grab; }
+canvas.can-pinch { cursor: pointer; }
 canvas.gripping { cursor: grabbing; }
 
 .panel {

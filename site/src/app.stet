@@ -23,12 +23,14 @@ view Canvas() {
     aria-label="Two lungs, whose airway branches out to thousands of sacs. Drag the diaphragm down, or hold the down arrow, to breathe in."
     tabindex="0"
     class.can-grip={session.pointer.over is :diaphragm}
+    class.can-pinch={session.pointer.over is :tube(_)}
     class.gripping={session.pointer.is_gripping()}
     on.mount={session.show_on(element)}
     on.pointerdown={session.press(event)}
     on.pointermove={session.move(event)}
-    on.pointerup={session.let_go()}
-    on.pointercancel={session.let_go()}
+    on.pointerup={session.lift(event)}
+    on.pointercancel={session.cancel(event)}
+    on.pointerleave={session.cancel(event)}
     on.keydown.down.prevent={session.pull_by_key(true)}
     on.keyup={if event.key == "ArrowDown" { session.pull_by_key(false) }}
     on.blur={session.pull_by_key(false)}

@@ -39,6 +39,34 @@ test "quick, shallow breaths turn the far tips amber, and their blood violet" {
   expect count_near(tab, -22.0, 28.0, :cyan) >= 4 and count_near(tab, -22.0, 28.0, :amber) == 0
 }
 
+test "a tap pinches a lung shut, and only that lung goes stale" {
+  set_time_limit(5m)
+  tab = open_lungs()
+  wait(50ms)
+  point_to(tab, -7.0, 43.5)
+  tab.pointer_down()
+  tab.pointer_up()
+  skip(tab, 37s)
+  watch(tab, 400ms)
+  expect count_near(tab, -7.0, 43.5, :white) >= 4 and count_near(tab, 7.0, 43.5, :white) <= 1
+  expect count_near(tab, -22.0, 28.0, :amber) >= 4 and count_near(tab, -22.0, 28.0, :violet) >= 2
+  expect count_near(tab, 22.0, 28.0, :cyan) >= 4 and count_near(tab, 22.0, 28.0, :amber) == 0
+
+  tab.click("Let all go")
+  skip(tab, 11s)
+  watch(tab, 250ms)
+  expect count_near(tab, -22.0, 28.0, :cyan) >= 4 and count_near(tab, -22.0, 28.0, :amber) == 0
+}
+
+test "a button pinches a branch too" {
+  tab = open_tab("/")
+  expect tab.is_disabled("Let all go")
+  tab.click("Pinch a branch")
+  tab.click("Pinch a branch")
+  tab.click("Let all go")
+  expect tab.is_disabled("Let all go")
+}
+
 test "a pause stops the rhythm, but the down arrow still draws a breath" {
   set_time_limit(5m)
   tab = open_lungs()

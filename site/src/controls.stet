@@ -60,6 +60,12 @@ pub view Experiments() {
           {activity.label}
         </button>
       }
+    </div>
+    <div class="choices">
+      <button class="small" on.click={session.pinch_any()}>"Pinch a branch"</button>
+      <button class="small" disabled={not session.has_pinch} on.click={session.release_all()}>
+        "Let all go"
+      </button>
       <button class="small" on.click={session.toggle_pause()}>
         if session.is_paused {
           <Icon name={icons.play}/>"Play"

@@ -1,10 +1,15 @@
 // What a pointer does to the world. Its places are in the figure's units.
 import shading { Vec2 }
+import ./anatomy/branching { Shape }
 import ./anatomy/chest
 import ./diaphragm { max_depth }
 import ./world { World }
 
-pub type Target = nothing | diaphragm
+// A tap can miss a tube by this much, and only pinches one that feeds this many sacs.
+const reach: F32 = 2
+const thinnest = 8
+
+pub type Target = nothing | diaphragm | tube(cell: Size)
 
 // `relaxed_y` is where the pointer would be if the diaphragm were relaxed, so that taking hold of
 // it doesn't make it jump.
@@ -30,7 +35,9 @@ pub fn Hand.move(edit self, edit world: World, at: Vec2) {
   }
 }
 
-pub fn Hand.let_go(edit self, edit world: World) {
+// A tap is a press that ends where it began.
+pub fn Hand.let_go(edit self, edit world: World, is_tap: Bool = false) {
+  if is_tap and @over is :tube(cell) { world.toggle_pinch(cell) }
   if @grip is :diaphragm(_) { world.simulation.diaphragm.let_go() }
   self = Hand()
 }
@@ -39,5 +46,21 @@ fn target_at(world: World, at: Vec2) -> Target {
   resting = chest.at_rest(at, world.fullness())
   below = resting.y - chest.diaphragm_y(resting.x)
   is_on_muscle = resting.x.abs() < 50 and 0 < below < 7
-  if is_on_muscle or (at - world.handle()).length() < 8 { :diaphragm } else { :nothing }
+  if is_on_muscle or (at - world.handle()).length() < 8 { return :diaphragm }
+
+  // A pinch comes before the tubes beside it, so that it's easy to let go.
+  shapes = world.anatomy.shapes
+  pinch = world.pinched().min_by(cell => gap(shapes[cell], resting))
+  if pinch is some(cell) and gap(shapes[cell], resting) < reach { return :tube(cell) }
+
+  var nearest = Target.nothing, least = reach
+  for cell, shape in shapes {
+    if shape.feeds >= thinnest and gap(shape, resting) < least {
+      (nearest, least) = (:tube(cell), gap(shape, resting))
+    }
+  }
+
+  nearest
 }
+
+fn gap(shape: Shape, at: Vec2) -> F32 { (at - shape.middle()).length() - shape.radius() }

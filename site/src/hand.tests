@@ -30,3 +30,37 @@ test "a press in the room takes hold of nothing" {
   hand.press(edit world, vec2(-55, 5))
   expect not hand.is_gripping() and world.simulation.diaphragm.follows_rhythm()
 }
+
+fn tap(edit world: World, at: Vec2) {
+  var hand = Hand()
+  hand.press(edit world, at)
+  hand.let_go(edit world, is_tap: true)
+}
+
+test "a tap on one lung's tube stops that lung alone, and a tap beside the pinch lets it go" {
+  var world = World()
+  tap(edit world, vec2(-7, 43))
+  run(edit world, 110)
+  for cell in world.anatomy.first_sac..world.anatomy.shapes.size {
+    has_swelled = world.simulation.person.airway.air[cell].volume() > 400_000
+    expect has_swelled == (world.anatomy.shapes[cell].to.x > 0)
+  }
+
+  tap(edit world, vec2(-8.5, 44))
+  expect world.pinched().is_empty()
+}
+
+test "with the windpipe pinched, a pull draws no air" {
+  var world = World()
+  tap(edit world, vec2(0, 20))
+  world.simulation.diaphragm.hold(1500.0)
+  run(edit world, 40)
+  expect world.inhaled.abs() < 5.0 and world.handle_drop() > 10.0
+}
+
+test "a drag across a tube pinches nothing" {
+  var world = World(), hand = Hand()
+  hand.press(edit world, vec2(0, 20))
+  hand.let_go(edit world)
+  expect world.pinched().is_empty()
+}

@@ -2,6 +2,7 @@
 import browser
 import gpu
 import graphics
+import extra/gestures
 import ./diaphragm { Rhythm }
 import ./framing { Framing }
 import ./hand { Hand }
@@ -11,6 +12,7 @@ import ./world { World }
 
 var world = World()
 pub var pointer = Hand()
+var fingers = gestures.Pointers()
 var screen: HTMLCanvasElement? = none
 pub var framing = Framing {}
 pub var has_gpu: Bool? = none
@@ -19,6 +21,7 @@ var is_key_down = false
 
 pub live rhythm = @world.simulation.rhythm
 pub live activity = @world.simulation.activity
+pub live has_pinch = @world.simulation.person.airway.is_pinched.has(true)
 
 pub fn set_rhythm(chosen: Rhythm) { @world.simulation.rhythm = chosen }
 
@@ -33,17 +36,32 @@ pub fn pull_by_key(is_down: Bool) {
 
 pub fn show_on(canvas: HTMLCanvasElement) { @screen = canvas }
 
+pub fn pinch_any() {
+  cells = @world.worth_pinching()
+  if not cells.is_empty() { @world.toggle_pinch(cells[Random.below(cells.size)]) }
+}
+
+pub fn release_all() {
+  for cell in @world.pinched() { @world.toggle_pinch(cell) }
+}
+
 pub fn press(event: PointerEvent) {
-  if event.button == 0 {
-    @pointer.press(edit @world, @framing.place_at(event.x, event.y))
-  }
+  if event.button != 0 { return }
+  @fingers.press(event)
+  @pointer.press(edit @world, @framing.place_at(event.x, event.y))
 }
 
 pub fn move(event: PointerEvent) {
+  _ = @fingers.move(event)
   @pointer.move(edit @world, @framing.place_at(event.x, event.y))
 }
 
-pub fn let_go() { @pointer.let_go(edit @world) }
+pub fn lift(event: PointerEvent) { @pointer.let_go(edit @world, is_tap: @fingers.lift(event)) }
+
+pub fn cancel(event: PointerEvent) {
+  @fingers.cancel(event)
+  @pointer.let_go(edit @world)
+}
 
 // A browser may take its GPU away, as after a long sleep, and then have none for a while.
 task find_gpu {

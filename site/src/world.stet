@@ -32,6 +32,32 @@ pub fn World.step(edit self) {
   @blood_travel += step_seconds * 3.0 / F64(@simulation.activity.steps_per_flow)
 }
 
+// The cells that are pinched shut.
+pub fn World.pinched(self) -> List<Size> {
+  var cells = List<Size>()
+  for cell, is_pinched in @simulation.person.airway.is_pinched {
+    if is_pinched { cells.push(cell) }
+  }
+
+  cells
+}
+
+pub fn World.toggle_pinch(edit self, cell: Size) {
+  @simulation.person.set_pinched(cell, not @simulation.person.airway.is_pinched[cell])
+}
+
+// The open cells whose pinching would plainly show: each feeds a good patch of sacs, and is clear
+// of the fork before it.
+pub fn World.worth_pinching(self) -> List<Size> {
+  var cells = List<Size>()
+  for cell, shape in @anatomy.shapes {
+    if @simulation.person.airway.is_cut_off[cell] or not 60 <= shape.feeds <= 500 { continue }
+    if @anatomy.shapes[shape.parent].feeds == shape.feeds { cells.push(cell) }
+  }
+
+  cells
+}
+
 // How far the chest is stretched, from 0.0 to 1.0.
 pub fn World.fullness(self) -> F32 { F32(@inhaled) / max_depth }
 

@@ -13,6 +13,8 @@ pub data Shape { from: Vec2, to: Vec2, parent: u32, distance: u32, feeds: u32 }
 
 pub fn Shape.radius(self) -> F32 { tube_radius(F32(@feeds)) }
 
+pub fn Shape.middle(self) -> Vec2 { @from.mix(@to, 0.5) }
+
 fn tube_radius(sacs: F32) -> F32 { 0.105 * sacs.pow(0.42) }
 
 // The shapes are in the same order as the airway's cells.

@@ -4,9 +4,7 @@ import gpu
 import graphics { RenderPass }
 import shading { Quad, Rgba, Vec2, abs, fract, rgb, smoothstep, vec2 }
 import ../anatomy/chest
-import ./paint { Stage }
-
-const ivory = rgb(0.95, 0.88, 0.78)
+import ./paint { Stage, ivory }
 
 pub data Handle { at: Vec2, is_lit: Bool }
 

@@ -6,6 +6,9 @@ pub const oxygen_color = rgb(0.04, 0.66, 1)
 pub const carbon_dioxide_color = rgb(1, 0.45, 0.03)
 pub const tissue_color = rgb(0.8, 0.4, 0.42)
 
+// Whatever a pupil can move or has put there is this color.
+pub const ivory = rgb(0.95, 0.88, 0.78)
+
 // What every shader needs to know of this frame. `pixel` is the size of one, in the figure's units.
 // `fullness` runs from 0.0 to 1.0, and `draft` is the liters a second that are being breathed in.
 // `blood_travel` counts seconds, but runs faster when the blood does.

@@ -9,6 +9,7 @@ import ../hand { Hand }
 import ../world { World }
 import ./glow
 import ./handle { Handle }
+import ./pinches
 import ./readings
 import ./sacs { Sac }
 import ./torso
@@ -45,6 +46,7 @@ pub fn Scene.draw(self, canvas: HTMLCanvasElement, world: World, hand: Hand, fra
     tubes.draw_twigs(edit pass, stage, @twigs, cells)
     sacs.draw(edit pass, stage, @sacs, cells)
     tubes.draw(edit pass, stage, @branches, cells, depths)
+    pinches.draw(edit pass, stage, world, hand)
     handle.draw(edit pass, stage, Handle { at: world.handle(), is_lit: hand.over is :diaphragm })
   })
 

@@ -1,0 +1,42 @@
+// A pinch is two fingertips that meet in the middle of a tube.
+import gpu
+import graphics { RenderPass }
+import shading { Quad, Rgba, Vec2, abs, black, saturate, smoothstep, sqrt, vec2 }
+import ../anatomy/branching { Shape }
+import ../hand { Hand }
+import ../world { World }
+import ./paint { Stage, ivory }
+
+// `closed` is 1.0, or 0.0 if the fingers only hover beside the tube to show where a tap would
+// pinch.
+data Pinch { shape: Shape, closed: F32 }
+
+pub fn draw(edit pass: RenderPass, stage: Stage, world: World, hand: Hand) {
+  var shown = world.pinched().map(cell => Pinch { shape: world.anatomy.shapes[cell], closed: 1 })
+  if hand.over is :tube(cell) and not world.simulation.person.airway.is_pinched[cell] {
+    shown.push(Pinch { shape: world.anatomy.shapes[cell], closed: 0 })
+  }
+
+  pass.draw_quads(
+    gpu.Buffer.of(shown),
+    :alpha,
+    pinch => Quad.square(stage.place(pinch.shape.middle()), pinch.finger_radius() * 5),
+    (pixel, pinch) => pinch.color_at(pixel.position_2d(), stage),
+  )
+}
+
+fn Pinch.finger_radius(self) -> F32 { 0.65 + @shape.radius() * 0.5 }
+
+fn Pinch.color_at(self, at: Vec2, stage: Stage) -> Rgba {
+  local = at - stage.place(@shape.middle())
+  heading = (@shape.to - @shape.from).normalize_or_zero()
+  radius = @finger_radius()
+  from_tip = abs(local.cross(heading)) - @shape.radius() * (1 - @closed)
+  outside =
+    vec2(local.dot(heading), from_tip - from_tip.clamp(radius, radius * 2.2)).length() - radius
+
+  finger = ivory * (0.35 + sqrt(saturate(-outside / radius)) * 0.65)
+  shadow = smoothstep(radius * 0.7, 0, outside) * 0.9 * @closed
+  black.mix(finger, stage.cover(outside))
+    .with_alpha(max(stage.cover(outside) * (0.5 + @closed / 2), shadow))
+}
