@@ -3,7 +3,7 @@ import ./looking { count_near, hue_at, open_lungs, point_to, skip, watch }
 
 with test_tabs
 
-test "the first screen has a windpipe, a diaphragm, and two lungs of sacs wrapped in blood" {
+test "the first screen has a windpipe, sacs wrapped in blood, a diaphragm, a heart and a body" {
   set_time_limit(5m)
   tab = open_lungs()
   watch(tab, 200ms)
@@ -12,6 +12,11 @@ test "the first screen has a windpipe, a diaphragm, and two lungs of sacs wrappe
   for x in [-42.0, 42.0] {
     expect count_near(tab, x, 66.0, :cyan) >= 4 and count_near(tab, x, 66.0, :red) >= 2
   }
+
+  // Bright blood leaves by the heart's side on the right, and spent blood comes back on the left.
+  expect hue_at(tab, 7.0, 66.0) == :red and hue_at(tab, 24.0, 100.0) == :red
+  expect hue_at(tab, -1.0, 67.0) == :violet and hue_at(tab, -24.0, 100.0) == :violet
+  expect count_near(tab, 0.0, 106.5, :dark) <= 8
 }
 
 test "dragging the handle lowers the diaphragm, and the sacs follow it down" {

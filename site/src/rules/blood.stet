@@ -29,6 +29,11 @@ pub fn Blood.saturation(self, vessel: Size) -> F64 {
   F64(@vessels[vessel].oxygen) / F64(full_load * @capillaries.size / 2)
 }
 
+// The share of carbon dioxide in air that would balance a vessel's blood, from 0.0 to 1.0.
+pub fn Blood.carbon_dioxide_share(self, vessel: Size) -> F64 {
+  F64(wall.carbon_dioxide_level(@vessels[vessel])) / F64(1_000_000 * @capillaries.size / 2)
+}
+
 // Moves the same volume of blood past every point: an eighth of a vessel, which is a sixteenth of
 // each capillary.
 pub fn Blood.flow(edit self) {

@@ -29,3 +29,5 @@ test "blood that's the same all the way round stays so" {
     expect (blood.saturation(vessel) - 6200.0 / 6400.0).abs() < 0.002
   }
 }
+
+expect Blood(10).carbon_dioxide_share(0) == 0.0592

@@ -4,6 +4,7 @@ import ../anatomy/chest
 
 pub const oxygen_color = rgb(0.04, 0.66, 1)
 pub const carbon_dioxide_color = rgb(1, 0.45, 0.03)
+pub const fresh_glow = rgb(0.16, 0.9, 1.3)
 pub const tissue_color = rgb(0.8, 0.4, 0.42)
 
 // Whatever a pupil can move or has put there is this color.
@@ -23,6 +24,9 @@ pub data Stage {
 
 // Where a point of the resting chest is now.
 pub fn Stage.place(self, at: Vec2) -> Vec2 { chest.stretched(at, @fullness) }
+
+// The angle that the heart has reached in its cycle, which it goes round 66 times a minute at rest.
+pub fn Stage.heartbeat(self) -> F32 { @blood_travel * 6.9 }
 
 // How much of a pixel a shape covers, from the pixel's distance outside it.
 pub fn Stage.cover(self, distance: F32) -> F32 { smoothstep(@pixel * 0.7, @pixel * -0.7, distance) }

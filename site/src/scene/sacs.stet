@@ -3,7 +3,7 @@ import gpu
 import graphics { RenderPass }
 import shading { Quad, Rgb, Rgba, Vec2, saturate, sin, smoothstep, sqrt, vec2, white }
 import ../anatomy/branching { Shape, sac_spacing }
-import ./paint { Stage, air_color, blood_color, hash, molecules, oxygen_color }
+import ./paint { Stage, air_color, blood_color, fresh_glow, hash, molecules }
 import ./readings { Reading }
 
 // The air reaches this far from a sac's center, where its blood reaches 1.0.
@@ -36,6 +36,24 @@ pub fn draw(
   )
 }
 
+// Each sac's blood also fills the gaps around it, so that its color shows from afar.
+pub fn draw_blood(
+  edit pass: RenderPass,
+  stage: Stage,
+  sacs: gpu.Buffer<Sac>,
+  cells: gpu.Buffer<Reading>,
+) {
+  pass.draw_quads(
+    sacs,
+    :alpha,
+    sac => Quad.square(stage.place(sac.at), 1.6),
+    (pixel, sac) => {
+      nearness = smoothstep(0.5, 0.2, (pixel.uv - 0.5).length())
+      (blood_color(cells.items()[sac.cell].saturation) * 0.22).with_alpha(nearness)
+    },
+  )
+}
+
 fn Sac.radius(self, reading: Reading) -> F32 {
   sac_spacing * (0.44 + @lot * 0.08) * max(reading.swell, 0.1).pow(0.3)
 }
@@ -64,7 +82,7 @@ fn Sac.air_at(self, local: Vec2, stage: Stage, reading: Reading, stalk: Reading)
   // A sac lights up from its stalk while the room's air is arriving.
   inflow = if reading.is_cut_off { 0 } else { smoothstep(0, 0.15, stage.draft) }
   plume = smoothstep(1.7, 0.2, (local - @inlet * 0.6).length())
-  lit = air + (oxygen_color + 0.1) * (smoothstep(0.17, 0.205, stalk.oxygen) * inflow * plume * 0.8)
+  lit = air.mix(fresh_glow, smoothstep(0.17, 0.205, stalk.oxygen) * inflow * plume)
 
   blur = stage.pixel / @radius(reading) * 3
   dots = molecules(local * 4 + @lot * 90, reading.oxygen, reading.carbon_dioxide, stage.time, blur)

@@ -9,14 +9,21 @@ import ../hand { Hand }
 import ../world { World }
 import ./glow
 import ./handle { Handle }
+import ./organs
 import ./pinches
 import ./readings
 import ./sacs { Sac }
 import ./torso
 import ./tubes { Tube }
+import ./vessels
 
 // The shapes that stay on the GPU. They can be made again from the anatomy if it's lost.
-pub type Scene { branches: gpu.Buffer<Tube>, twigs: gpu.Buffer<Tube>, sacs: gpu.Buffer<Sac> }
+pub type Scene {
+  branches: gpu.Buffer<Tube>,
+  twigs: gpu.Buffer<Tube>,
+  sacs: gpu.Buffer<Sac>,
+  vessels: List<vessels.Piece>,
+}
 
 pub fn Scene.new(anatomy: Anatomy) -> Scene {
   first = anatomy.first_sac
@@ -32,6 +39,7 @@ pub fn Scene.new(anatomy: Anatomy) -> Scene {
     twigs: gpu.Buffer.of(laid[..twig_count]),
     branches: gpu.Buffer.of(laid[twig_count..]),
     sacs: gpu.Buffer.of(bubbles.sorted_by(sac => sac.lot)),
+    vessels: vessels.lay(),
   }
 }
 
@@ -43,6 +51,12 @@ pub fn Scene.draw(self, canvas: HTMLCanvasElement, world: World, hand: Hand, fra
   picture = frame.render_to_texture(frame.width, frame.height, transparent, (edit pass) => {
     pass.camera = stage.camera
     pass.fill(pixel => torso.color_at(pixel.position_2d(), stage))
+    stream = world.simulation.person.blood
+    organs.draw_body(edit pass, stage, stream)
+    vessels.draw(edit pass, stage, @vessels, stream)
+    organs.draw_heart(edit pass, stage, stream)
+    pass.fill_with_alpha(:alpha, pixel => torso.diaphragm_at(pixel.position_2d(), stage))
+    sacs.draw_blood(edit pass, stage, @sacs, cells)
     tubes.draw_twigs(edit pass, stage, @twigs, cells)
     sacs.draw(edit pass, stage, @sacs, cells)
     tubes.draw(edit pass, stage, @branches, cells, depths)

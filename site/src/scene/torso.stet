@@ -1,5 +1,7 @@
 // What's behind the lungs: the dark room, a glassy chest with its ribs, and the diaphragm.
-import shading { Rgb, Vec2, abs, exp, modulo, noise, rgb, saturate, sin, smoothstep, sqrt, vec2 }
+import shading {
+  Rgb, Rgba, Vec2, abs, exp, modulo, noise, rgb, saturate, sin, smoothstep, sqrt, vec2,
+}
 import ../anatomy/chest { oval_distance, smooth_max }
 import ./paint { Stage, tissue_color }
 
@@ -12,7 +14,7 @@ pub fn color_at(at: Vec2, stage: Stage) -> Rgb {
   resting = chest.at_rest(at, stage.fullness)
   room = rgb(0.003, 0.005, 0.014) + rgb(0.004, 0.016, 0.04) * exp((at - chest.mouth).length() / -38)
   behind = room + skin(resting, stage) + ribs(resting, stage)
-  with_diaphragm(with_lung_bed(behind, resting, stage), resting, stage)
+  with_lung_bed(behind, resting, stage)
 }
 
 // Roughly how far a point of the resting figure is outside its neck, shoulders and waist.
@@ -45,7 +47,8 @@ fn with_lung_bed(behind: Rgb, at: Vec2, stage: Stage) -> Rgb {
 }
 
 // It's a sheet of muscle with a pale tendon in the middle, and it thickens as it pulls.
-fn with_diaphragm(behind: Rgb, at: Vec2, stage: Stage) -> Rgb {
+pub fn diaphragm_at(place: Vec2, stage: Stage) -> Rgba {
+  at = chest.at_rest(place, stage.fullness)
   half = (1.9 + stage.fullness * 0.3) * sqrt(saturate(1 - (at.x / 49.5).powi(4))) + 0.001
   below = at.y - chest.diaphragm_y(at.x) - 0.5 - half
   across = saturate(below / half / 2 + 0.5)
@@ -53,5 +56,5 @@ fn with_diaphragm(behind: Rgb, at: Vec2, stage: Stage) -> Rgb {
   fibers = 0.8 + sin(across * 30 + noise(vec2(at.x * 0.12, across * 4)) * 7) * 0.2
   flesh = muscle_color.mix(tendon_color, smoothstep(20, 2, abs(at.x)) * 0.6)
   lit = flesh * fibers * (0.25 + sin(across * 2.6 + 0.5) * 0.75)
-  behind.mix(lit, stage.cover(abs(below) - half) * saturate(half * 4 - 0.01))
+  lit.with_alpha(stage.cover(abs(below) - half) * saturate(half * 4 - 0.01))
 }
