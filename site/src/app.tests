@@ -19,6 +19,15 @@ test "the first screen has a windpipe, sacs wrapped in blood, a diaphragm, a hea
   expect count_near(tab, 0.0, 106.5, :dark) <= 8
 }
 
+test "a breath out puffs both gases into the room" {
+  set_time_limit(5m)
+  tab = open_lungs()
+  watch(tab, 3400ms)
+  expect [-4.0, 0.0, 4.0].sum(x => count_near(tab, x, 7.0, :amber)) >= 1
+  expect [-4.0, 0.0, 4.0].sum(x => count_near(tab, x, 7.0, :cyan)) >= 3
+  expect [-4.0, 0.0, 4.0].sum(x => count_near(tab, x, 7.0, :dark)) >= 30
+}
+
 test "dragging the handle lowers the diaphragm, and the sacs follow it down" {
   set_time_limit(5m)
   tab = open_lungs()

@@ -35,7 +35,7 @@ pub type Hue = dark | white | cyan | amber | red | violet | other
 pub fn hue_at(tab: BrowserTab, x: F64, y: F64) -> Hue {
   color = tab.color_at(css("canvas"), (x + 60.0) * 5.0, y * 5.0)
   (r, g, b) = (color.r, color.g, color.b)
-  if max(r, max(g, b)) < 70 { return :dark }
+  if r + g + b < 170 { return :dark }
   if min(r, min(g, b)) > 200 { return :white }
   if b > r + 50 and g > r + 30 { return :cyan }
   if r > g + 20 and g > b + 40 { return :amber }

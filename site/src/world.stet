@@ -3,6 +3,7 @@ import shading { Camera2d, Vec2, vec2 }
 import ./anatomy/branching { Anatomy }
 import ./anatomy/chest
 import ./diaphragm { max_depth }
+import ./motes { Room }
 import ./rules/airway { sac_volume }
 import ./rules/gas { milliliter }
 import ./scene/paint { Stage }
@@ -13,6 +14,7 @@ import ./simulation { Simulation, step_seconds }
 pub type World {
   pub readonly anatomy: Anatomy,
   pub simulation: Simulation,
+  pub readonly room: Room = Room(),
   pub readonly inhaled: F64 = 0.0,
   draft: F64 = 0.0,
   blood_travel: F64 = 0.0,
@@ -30,6 +32,7 @@ pub fn World.step(edit self) {
   @draft += ((inhaled - @inhaled) / 1000.0 / step_seconds - @draft) * 0.25
   @inhaled = inhaled
   @blood_travel += step_seconds * 3.0 / F64(@simulation.activity.steps_per_flow)
+  @room.step(step_seconds, F32(@draft), @simulation.person.airway.air[airway.room + 1])
 }
 
 // The cells that are pinched shut.

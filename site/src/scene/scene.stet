@@ -13,6 +13,7 @@ import ./organs
 import ./pinches
 import ./readings
 import ./sacs { Sac }
+import ./sparks { Spark }
 import ./torso
 import ./tubes { Tube }
 import ./vessels
@@ -60,6 +61,11 @@ pub fn Scene.draw(self, canvas: HTMLCanvasElement, world: World, hand: Hand, fra
     tubes.draw_twigs(edit pass, stage, @twigs, cells)
     sacs.draw(edit pass, stage, @sacs, cells)
     tubes.draw(edit pass, stage, @branches, cells, depths)
+    sparks.draw(
+      edit pass,
+      stage,
+      world.room.motes.map(mote => Spark(mote.at, 0.2, mote.kind, mote.opacity())),
+    )
     pinches.draw(edit pass, stage, world, hand)
     handle.draw(edit pass, stage, Handle { at: world.handle(), is_lit: hand.over is :diaphragm })
   })
