@@ -22,7 +22,7 @@ view Canvas() {
     role="img"
     aria-label="Two lungs, whose airway branches out to thousands of sacs. Drag the diaphragm down, or hold the down arrow, to breathe in."
     tabindex="0"
-    class.can-grip={session.pointer.over is :diaphragm}
+    class.can-grip={session.pointer.over is :diaphragm | :ring(_)}
     class.can-pinch={session.pointer.over is :tube(_)}
     class.gripping={session.pointer.is_gripping()}
     on.mount={session.show_on(element)}

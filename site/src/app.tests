@@ -1,5 +1,5 @@
 import test_tabs { css, open_tab, wait }
-import ./looking { count_near, hue_at, open_lungs, point_to, skip, watch }
+import ./looking { count_near, count_under, hue_at, open_lungs, point_to, skip, watch }
 
 with test_tabs
 
@@ -51,6 +51,14 @@ test "quick, shallow breaths turn the far tips amber, and their blood violet" {
   expect count_near(tab, -41.0, 82.0, :amber) >= 4 and count_near(tab, -41.0, 82.0, :cyan) == 0
   expect count_near(tab, -41.0, 82.0, :violet) >= 2
   expect count_near(tab, -22.0, 28.0, :cyan) >= 4 and count_near(tab, -22.0, 28.0, :amber) == 0
+
+  // The lower close-up is of a far sac, until its ring is dragged to a near one.
+  expect count_near(tab, 78.0, 28.0, :cyan) >= 15 and count_near(tab, 78.0, 84.0, :amber) >= 15
+  point_to(tab, 46.0, 84.0)
+  tab.pointer_down()
+  point_to(tab, -20.0, 22.0)
+  watch(tab, 50ms)
+  expect count_near(tab, 78.0, 84.0, :cyan) >= 15 and count_near(tab, -20.0, 22.0, :white) >= 2
 }
 
 test "a tap pinches a lung shut, and only that lung goes stale" {
@@ -79,6 +87,19 @@ test "a button pinches a branch too" {
   tab.click("Pinch a branch")
   tab.click("Let all go")
   expect tab.is_disabled("Let all go")
+}
+
+test "a close-up shows both gases crossing the wall, and the blood turning red" {
+  set_time_limit(5m)
+  tab = open_lungs()
+
+  // With no breath, the sac's wall stays ten units from the middle of the lens.
+  tab.click("Hold")
+  watch(tab, 2s)
+  expect hue_at(tab, 78.0, 28.0) == :cyan
+  expect count_near(tab, 65.6, 28.0, :violet) >= 8 and count_near(tab, 90.4, 28.0, :red) >= 8
+  expect [11.0, 11.8].sum(radius => count_under(tab, 78.0, 28.0, radius, :cyan)) >= 1
+  expect [11.0, 11.8].sum(radius => count_under(tab, 78.0, 28.0, radius, :amber)) >= 1
 }
 
 test "a pause stops the rhythm, but the down arrow still draws a breath" {

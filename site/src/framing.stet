@@ -5,10 +5,16 @@ import shading { Camera2d, Vec2, vec2 }
 const wide_figure = Camera2d { top_left: vec2(-60, 0), size: vec2(160, 120) }
 const tall_figure = Camera2d { top_left: vec2(-58, 0), size: vec2(116, 174) }
 
+pub const lens_radius: F32 = 19
+
 // The canvas's size is in CSS pixels.
 pub data Framing { width: F64 = 1.0, height: F64 = 1.0 }
 
 pub fn Framing.is_wide(self) -> Bool { @width > @height * 0.92 }
+
+pub fn Framing.lens_center(self, index: Size) -> Vec2 {
+  if @is_wide() { vec2(78, 28 + F32(index) * 56) } else { vec2(-28 + F32(index) * 56, 140) }
+}
 
 pub fn Framing.camera(self) -> Camera2d {
   figure = if @is_wide() { wide_figure } else { tall_figure }

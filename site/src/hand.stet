@@ -3,17 +3,17 @@ import shading { Vec2 }
 import ./anatomy/branching { Shape }
 import ./anatomy/chest
 import ./diaphragm { max_depth }
-import ./world { World }
+import ./world { World, ring_radius }
 
 // A tap can miss a tube by this much, and only pinches one that feeds this many sacs.
 const reach: F32 = 2
 const thinnest = 8
 
-pub type Target = nothing | diaphragm | tube(cell: Size)
+pub type Target = nothing | diaphragm | ring(index: Size) | tube(cell: Size)
 
 // `relaxed_y` is where the pointer would be if the diaphragm were relaxed, so that taking hold of
 // it doesn't make it jump.
-type Grip = nothing | diaphragm(relaxed_y: F32)
+type Grip = nothing | diaphragm(relaxed_y: F32) | ring(index: Size)
 
 pub type Hand { pub readonly over: Target = :nothing, grip: Grip = :nothing }
 
@@ -24,12 +24,14 @@ pub fn Hand.is_gripping(self) -> Bool { @grip is not :nothing }
 pub fn Hand.press(edit self, edit world: World, at: Vec2) {
   @over = target_at(world, at)
   if @over is :diaphragm { @grip = :diaphragm(at.y - world.handle_drop()) }
+  if @over is :ring(index) { @grip = :ring(index) }
   @move(edit world, at)
 }
 
 pub fn Hand.move(edit self, edit world: World, at: Vec2) {
   match @grip {
     :nothing => @over = target_at(world, at)
+    :ring(index) => world.move_ring(index, at)
     :diaphragm(relaxed_y) =>
       world.simulation.diaphragm.hold((at.y - relaxed_y) / chest.diaphragm_travel * max_depth)
   }
@@ -43,11 +45,18 @@ pub fn Hand.let_go(edit self, edit world: World, is_tap: Bool = false) {
 }
 
 fn target_at(world: World, at: Vec2) -> Target {
+  for index in 0..world.probes.size {
+    if (at - world.ring(index)).length() < ring_radius + reach { return :ring(index) }
+  }
+
   resting = chest.at_rest(at, world.fullness())
   below = resting.y - chest.diaphragm_y(resting.x)
   is_on_muscle = resting.x.abs() < 50 and 0 < below < 7
   if is_on_muscle or (at - world.handle()).length() < 8 { return :diaphragm }
+  tube_at(world, resting)
+}
 
+fn tube_at(world: World, resting: Vec2) -> Target {
   // A pinch comes before the tubes beside it, so that it's easy to let go.
   shapes = world.anatomy.shapes
   pinch = world.pinched().min_by(cell => gap(shapes[cell], resting))

@@ -64,3 +64,10 @@ test "a drag across a tube pinches nothing" {
   hand.let_go(edit world)
   expect world.pinched().is_empty()
 }
+
+test "a close-up's ring can be dragged to a sac in the other lung" {
+  var world = World(), hand = Hand()
+  hand.press(edit world, copy world.ring(1))
+  hand.move(edit world, vec2(-40, 60))
+  expect (world.ring(1) - vec2(-40, 60)).length() < 1.5 and world.ring(0).x > 0
+}

@@ -35,17 +35,25 @@ pub type Hue = dark | white | cyan | amber | red | violet | other
 pub fn hue_at(tab: BrowserTab, x: F64, y: F64) -> Hue {
   color = tab.color_at(css("canvas"), (x + 60.0) * 5.0, y * 5.0)
   (r, g, b) = (color.r, color.g, color.b)
-  if r + g + b < 170 { return :dark }
   if min(r, min(g, b)) > 200 { return :white }
   if b > r + 50 and g > r + 30 { return :cyan }
   if r > g + 20 and g > b + 40 { return :amber }
   if r > g + 50 and r > b + 30 { return :red }
-  if b > g + 40 and b > r and r >= g { :violet } else { :other }
+  if b > g + 40 and b > r and r >= g { return :violet }
+  if r + g + b < 170 { :dark } else { :other }
 }
 
 // How many of 25 points near a place have this hue. They span a few sacs.
 pub fn count_near(tab: BrowserTab, x: F64, y: F64, hue: Hue) -> Int {
   List
     .filled_by(25, k => hue_at(tab, x + F64(k % 5 - 2) * 0.8, y + F64(k / 5 - 2) * 0.8))
+    .count(seen => seen == hue)
+}
+
+// How many of 60 points on the lower half of a circle have this hue.
+pub fn count_under(tab: BrowserTab, x: F64, y: F64, radius: F64, hue: Hue) -> Int {
+  List
+    .filled_by(60, k => F64(k) / 19.0)
+    .map(angle => hue_at(tab, x + angle.cos() * radius, y + angle.sin() * radius))
     .count(seen => seen == hue)
 }

@@ -24,10 +24,14 @@ pub data Simulation {
 
 pub fn Simulation.new(take tree: Tree) -> Simulation { Simulation { person: Person(tree) } }
 
-pub fn Simulation.step(edit self) {
+// Each step is a call of this, and then one of `move_blood`.
+pub fn Simulation.move_air(edit self) {
   @steps += 1
   @diaphragm.step(@rhythm, step_seconds)
   stretch = @diaphragm.pull * F64(milliliter) / F64(@person.airway.sacs().size)
   @person.breathe(stretch.to_int_clamped(0, max_stretch))
+}
+
+pub fn Simulation.move_blood(edit self) {
   if @steps % @activity.steps_per_flow == 0 { @person.circulate(@activity.need) }
 }

@@ -7,7 +7,10 @@ type Outcome { near: Int, far: Int, blood: F64 }
 fn after(seconds: Int, rhythm: Rhythm, activity: Activity = :sitting) -> Outcome {
   anatomy = Anatomy()
   var simulation = Simulation { ..Simulation(anatomy.tree()), rhythm, activity }
-  for _ in 0..seconds * 60 { simulation.step() }
+  for _ in 0..seconds * 60 {
+    simulation.move_air()
+    simulation.move_blood()
+  }
 
   levels = List
     .filled_by(simulation.person.airway.sacs().size, sac => anatomy.first_sac + sac)

@@ -4,16 +4,20 @@ import ./anatomy/branching { Anatomy }
 import ./anatomy/chest
 import ./diaphragm { max_depth }
 import ./motes { Room }
+import ./probe { Probe }
 import ./rules/airway { sac_volume }
 import ./rules/gas { milliliter }
 import ./scene/paint { Stage }
 import ./simulation { Simulation, step_seconds }
+
+pub const ring_radius: F32 = 2
 
 // `inhaled` is the milliliters that the sacs hold beyond their resting volume, and `draft` is how
 // fast that's rising, in liters a second.
 pub type World {
   pub readonly anatomy: Anatomy,
   pub simulation: Simulation,
+  pub readonly probes: List<Probe>,
   pub readonly room: Room = Room(),
   pub readonly inhaled: F64 = 0.0,
   draft: F64 = 0.0,
@@ -22,11 +26,22 @@ pub type World {
 
 pub fn World.new() -> World {
   anatomy = Anatomy()
-  World { simulation: Simulation(anatomy.tree()), anatomy }
+  probes: List<Probe> = [Probe(anatomy, vec2(21, 23)), Probe(anatomy, vec2(46, 84))]
+  World { simulation: Simulation(anatomy.tree()), anatomy, probes }
 }
 
 pub fn World.step(edit self) {
-  @simulation.step()
+  @simulation.move_air()
+  before = @probes.map(watcher => @simulation.person.airway.air[watcher.cell])
+  @simulation.move_blood()
+  for index, edit watcher in @probes {
+    watcher.step(step_seconds, before[index], @simulation.person.airway.air[watcher.cell])
+  }
+
+  @follow_flows()
+}
+
+fn World.follow_flows(edit self) {
   extra = @simulation.person.airway.sacs().sum(sac => sac.volume() - sac_volume)
   inhaled = F64(extra) / F64(milliliter)
   @draft += ((inhaled - @inhaled) / 1000.0 / step_seconds - @draft) * 0.25
@@ -59,6 +74,16 @@ pub fn World.worth_pinching(self) -> List<Size> {
   }
 
   cells
+}
+
+// Where the ring that marks a probe's sac is now.
+pub fn World.ring(self, index: Size) -> Vec2 {
+  chest.stretched(@anatomy.shapes[@probes[index].cell].to, @fullness())
+}
+
+pub fn World.move_ring(edit self, index: Size, at: Vec2) {
+  moved = Probe(@anatomy, chest.at_rest(at, @fullness()))
+  if moved.cell != @probes[index].cell { @probes[index] = moved }
 }
 
 // How far the chest is stretched, from 0.0 to 1.0.

@@ -1,4 +1,5 @@
 // Turns the whole numbers of the rules into the fractions that the shaders draw.
+import shading { smoothstep }
 import ../anatomy/branching { Anatomy }
 import ../rules/airway { sac_volume }
 import ../rules/person { Person }
@@ -7,6 +8,15 @@ import ../rules/wall { full_load }
 // `swell` is a sac's volume over its resting volume, and `saturation` is how full of oxygen its
 // blood is. For a tube, both are the average of the sacs that it feeds.
 pub data Reading { oxygen: F32, carbon_dioxide: F32, swell: F32, saturation: F32, is_cut_off: Bool }
+
+// How strongly the room's air is pouring into a sac from its stalk, from 0.0 to 1.0.
+pub fn Reading.freshening(self, stalk: Reading, draft: F32) -> F32 {
+  if @is_cut_off {
+    0
+  } else {
+    smoothstep(0, 0.15, draft) * smoothstep(0.17, 0.205, stalk.oxygen)
+  }
+}
 
 // There's a reading for each cell of the airway.
 pub fn read_cells(person: Person, anatomy: Anatomy) -> List<Reading> {

@@ -49,7 +49,7 @@ pub fn draw_blood(
     sac => Quad.square(stage.place(sac.at), 1.6),
     (pixel, sac) => {
       nearness = smoothstep(0.5, 0.2, (pixel.uv - 0.5).length())
-      (blood_color(cells.items()[sac.cell].saturation) * 0.22).with_alpha(nearness)
+      (blood_color(cells.items()[sac.cell].saturation) * 0.12).with_alpha(nearness)
     },
   )
 }
@@ -80,9 +80,8 @@ fn Sac.air_at(self, local: Vec2, stage: Stage, reading: Reading, stalk: Reading)
   air = air_color(reading.oxygen) * (0.2 + dome * 0.8) + white * (shine * 0.15)
 
   // A sac lights up from its stalk while the room's air is arriving.
-  inflow = if reading.is_cut_off { 0 } else { smoothstep(0, 0.15, stage.draft) }
   plume = smoothstep(1.7, 0.2, (local - @inlet * 0.6).length())
-  lit = air.mix(fresh_glow, smoothstep(0.17, 0.205, stalk.oxygen) * inflow * plume)
+  lit = air.mix(fresh_glow, reading.freshening(stalk, stage.draft) * plume)
 
   blur = stage.pixel / @radius(reading) * 3
   dots = molecules(local * 4 + @lot * 90, reading.oxygen, reading.carbon_dioxide, stage.time, blur)

@@ -7,6 +7,7 @@ import ../anatomy/branching { Anatomy }
 import ../framing { Framing }
 import ../hand { Hand }
 import ../world { World }
+import ./closeups
 import ./glow
 import ./handle { Handle }
 import ./organs
@@ -66,6 +67,7 @@ pub fn Scene.draw(self, canvas: HTMLCanvasElement, world: World, hand: Hand, fra
       stage,
       world.room.motes.map(mote => Spark(mote.at, 0.2, mote.kind, mote.opacity())),
     )
+    closeups.draw(edit pass, stage, world, framing)
     pinches.draw(edit pass, stage, world, hand)
     handle.draw(edit pass, stage, Handle { at: world.handle(), is_lit: hand.over is :diaphragm })
   })
