@@ -51,6 +51,14 @@ canvas.gripping { cursor: grabbing; }
 .slider input { grid-column: auto; min-width: 0; min-height: 20px; height: 20px; }
 .slider span { text-align: right; font-variant-numeric: tabular-nums; }
 
+.ledger { --row-background: transparent; }
+.ledger :is(th, td) { height: 21px; padding: 0 7px; font-size: 12px; white-space: nowrap; }
+.ledger :is(th, td):nth-child(2) { color: var(--oxygen); }
+.ledger :is(th, td):nth-child(3) { color: var(--carbon-dioxide); }
+.ledger tbody tr:last-child { font-weight: 700; }
+.ledger .decimals { font-size: 10px; opacity: 0.7; }
+.ledger small { font-size: 11.5px; line-height: 1.35; color: var(--muted-foreground); }
+
 @media (max-width: 900px) and (orientation: portrait) {
   main { grid-template: "figure" 66dvh "panel" 34dvh / minmax(0, 1fr); }
   .panel { border-right: 0; border-top: 1px solid #1c2540; }

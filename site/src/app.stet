@@ -1,6 +1,7 @@
 // The page: a panel of controls beside the figure that the GPU draws.
 import browser
 import ./controls
+import ./readouts
 import ./session
 
 view Page() {
@@ -9,6 +10,7 @@ view Page() {
       <h1>"One Breath at a Time"</h1>
       <controls.Breathing/>
       <controls.Experiments/>
+      <readouts.Ledger/>
     </aside>
     <div class="figure">
       <Canvas/>

@@ -1,5 +1,5 @@
 import test_tabs { css, open_tab, wait }
-import ./looking { count_near, count_under, hue_at, open_lungs, point_to, skip, watch }
+import ./looking { column, count_near, count_under, hue_at, open_lungs, point_to, skip, watch }
 
 with test_tabs
 
@@ -113,6 +113,25 @@ test "a pause stops the rhythm, but the down arrow still draws a breath" {
   tab.key_down("down")
   watch(tab, 4s)
   expect hue_at(tab, -22.0, 92.5) == :red
+}
+
+test "the ledger's lines change, and still add up to the same totals" {
+  set_time_limit(5m)
+  tab = open_lungs()
+  expect tab.texts(css(".ledger td:nth-child(1)"))
+    == ["Room", "Airway", "Blood", "Body", "Burned", "Total"]
+  (oxygen, carbon_dioxide) =
+    (column(tab, css("td:nth-child(2)")), column(tab, css("td:nth-child(3)")))
+  expect oxygen[0] == 8_360_000_000_000 and carbon_dioxide[0] == 16_000_000_000
+
+  // A runner burns 21 mL a second.
+  tab.click("Running")
+  skip(tab, 5s)
+  (used, made) = (column(tab, css("td:nth-child(2)")), column(tab, css("td:nth-child(3)")))
+  expect used[0] < oxygen[0] and made[0] > carbon_dioxide[0]
+  expect 100_000_000 < used[4] <= 106_000_000 and made[4] == -used[4]
+  expect used[..5].sum() == used[5] == oxygen[5]
+  expect made[..5].sum() == made[5] == carbon_dioxide[5]
 }
 
 test "the buttons and the sliders set the same rhythm" {

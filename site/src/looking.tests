@@ -57,3 +57,9 @@ pub fn count_under(tab: BrowserTab, x: F64, y: F64, radius: F64, hue: Hue) -> In
     .map(angle => hue_at(tab, x + angle.cos() * radius, y + angle.sin() * radius))
     .count(seen => seen == hue)
 }
+
+// A column of the ledger, in nanoliters.
+pub fn column(tab: BrowserTab, cells: Str) -> List<Int> {
+  tab.texts(cells)
+    .filter_map(text => text.replace(",", "").replace(".", "").replace("−", "-").to_int())
+}

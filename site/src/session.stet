@@ -6,6 +6,7 @@ import extra/gestures
 import ./diaphragm { Rhythm }
 import ./framing { Framing }
 import ./hand { Hand }
+import ./ledger
 import ./scene/scene { Scene }
 import ./simulation { Activity, step_seconds }
 import ./world { World }
@@ -18,6 +19,7 @@ pub var framing = Framing {}
 pub var has_gpu: Bool? = none
 pub var is_paused = false
 var is_key_down = false
+pub var counts = ledger.lines(@world.simulation.person)
 
 pub live rhythm = @world.simulation.rhythm
 pub live activity = @world.simulation.activity
@@ -73,6 +75,16 @@ task find_gpu {
     }
 
     await sleep(2s)
+  }
+}
+
+// Figures that changed at every frame couldn't be read.
+task read_figures {
+  run while @has_gpu == true
+
+  loop {
+    await sleep(125ms)
+    @counts = ledger.lines(@world.simulation.person)
   }
 }
 

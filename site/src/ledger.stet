@@ -1,0 +1,34 @@
+// The table of where each gas is, to the last nanoliter.
+import fields
+import ./rules/gas { Mix, milliliter }
+import ./rules/person { Person }
+
+pub data Line { place: Text, oxygen: Int, carbon_dioxide: Int }
+pub Line is fields.Fields
+
+// Burned oxygen is added back, and the carbon dioxide that it made is taken off, so that the totals
+// stay what they were at the start. They're added up from the lines above them, as a pupil would.
+pub fn lines(person: Person) -> List<Line> {
+  tally = person.tally()
+  parts: List<Line> = [
+    line("Room", tally.room),
+    line("Airway", tally.airway),
+    line("Blood", tally.blood),
+    line("Body", tally.body),
+    Line { place: "Burned", oxygen: person.burned, carbon_dioxide: -person.burned },
+  ]
+
+  oxygen = parts.sum(part => part.oxygen)
+  parts + [Line { place: "Total", oxygen, carbon_dioxide: parts.sum(part => part.carbon_dioxide) }]
+}
+
+fn line(place: Str, mix: Mix) -> Line {
+  Line { place, oxygen: mix.oxygen, carbon_dioxide: mix.carbon_dioxide }
+}
+
+// The whole milliliters, and the six decimals that follow them.
+pub fn in_milliliters(nanoliters: Int) -> (Text, Text) {
+  sign = if nanoliters < 0 { "−" } else { "" }
+  (whole, rest) = (nanoliters.abs() / milliliter, nanoliters.abs() % milliliter)
+  ("{sign}{whole.with_commas()}", ".{rest.zero_pad(6)}")
+}

@@ -1,0 +1,22 @@
+import ./rules/airway { Stretch }
+import ./rules/samples { fork }
+
+expect in_milliliters(1_234_000_056) == ("1,234", ".000056")
+expect in_milliliters(-200_000) == ("−0", ".200000")
+
+type SampleCell = Int where 1 <= it <= 9
+type Event = breathe(Stretch) | circulate(need: u16) | pinch(cell: SampleCell, is_shut: Bool)
+
+test "nothing that can happen changes the totals" (events: List<Event>) {
+  var person = Person(fork())
+  totals = lines(person).last()
+  for event in events {
+    match event {
+      :breathe(stretch) => person.breathe(stretch)
+      :circulate(need) => person.circulate(need)
+      :pinch(cell, is_shut) => person.set_pinched(cell, is_shut)
+    }
+
+    expect lines(person).last() == totals
+  }
+}
