@@ -17,6 +17,7 @@ main {
   display: grid;
   grid-template: "panel figure" 100dvh / 360px minmax(0, 1fr);
   background: #0b1122;
+  font-variant-numeric: tabular-nums;
 }
 
 .figure { grid-area: figure; position: relative; overflow: hidden; container-type: size; }
@@ -26,6 +27,26 @@ canvas { display: block; width: 100%; height: 100%; touch-action: none; outline-
 canvas.can-grip { cursor: grab; }
 canvas.can-pinch { cursor: pointer; }
 canvas.gripping { cursor: grabbing; }
+
+.oxygen { color: var(--oxygen); }
+.carbon-dioxide { color: var(--carbon-dioxide); }
+.blood { color: var(--blood); }
+
+.labels p {
+  position: absolute;
+  display: grid;
+  translate: -50%;
+  font-size: clamp(10px, 1.8cqmin, 20px);
+  line-height: 1.35;
+  color: #9fb0d8;
+  text-align: center;
+  text-shadow: 0 0 4px #050812, 0 0 8px #050812;
+  white-space: nowrap;
+  pointer-events: none;
+  user-select: none;
+}
+
+.labels b { color: #f6ecdf; font-weight: 600; }
 
 .panel {
   grid-area: panel;
@@ -50,6 +71,17 @@ canvas.gripping { cursor: grabbing; }
 .slider { grid-template-columns: 44px 1fr 92px; align-items: center; gap: 8px; font-size: 13px; }
 .slider input { grid-column: auto; min-width: 0; min-height: 20px; height: 20px; }
 .slider span { text-align: right; font-variant-numeric: tabular-nums; }
+
+.story { min-height: 4.35em; font-size: 13.5px; line-height: 1.45; color: #c5cfe8; }
+
+.figures { display: flex; justify-content: space-between; margin: 0; }
+.figures dt, .axis { font-size: 12px; color: var(--muted-foreground); }
+.figures dd { margin: 0; font-size: 22px; font-weight: 600; line-height: 1.2; }
+.figures small { font-size: 12px; font-weight: 400; color: var(--muted-foreground); }
+
+.bands { display: flex; align-items: end; gap: 2px; height: 58px; background: #0e1528; }
+.bands div { flex: 1; border-radius: 2px 2px 0 0; transition: height 125ms linear; }
+.axis { display: flex; justify-content: space-between; margin-top: -4px; }
 
 .ledger { --row-background: transparent; }
 .ledger :is(th, td) { height: 21px; padding: 0 7px; font-size: 12px; white-space: nowrap; }

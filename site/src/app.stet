@@ -1,19 +1,25 @@
 // The page: a panel of controls beside the figure that the GPU draws.
 import browser
 import ./controls
+import ./labels
 import ./readouts
 import ./session
 
 view Page() {
   <main class="dark">
     <aside class="panel">
-      <h1>"One Breath at a Time"</h1>
+      <section>
+        <h1>"One Breath at a Time"</h1>
+        <p class="story" role="status">{session.summary.story.words}</p>
+      </section>
       <controls.Breathing/>
       <controls.Experiments/>
+      <readouts.Sacs/>
       <readouts.Ledger/>
     </aside>
     <div class="figure">
       <Canvas/>
+      if session.has_gpu == true { <labels.Labels/> }
       if session.has_gpu == false { <p class="alert">"This page needs WebGPU."</p> }
     </div>
   </main>

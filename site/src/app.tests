@@ -1,5 +1,7 @@
 import test_tabs { css, open_tab, wait }
-import ./looking { column, count_near, count_under, hue_at, open_lungs, point_to, skip, watch }
+import ./looking {
+  column, count_near, count_under, hue_at, numbers, open_lungs, point_to, skip, watch,
+}
 
 with test_tabs
 
@@ -113,6 +115,28 @@ test "a pause stops the rhythm, but the down arrow still draws a breath" {
   tab.key_down("down")
   watch(tab, 4s)
   expect hue_at(tab, -22.0, 92.5) == :red
+}
+
+test "the figures and the words tell of the stale tips too" {
+  set_time_limit(5m)
+  tab = open_lungs()
+  expect tab.texts(css(".figures dd")) == ["0 of 2,620", "97% full"]
+  expect tab.texts(css(".labels span"))[..2] == ["14.0% oxygen", "6.0% carbon dioxide"]
+
+  tab.click("Quick, shallow")
+  skip(tab, 21s)
+  expect tab.has_text(css(".story"), "turns back before it reaches the far tips")
+  figures = numbers(tab, css(".figures dd"))
+  expect 500.0 < figures[0] < 1500.0 and 90.0 < figures[1] < 95.0
+  (oxygen, carbon_dioxide) =
+    (numbers(tab, css(".labels .oxygen")), numbers(tab, css(".labels .carbon-dioxide")))
+  expect oxygen[0] > 13.0 and oxygen[1] < 9.0 and carbon_dioxide[0] < carbon_dioxide[1]
+  expect tab.bounding_box(css(".bands :first-child")).height
+    > tab.bounding_box(css(".bands :last-child")).height * 1.5
+
+  // The last label is centered under the lower lens, which ends 515 pixels down.
+  label = tab.bounding_box(css(".labels p:last-child"))
+  expect (label.x + label.width / 2.0 - 1050.0).abs() < 1.0 and 515.0 < label.y < 525.0
 }
 
 test "the ledger's lines change, and still add up to the same totals" {

@@ -28,4 +28,10 @@ pub fn Framing.place_at(self, x: F64, y: F64) -> Vec2 {
   camera.top_left + vec2(F32(x), F32(y)) / @size() * camera.size
 }
 
+// The reverse of `place_at`.
+pub fn Framing.point_of(self, place: Vec2) -> Vec2 {
+  camera = @camera()
+  (place - camera.top_left) / camera.size * @size()
+}
+
 fn Framing.size(self) -> Vec2 { vec2(F32(@width), F32(@height)) }

@@ -63,3 +63,8 @@ pub fn column(tab: BrowserTab, cells: Str) -> List<Int> {
   tab.texts(cells)
     .filter_map(text => text.replace(",", "").replace(".", "").replace("−", "-").to_int())
 }
+
+// The number that each of these elements begins with.
+pub fn numbers(tab: BrowserTab, target: Str) -> List<F64> {
+  tab.texts(target).filter_map(text => text.replace(",", "").replace("%", "").cut(' ').0.to_float())
+}

@@ -1,7 +1,43 @@
 // The panel's figures.
 import extra/data_table
 import ./ledger
+import ./scene/paint { air_color }
 import ./session
+
+pub view Sacs() {
+  summary = session.summary
+
+  <section>
+    <dl class="figures">
+      <div>
+        <dt>"Stale sacs"</dt>
+        <dd class="carbon-dioxide">
+          {summary.stale_sacs.with_commas()}<small>" of {summary.sacs.with_commas()}"</small>
+        </dd>
+      </div>
+      <div>
+        <dt>"Oxygen in the blood"</dt>
+        <dd class="blood">"{summary.blood_percent.to_fixed(0)}%"<small>" full"</small></dd>
+      </div>
+    </dl>
+    <div class="bands" role="img" aria-label="Oxygen in the sacs, from the nearest to the farthest">
+      for index, percent in summary.bands key index { <Band percent={percent}/> }
+    </div>
+    <p class="axis">
+      <span>"Nearest"</span><span>"Oxygen in the sacs"</span><span>"Farthest"</span>
+    </p>
+  </section>
+}
+
+// A bar is full at the room's 21%, and has the color that its sacs have in the picture.
+view Band(percent: F64) {
+  color = air_color(F32(percent / 100.0)).to_srgb() * 255
+
+  <div
+    style.height="{percent / 0.21}%"
+    style.background-color="rgb({color.r} {color.g} {color.b})"
+  ></div>
+}
 
 pub view Ledger() {
   live columns = [

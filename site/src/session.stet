@@ -7,6 +7,7 @@ import ./diaphragm { Rhythm }
 import ./framing { Framing }
 import ./hand { Hand }
 import ./ledger
+import ./report { Report }
 import ./scene/scene { Scene }
 import ./simulation { Activity, step_seconds }
 import ./world { World }
@@ -19,10 +20,13 @@ pub var framing = Framing {}
 pub var has_gpu: Bool? = none
 pub var is_paused = false
 var is_key_down = false
+pub var summary = Report(@world)
 pub var counts = ledger.lines(@world.simulation.person)
 
 pub live rhythm = @world.simulation.rhythm
 pub live activity = @world.simulation.activity
+pub live fullness = @world.fullness()
+pub live handle = @world.handle()
 pub live has_pinch = @world.simulation.person.airway.is_pinched.has(true)
 
 pub fn set_rhythm(chosen: Rhythm) { @world.simulation.rhythm = chosen }
@@ -84,6 +88,7 @@ task read_figures {
 
   loop {
     await sleep(125ms)
+    @summary = Report(@world)
     @counts = ledger.lines(@world.simulation.person)
   }
 }

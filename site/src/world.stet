@@ -16,6 +16,7 @@ pub const ring_radius: F32 = 2
 // fast that's rising, in liters a second.
 pub type World {
   pub readonly anatomy: Anatomy,
+  pub readonly sacs_by_distance: List<Int>,
   pub simulation: Simulation,
   pub readonly probes: List<Probe>,
   pub readonly room: Room = Room(),
@@ -27,7 +28,12 @@ pub type World {
 pub fn World.new() -> World {
   anatomy = Anatomy()
   probes: List<Probe> = [Probe(anatomy, vec2(21, 23)), Probe(anatomy, vec2(46, 84))]
-  World { simulation: Simulation(anatomy.tree()), anatomy, probes }
+  World {
+    simulation: Simulation(anatomy.tree()),
+    sacs_by_distance: anatomy.sacs_by_distance(),
+    anatomy,
+    probes,
+  }
 }
 
 pub fn World.step(edit self) {

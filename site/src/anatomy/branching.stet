@@ -47,6 +47,13 @@ pub fn Anatomy.tree(self) -> Tree {
   Tree { cells, first_sac: @first_sac }
 }
 
+// The cells that are sacs, from the nearest to the room to the farthest.
+pub fn Anatomy.sacs_by_distance(self) -> List<Int> {
+  List
+    .filled_by(@shapes.size - @first_sac, sac => @first_sac + sac)
+    .sorted_by(cell => @shapes[cell].distance)
+}
+
 // The sacs of one lung lie on a honeycomb that has been shaken a little.
 fn sac_places(side: F32) -> List<Vec2> {
   var places = List<Vec2>()

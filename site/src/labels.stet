@@ -1,0 +1,28 @@
+// The words that lie over the figure.
+import shading { Vec2, vec2 }
+import ./anatomy/chest
+import ./framing { lens_radius }
+import ./session
+
+pub view Labels() {
+  <div class="labels">
+    <Label at={vec2(-46, 6)}>"Room"</Label>
+    <Label at={chest.stretched(vec2(-27, 87), session.fullness)}>"Diaphragm"</Label>
+    <Label at={session.handle + vec2(0, 4.6)}><b>"Pull down"</b></Label>
+    <Label at={vec2(-45, 109.5)}>"Body"</Label>
+    for index, sac in session.summary.watched key index {
+      <Label at={session.framing.lens_center(index) + vec2(0, lens_radius + 1.2)}>
+        <b>"A sac {sac.distance} cells in"</b>
+        <span class="oxygen">"{sac.oxygen.to_fixed(1)}% oxygen"</span>
+        <span class="carbon-dioxide">"{sac.carbon_dioxide.to_fixed(1)}% carbon dioxide"</span>
+      </Label>
+    }
+  </div>
+}
+
+// It hangs from a place in the figure.
+view Label(at: Vec2, children: view()) {
+  point = session.framing.point_of(at).to_f64()
+
+  <p style.left="{point.x}px" style.top="{point.y}px">children()</p>
+}
