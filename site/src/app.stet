@@ -1,6 +1,8 @@
 // The page: a panel of controls beside the figure that the GPU draws.
 import browser
+import extra/zoomable/buttons
 import ./controls
+import ./framing { max_zoom }
 import ./labels
 import ./readouts
 import ./session
@@ -19,7 +21,15 @@ view Page() {
     </aside>
     <div class="figure">
       <Canvas/>
-      if session.has_gpu == true { <labels.Labels/> }
+      if session.has_gpu == true {
+        scale = session.framing.zoom.scale
+        <labels.Labels/>
+        <buttons.Buttons
+          can_zoom_in={scale < max_zoom}
+          can_zoom_out={scale > 1.0}
+          on.zoom={session.zoom_by(value)}
+        />
+      }
       if session.has_gpu == false { <p class="alert">"This page needs WebGPU."</p> }
     </div>
   </main>
@@ -39,6 +49,7 @@ view Canvas() {
     on.pointerup={session.lift(event)}
     on.pointercancel={session.cancel(event)}
     on.pointerleave={session.cancel(event)}
+    on.wheel.prevent={session.turn_wheel(event)}
     on.keydown.down.prevent={session.pull_by_key(true)}
     on.keyup={if event.key == "ArrowDown" { session.pull_by_key(false) }}
     on.blur={session.pull_by_key(false)}

@@ -104,6 +104,23 @@ test "a close-up shows both gases crossing the wall, and the blood turning red" 
   expect [11.0, 11.8].sum(radius => count_under(tab, 78.0, 28.0, radius, :amber)) >= 1
 }
 
+test "zooming in fills the picture with sacs, and a second finger doesn't jerk the diaphragm" {
+  set_time_limit(5m)
+  tab = open_lungs()
+  wait(50ms)
+  tab.finger_down(css("canvas"), 300.0, 440.0)
+  tab.finger_down(css("canvas"), 100.0, 560.0, finger: 2)
+  tab.finger_move(css("canvas"), 100.0, 590.0, finger: 2)
+  watch(tab, 1s)
+  expect hue_at(tab, -20.0, 80.0) == :red and count_near(tab, 50.0, 110.0, :dark) == 25
+
+  tab.cancel_touch()
+  tab.click("Zoom in")
+  tab.click("Zoom in")
+  watch(tab, 50ms)
+  expect count_near(tab, 50.0, 110.0, :cyan) >= 4
+}
+
 test "a pause stops the rhythm, but the down arrow still draws a breath" {
   set_time_limit(5m)
   tab = open_lungs()

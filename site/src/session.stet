@@ -15,6 +15,7 @@ import ./world { World }
 var world = World()
 pub var pointer = Hand()
 var fingers = gestures.Pointers()
+var first_finger = 0
 var screen: HTMLCanvasElement? = none
 pub var framing = Framing {}
 pub var has_gpu: Bool? = none
@@ -51,22 +52,43 @@ pub fn release_all() {
   for cell in @world.pinched() { @world.toggle_pinch(cell) }
 }
 
+// The first finger down is the hand. Any other only helps to zoom.
 pub fn press(event: PointerEvent) {
   if event.button != 0 { return }
   @fingers.press(event)
+  if @fingers.count() > 1 { return }
+  @first_finger = event.id
   @pointer.press(edit @world, @framing.place_at(event.x, event.y))
 }
 
+fn is_hand(event: PointerEvent) -> Bool { @fingers.count() == 0 or event.id == @first_finger }
+
 pub fn move(event: PointerEvent) {
-  _ = @fingers.move(event)
-  @pointer.move(edit @world, @framing.place_at(event.x, event.y))
+  if @fingers.move(event) is some(motion) and not @pointer.is_gripping() { @framing.follow(motion) }
+  if is_hand(event) {
+    @pointer.move(edit @world, @framing.place_at(event.x, event.y))
+  }
 }
 
-pub fn lift(event: PointerEvent) { @pointer.let_go(edit @world, is_tap: @fingers.lift(event)) }
+pub fn lift(event: PointerEvent) {
+  is_tap = @fingers.lift(event)
+  if is_hand(event) { @pointer.let_go(edit @world, is_tap) }
+}
 
 pub fn cancel(event: PointerEvent) {
   @fingers.cancel(event)
-  @pointer.let_go(edit @world)
+  if is_hand(event) { @pointer.let_go(edit @world) }
+}
+
+pub fn turn_wheel(event: PointerEvent) {
+  @framing.follow(gestures.wheel(event, always_zooms: true))
+}
+
+// The buttons zoom toward the first ring, since the middle of the picture has few sacs.
+pub fn zoom_by(scale: F64) {
+  ring = @framing.point_of(@world.ring(0)).to_f64()
+  (x, y) = (ring.x.clamp(0.0, @framing.width), ring.y.clamp(0.0, @framing.height))
+  @framing.follow(gestures.Motion { x, y, scale })
 }
 
 // A browser may take its GPU away, as after a long sleep, and then have none for a while.
