@@ -34,8 +34,10 @@ canvas.gripping { cursor: grabbing; }
 
 .labels p {
   position: absolute;
+  inset: 0 auto auto 0;
   display: grid;
   translate: -50%;
+  will-change: transform;
   font-size: clamp(10px, 1.8cqmin, 20px);
   line-height: 1.35;
   color: #9fb0d8;
@@ -55,6 +57,7 @@ canvas.gripping { cursor: grabbing; }
   gap: 15px;
   padding: 16px 20px;
   overflow-y: auto;
+  contain: strict;
   background: #080c18;
   border-right: 1px solid #1c2540;
 }
@@ -80,7 +83,7 @@ canvas.gripping { cursor: grabbing; }
 .figures small { font-size: 12px; font-weight: 400; color: var(--muted-foreground); }
 
 .bands { display: flex; align-items: end; gap: 2px; height: 58px; background: #0e1528; }
-.bands div { flex: 1; border-radius: 2px 2px 0 0; transition: height 125ms linear; }
+.bands div { flex: 1; border-radius: 2px 2px 0 0; }
 .axis { display: flex; justify-content: space-between; margin-top: -4px; }
 
 .ledger { --row-background: transparent; }

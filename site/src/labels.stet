@@ -24,5 +24,5 @@ pub view Labels() {
 view Label(at: Vec2, children: view()) {
   point = session.framing.point_of(at).to_f64()
 
-  <p style.left="{point.x}px" style.top="{point.y}px">children()</p>
+  <p style.transform="translate({point.x}px, {point.y}px)">children()</p>
 }
