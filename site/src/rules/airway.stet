@@ -109,6 +109,16 @@ pub fn Airway.exchange(edit self, edit blood: [Mix]) {
     wall.is_downhill((old @air)[@tree.first_sac + sac], (old blood)[sac], blood[sac])
   }
 
+  // What a sac loses, its own blood gains.
+  claim every sac in 0..blood.size {
+    wall.is_a_trade(
+      (old @air)[@tree.first_sac + sac],
+      (old blood)[sac],
+      @air[@tree.first_sac + sac],
+      blood[sac],
+    )
+  }
+
   claim every tube in 0..@tree.first_sac { @air[tube] == (old @air)[tube] }
   claim every cell in 0..@air.size { @air[cell].nitrogen == (old @air)[cell].nitrogen }
   claim identical(self, Airway { ..old self, air: @air })

@@ -48,6 +48,10 @@ pub fn Person.new(take tree: Tree) -> Person {
 
 pub fn Person.breathe(edit self, stretch: Stretch) {
   claim @burned == old @burned and @at_start == old @at_start
+  claim @blood == old @blood and @tissue == old @tissue
+  claim every cell in 0..@airway.air.size {
+    if (old @airway).is_cut_off[cell] { @airway.air[cell] == (old @airway).air[cell] }
+  }
 
   @airway.breathe(stretch)
 }
@@ -62,6 +66,12 @@ pub fn Person.set_pinched(edit self, cell: Size, is_shut: Bool) {
 // it needs if it has that much.
 pub fn Person.circulate(edit self, need: Amount) {
   claim @burned == old @burned + min(need, old @tissue.oxygen) and @at_start == old @at_start
+
+  // The blood is no way round a pinch for air: it reaches no tube, and carries no nitrogen.
+  claim every tube in 0..@airway.tree.first_sac { @airway.air[tube] == (old @airway).air[tube] }
+  claim every cell in 0..@airway.air.size {
+    @airway.air[cell].nitrogen == (old @airway).air[cell].nitrogen
+  }
 
   fuel = min(need, @tissue.oxygen)
   @tissue.oxygen -= fuel

@@ -45,12 +45,16 @@ pub spec fn is_downhill(air: Mix, blood: Mix, after: Mix) -> Bool {
     and after.nitrogen == blood.nitrogen
 }
 
+// Whether the two sides have as much of each gas between them as they had.
+pub spec fn is_a_trade(air: Mix, blood: Mix, air_after: Mix, blood_after: Mix) -> Bool {
+  every gas: Gas {
+    air_after.amount(gas) + blood_after.amount(gas) == air.amount(gas) + blood.amount(gas)
+  }
+}
+
 // Takes the blood halfway to a balance with the air.
 pub fn exchange(edit air: Mix, edit blood: Mix) {
-  claim every gas: Gas {
-    air.amount(gas) + blood.amount(gas) == (old air).amount(gas) + (old blood).amount(gas)
-  }
-
+  claim is_a_trade(old air, old blood, air, blood)
   claim is_downhill(old air, old blood, blood)
 
   // The wall isn't sealed: a difference of a tenth of a percent always moves some gas.
