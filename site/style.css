@@ -22,6 +22,7 @@ main {
 
 .figure { grid-area: figure; position: relative; overflow: hidden; container-type: size; }
 .figure > .alert { position: absolute; inset: 1rem 1rem auto; }
+.zoom { position: absolute; inset: 0 auto auto 0; width: 122px; height: 48px; }
 
 canvas { display: block; width: 100%; height: 100%; touch-action: none; outline-offset: -3px; }
 canvas.can-grip { cursor: grab; }
@@ -54,7 +55,7 @@ canvas.gripping { cursor: grabbing; }
   grid-area: panel;
   display: flex;
   flex-direction: column;
-  gap: 15px;
+  gap: clamp(12px, 10vh - 52px, 34px);
   padding: 16px 20px;
   overflow-y: auto;
   contain: strict;
@@ -82,7 +83,7 @@ canvas.gripping { cursor: grabbing; }
 .figures dd { margin: 0; font-size: 22px; font-weight: 600; line-height: 1.2; }
 .figures small { font-size: 12px; font-weight: 400; color: var(--muted-foreground); }
 
-.bands { display: flex; align-items: end; gap: 2px; height: 58px; background: #0e1528; }
+.bands { display: flex; align-items: end; gap: 2px; height: clamp(50px, 30vh - 140px, 150px); background: #0e1528; }
 .bands div { flex: 1; border-radius: 2px 2px 0 0; }
 .axis { display: flex; justify-content: space-between; margin-top: -4px; }
 

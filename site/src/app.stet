@@ -22,13 +22,8 @@ view Page() {
     <div class="figure">
       <Canvas/>
       if session.has_gpu == true {
-        scale = session.framing.zoom.scale
         <labels.Labels/>
-        <buttons.Buttons
-          can_zoom_in={scale < max_zoom}
-          can_zoom_out={scale > 1.0}
-          on.zoom={session.zoom_by(value)}
-        />
+        <ZoomButtons/>
       }
       if session.has_gpu == false { <p class="alert">"This page needs WebGPU."</p> }
     </div>
@@ -54,4 +49,16 @@ view Canvas() {
     on.keyup={if event.key == "ArrowDown" { session.pull_by_key(false) }}
     on.blur={session.pull_by_key(false)}
   ></canvas>
+}
+
+view ZoomButtons() {
+  scale = session.framing.zoom.scale
+
+  <div class="zoom">
+    <buttons.Buttons
+      can_zoom_in={scale < max_zoom}
+      can_zoom_out={scale > 1.0}
+      on.zoom={session.zoom_by(value)}
+    />
+  </div>
 }

@@ -6,13 +6,16 @@ import ./session
 
 pub view Labels() {
   <div class="labels">
-    <Label at={vec2(-46, 6)}>"Room"</Label>
+    <Label at={vec2(44, 6)}>"Room"</Label>
     <Label at={chest.stretched(vec2(-27, 87), session.fullness)}>"Diaphragm"</Label>
     <Label at={session.handle + vec2(0, 4.6)}><b>"Pull down"</b></Label>
     <Label at={vec2(-45, 109.5)}>"Body"</Label>
+    <Label at={session.framing.lens_center(0) - vec2(0, lens_radius + 4)}>
+      "One sac, close up"
+    </Label>
     for index, sac in session.summary.watched key index {
       <Label at={session.framing.lens_center(index) + vec2(0, lens_radius + 1.2)}>
-        <b>"A sac {sac.distance} cells in"</b>
+        <b>"{sac.distance} cells from the room"</b>
         <span class="oxygen">"{sac.oxygen.to_fixed(1)}% oxygen"</span>
         <span class="carbon-dioxide">"{sac.carbon_dioxide.to_fixed(1)}% carbon dioxide"</span>
       </Label>

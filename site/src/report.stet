@@ -3,8 +3,9 @@ import ./rules/gas { Gas }
 import ./rules/wall
 import ./world { World }
 
-// A sac is stale if it has less than this percent of oxygen, which is half of what the room has.
-const stale_percent = 10.5
+// A sac is stale if it has less than this percent of oxygen, which is about half of what the room
+// has.
+const stale_percent = 10.0
 const band_count = 30
 
 // Breaths of fewer milliliters than this miss the farthest sacs, or barely reach them.

@@ -7,8 +7,9 @@ const samples = 24
 // Turning by this much each time spreads samples evenly around a point.
 const golden_angle: F32 = 2.4
 
-// `reach` is how far the glow spreads, as a share of the picture's width and of its height.
-pub fn finish(take frame: Frame, picture: Texture, reach: Vec2) {
+pub fn finish(take frame: Frame, picture: Texture) {
+  // The glow spreads by a fiftieth of the picture's height.
+  reach = vec2(F32(frame.height) / F32(frame.width), 1) / 50
   near = frame.render_to_texture(256, 256, transparent, (edit pass) => {
     pass.fill(pixel => highlights(blurred(pixel, picture, reach * 0.35)))
   })
@@ -18,7 +19,7 @@ pub fn finish(take frame: Frame, picture: Texture, reach: Vec2) {
   })
 
   frame.render_to_screen(black, (edit pass) => pass.fill(pixel => {
-    (pixel.sample(picture, pixel.uv) + pixel.sample(far, pixel.uv) * 0.14).rgb().map(soften)
+    (pixel.sample(picture, pixel.uv) + pixel.sample(far, pixel.uv) * 0.07).rgb().map(soften)
   }))
 }
 

@@ -35,8 +35,8 @@ pub fn Stage.cover(self, distance: F32) -> F32 { smoothstep(@pixel * 0.7, @pixel
 // through green on the way, since a plain blend of the two is gray.
 pub fn air_color(oxygen: F32) -> Rgb {
   stale = rgb(0.55, 0.13, 0.005).mix(carbon_dioxide_color * 0.9, smoothstep(0.01, 0.085, oxygen))
-  turning = stale.mix(rgb(0.3, 0.6, 0.1), smoothstep(0.095, 0.122, oxygen))
-  used = turning.mix(rgb(0.01, 0.44, 0.52), smoothstep(0.112, 0.132, oxygen))
+  turning = stale.mix(rgb(0.3, 0.6, 0.1), smoothstep(0.09, 0.112, oxygen))
+  used = turning.mix(rgb(0.01, 0.44, 0.52), smoothstep(0.102, 0.118, oxygen))
   used.mix(oxygen_color, smoothstep(0.125, 0.2, oxygen))
 }
 

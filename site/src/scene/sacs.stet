@@ -1,7 +1,7 @@
 // The sacs, each a bubble of air in a ring of blood.
 import gpu
 import graphics { RenderPass }
-import shading { Quad, Rgb, Rgba, Vec2, saturate, sin, smoothstep, sqrt, vec2, white }
+import shading { Quad, Rgb, Rgba, Vec2, mix, saturate, sin, smoothstep, sqrt, vec2, white }
 import ../anatomy/branching { Shape, sac_spacing }
 import ./paint { Stage, air_color, blood_color, fresh_glow, hash, molecules }
 import ./readings { Reading }
@@ -77,13 +77,15 @@ fn Sac.blood_at(self, local: Vec2, stage: Stage, reading: Reading) -> Rgb {
 fn Sac.air_at(self, local: Vec2, stage: Stage, reading: Reading, stalk: Reading) -> Rgb {
   dome = sqrt(saturate(1 - local.length_squared() / (wall * wall)))
   shine = smoothstep(0.3, 0, (local + vec2(0.25, 0.3)).length())
-  air = air_color(reading.oxygen) * (0.2 + dome * 0.8) + white * (shine * 0.15)
 
   // A sac lights up from its stalk while the room's air is arriving.
   plume = smoothstep(1.7, 0.2, (local - @inlet * 0.6).length())
-  lit = air.mix(fresh_glow, reading.freshening(stalk, stage.draft) * plume)
+  fresh = reading.freshening(stalk, stage.draft) * plume
+  air = air_color(mix(reading.oxygen, stalk.oxygen, fresh)).mix(fresh_glow, fresh * fresh)
+  lit = air * (0.2 + dome * 0.8 + fresh * 0.25) + white * (shine * 0.15)
 
-  blur = stage.pixel / @radius(reading) * 3
-  dots = molecules(local * 4 + @lot * 90, reading.oxygen, reading.carbon_dioxide, stage.time, blur)
+  blur = stage.pixel / @radius(reading) * 2.2
+  dots =
+    molecules(local * 2.6 + @lot * 90, reading.oxygen, reading.carbon_dioxide, stage.time, blur)
   lit.mix(dots.rgb(), dots.a)
 }

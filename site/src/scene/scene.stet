@@ -1,18 +1,20 @@
 // Draws the whole picture, from back to front.
 import browser
 import gpu
-import graphics { Frame }
-import shading { transparent, vec2 }
+import graphics { Frame, RenderPass, Texture }
+import shading { transparent }
 import ../anatomy/branching { Anatomy }
 import ../framing { Framing }
 import ../hand { Hand }
+import ../rules/blood { Blood }
 import ../world { World }
 import ./closeups
 import ./glow
 import ./handle { Handle }
 import ./organs
+import ./paint { Stage }
 import ./pinches
-import ./readings
+import ./readings { Reading }
 import ./sacs { Sac }
 import ./sparks { Spark }
 import ./torso
@@ -49,28 +51,38 @@ pub fn Scene.draw(self, canvas: HTMLCanvasElement, world: World, hand: Hand, fra
   var frame = Frame.new(canvas)
   stage = world.stage(framing.camera(), frame.height)
   cells = gpu.Buffer.of(readings.read_cells(world.simulation.person, world.anatomy))
+  motes = world.room.motes.map(mote => Spark(mote.at, 0.2, mote.kind, mote.opacity()))
   depths = tubes.render_depths(edit frame, stage, @branches)
   picture = frame.render_to_texture(frame.width, frame.height, transparent, (edit pass) => {
     pass.camera = stage.camera
-    pass.fill(pixel => torso.color_at(pixel.position_2d(), stage))
-    stream = world.simulation.person.blood
-    organs.draw_body(edit pass, stage, stream)
-    vessels.draw(edit pass, stage, @vessels, stream)
-    organs.draw_heart(edit pass, stage, stream)
-    pass.fill_with_alpha(:alpha, pixel => torso.diaphragm_at(pixel.position_2d(), stage))
-    sacs.draw_blood(edit pass, stage, @sacs, cells)
-    tubes.draw_twigs(edit pass, stage, @twigs, cells)
-    sacs.draw(edit pass, stage, @sacs, cells)
-    tubes.draw(edit pass, stage, @branches, cells, depths)
-    sparks.draw(
-      edit pass,
-      stage,
-      world.room.motes.map(mote => Spark(mote.at, 0.2, mote.kind, mote.opacity())),
-    )
+    @draw_chest(edit pass, stage, world.simulation.person.blood)
+    @draw_lungs(edit pass, stage, cells, depths)
+    sparks.draw(edit pass, stage, motes)
     closeups.draw(edit pass, stage, world, framing)
     pinches.draw(edit pass, stage, world, hand)
     handle.draw(edit pass, stage, Handle { at: world.handle(), is_lit: hand.over is :diaphragm })
   })
 
-  glow.finish(frame, picture, vec2(3, 3) / stage.camera.size)
+  glow.finish(frame, picture)
+}
+
+fn Scene.draw_chest(self, edit pass: RenderPass, stage: Stage, stream: Blood) {
+  pass.fill(pixel => torso.color_at(pixel.position_2d(), stage))
+  organs.draw_body(edit pass, stage, stream)
+  vessels.draw(edit pass, stage, @vessels, stream)
+  organs.draw_heart(edit pass, stage, stream)
+  pass.fill_with_alpha(:alpha, pixel => torso.diaphragm_at(pixel.position_2d(), stage))
+}
+
+fn Scene.draw_lungs(
+  self,
+  edit pass: RenderPass,
+  stage: Stage,
+  cells: gpu.Buffer<Reading>,
+  depths: Texture,
+) {
+  sacs.draw_blood(edit pass, stage, @sacs, cells)
+  tubes.draw_twigs(edit pass, stage, @twigs, cells)
+  sacs.draw(edit pass, stage, @sacs, cells)
+  tubes.draw(edit pass, stage, @branches, cells, depths)
 }
