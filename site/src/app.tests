@@ -34,14 +34,14 @@ test "dragging the handle lowers the diaphragm, and the sacs follow it down" {
   set_time_limit(5m)
   tab = open_lungs()
   watch(tab, 50ms)
-  expect hue_at(tab, 0.0, 86.5) == :white
+  expect hue_at(tab, 0.0, 86.5) == :white and tab.is_visible("Pull down")
 
   point_to(tab, 0.0, 88.0)
   tab.pointer_down()
   point_to(tab, 0.0, 110.0)
   watch(tab, 1s)
   expect hue_at(tab, 0.0, 97.5) == :white and hue_at(tab, -22.0, 92.5) == :red
-  expect count_near(tab, -22.0, 85.0, :cyan) >= 4
+  expect count_near(tab, -22.0, 85.0, :cyan) >= 4 and tab.is_visible("1,500 mL")
 }
 
 test "quick, shallow breaths turn the far tips amber, and their blood violet" {

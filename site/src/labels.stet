@@ -8,7 +8,11 @@ pub view Labels() {
   <div class="labels">
     <Label at={vec2(44, 6)}>"Room"</Label>
     <Label at={chest.stretched(vec2(-27, 87), session.fullness)}>"Diaphragm"</Label>
-    <Label at={session.handle + vec2(0, 4.6)}><b>"Pull down"</b></Label>
+    <Label at={session.handle + vec2(0, 4.6)}>
+      <b>
+        if session.drawn_by_hand is some(drawn) { "{drawn.with_commas()} mL" } else { "Pull down" }
+      </b>
+    </Label>
     <Label at={vec2(-45, 109.5)}>"Body"</Label>
     <Label at={session.framing.lens_center(0) - vec2(0, lens_radius + 4)}>
       "One sac, close up"

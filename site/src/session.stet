@@ -30,6 +30,13 @@ pub live fullness = @world.fullness()
 pub live handle = @world.handle()
 pub live has_pinch = @world.simulation.person.airway.is_pinched.has(true)
 
+// The milliliters that have come in, to the nearest ten, while someone holds the diaphragm.
+pub live drawn_by_hand: Int? = if @world.simulation.diaphragm.is_held() {
+  max((@world.inhaled / 10.0).round().to_int_clamped(), 0) * 10
+} else {
+  none
+}
+
 pub fn set_rhythm(chosen: Rhythm) { @world.simulation.rhythm = chosen }
 
 pub fn set_activity(chosen: Activity) { @world.simulation.activity = chosen }
