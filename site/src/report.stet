@@ -15,10 +15,10 @@ pub table Story | words: Str {
   calm          | "Fresh air has to fill the tubes before it reaches any sac. Drag the diaphragm, tap a tube to pinch it, or try quick, shallow breaths."
   by_hand       | "Pull a little, and fresh air only fills the tubes. Pull farther, and watch it reach the near sacs first and the far tips last."
   shallow       | "The tubes hold about 150 mL. A small breath turns back before it reaches the far tips, so they get their own used air again."
-  deep          | "A deep breath fills the tubes once, and all the rest of it goes to the sacs. Even the farthest tips are washed clean."
+  deep          | "A deep breath fills the tubes once, and all the rest of it goes to the sacs. It reaches even the farthest tips."
   held          | "No air is moving, but the blood goes on taking oxygen and leaving carbon dioxide. Every sac goes stale."
   pinched       | "No air passes a pinch. Blood still flows round the sacs beyond it, until they have no oxygen to give. Tap the pinch to let go."
-  starved       | "The body is burning more oxygen than these breaths bring in. A real person would be gasping: breathe deeper and faster."
+  starved       | "The body has burned oxygen faster than its breaths brought it in. A real person would be gasping: breathe deeper and faster."
 }
 
 // A sac in a close-up. `distance` is in cells from the room, and the gases are in percent.
@@ -36,11 +36,11 @@ pub data Report {
 
 pub fn Report.new(world: World) -> Report {
   oxygen = world.sacs_by_distance.map(cell => percent(world, cell, :oxygen))
-  blood_percent = world.simulation.person.blood.saturation(0) * 100.0
+  stale_sacs = oxygen.count(level => level < stale_percent)
   Report {
-    story: story_of(world, blood_percent),
-    blood_percent,
-    stale_sacs: oxygen.count(level => level < stale_percent),
+    story: story_of(world, F64(stale_sacs) / F64(oxygen.size)),
+    blood_percent: world.simulation.person.blood.saturation(0) * 100.0,
+    stale_sacs,
     sacs: oxygen.size,
     bands: oxygen.chunks(oxygen.size.ceil_div(band_count)).map(band => band.sum() / F64(band.size)),
     watched: world.probes.map(probe => Watched {
@@ -55,11 +55,11 @@ fn percent(world: World, cell: Size, kind: Gas) -> F64 {
   F64(wall.level_in_air(world.simulation.person.airway.air[cell], kind)) / 10_000.0
 }
 
-fn story_of(world: World, blood_percent: F64) -> Story {
+fn story_of(world: World, stale_share: F64) -> Story {
   rhythm = world.simulation.rhythm
   if not world.pinched().is_empty() { return :pinched }
   if not world.simulation.diaphragm.follows_rhythm() { return :by_hand }
   if rhythm.rate == 0 or rhythm.depth == 0 { return :held }
-  if blood_percent < 75.0 { return :starved }
+  if stale_share > 0.9 { return :starved }
   if rhythm.depth < shallow_depth { :shallow } else if rhythm.depth < 800 { :calm } else { :deep }
 }

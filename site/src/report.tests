@@ -23,6 +23,6 @@ test "a runner who breathes calmly has every sac stale, and is told to breathe m
   var world = World()
   expect Report(world).stale_sacs == 0
   world.simulation.activity = :running
-  report = report_after(20, edit world)
+  report = report_after(7, edit world)
   expect report.stale_sacs == report.sacs and report.story == :starved
 }
