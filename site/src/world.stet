@@ -104,13 +104,14 @@ pub fn World.handle(self) -> Vec2 {
   vec2(0, 88 + max(@handle_drop(), @fullness() * chest.diaphragm_travel))
 }
 
+// The clocks start over every hour, since an F32 would grow too coarse to move things smoothly.
 pub fn World.stage(self, camera: Camera2d, pixels_high: Size) -> Stage {
   Stage {
     camera,
     pixel: camera.size.y / F32(pixels_high),
-    time: F32(F64(@simulation.steps) * step_seconds),
+    time: F32(F64(@simulation.steps) * step_seconds % 3600.0),
     fullness: @fullness(),
     draft: F32(@draft),
-    blood_travel: F32(@blood_travel),
+    blood_travel: F32(@blood_travel % 3600.0),
   }
 }
