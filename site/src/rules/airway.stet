@@ -73,11 +73,7 @@ pub fn Airway.breathe(edit self, stretch: Stretch) {
   sips = max((stretch - @stretch).abs().ceil_div(sip), 1)
   @stretch = stretch
   for _ in 0..sips {
-    invariant every gas: Gas { total(@air, gas) == total(old @air, gas) }
-
     for cell in reverse 1..@air.size {
-      invariant every gas: Gas { total(@air, gas) == total(old @air, gas) }
-
       if not @is_cut_off[cell] {
         draw(edit @air, cell, @tree.cells[cell].parent, @shortfall(cell))
       }

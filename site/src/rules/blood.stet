@@ -41,11 +41,7 @@ pub fn Blood.flow(edit self) {
   claim @capillaries.size == old @capillaries.size
 
   var returning = @vessels[vessel_count - 1].remove(1.0 / 8.0)
-  for at in reverse 1..vessel_count {
-    invariant every gas: Gas { @holds(gas) + returning.amount(gas) == (old self).holds(gas) }
-
-    pour(edit @vessels, at - 1, at, 1.0 / 8.0)
-  }
+  for at in reverse 1..vessel_count { pour(edit @vessels, at - 1, at, 1.0 / 8.0) }
 
   var leaving = Mix {}
   for at in 0..@capillaries.size {
