@@ -1,6 +1,6 @@
 import test_tabs { css, open_tab, wait }
 import ./looking {
-  column, count_near, count_under, hue_at, numbers, open_lungs, point_to, skip, watch,
+  blue_near, column, count_near, count_under, hue_at, numbers, open_lungs, point_to, skip, watch,
 }
 
 with test_tabs
@@ -21,10 +21,16 @@ test "the first screen has a windpipe, sacs wrapped in blood, a diaphragm, a hea
   expect count_near(tab, 0.0, 106.5, :dark) <= 8
 }
 
-test "a breath out puffs both gases into the room" {
+test "a breath lights the near sacs and then the far ones, and puffs both gases into the room" {
   set_time_limit(5m)
   tab = open_lungs()
-  watch(tab, 3400ms)
+  watch(tab, 700ms)
+  expect blue_near(tab, -22.0, 28.0) > 150 > blue_near(tab, -41.0, 82.0)
+  watch(tab, 800ms)
+  expect blue_near(tab, -41.0, 82.0) > 150
+
+  watch(tab, 1900ms)
+  expect blue_near(tab, -22.0, 28.0) < 150
   expect [-4.0, 0.0, 4.0].sum(x => count_near(tab, x, 7.0, :amber)) >= 1
   expect [-4.0, 0.0, 4.0].sum(x => count_near(tab, x, 7.0, :cyan)) >= 3
   expect [-4.0, 0.0, 4.0].sum(x => count_near(tab, x, 7.0, :dark)) >= 30

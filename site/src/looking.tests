@@ -30,10 +30,14 @@ pub fn point_to(tab: BrowserTab, x: F64, y: F64) {
   tab.point_at(css("canvas"), (x + 60.0) * 5.0, y * 5.0)
 }
 
+fn color_at(tab: BrowserTab, x: F64, y: F64) -> test_tabs.TestColor {
+  tab.color_at(css("canvas"), (x + 60.0) * 5.0, y * 5.0)
+}
+
 pub type Hue = dark | white | cyan | amber | red | violet | other
 
 pub fn hue_at(tab: BrowserTab, x: F64, y: F64) -> Hue {
-  color = tab.color_at(css("canvas"), (x + 60.0) * 5.0, y * 5.0)
+  color = color_at(tab, x, y)
   (r, g, b) = (color.r, color.g, color.b)
   if min(r, min(g, b)) > 200 { return :white }
   if b > r + 50 and g > r + 30 { return :cyan }
@@ -48,6 +52,15 @@ pub fn count_near(tab: BrowserTab, x: F64, y: F64, hue: Hue) -> Int {
   List
     .filled_by(25, k => hue_at(tab, x + F64(k % 5 - 2) * 0.8, y + F64(k / 5 - 2) * 0.8))
     .count(seen => seen == hue)
+}
+
+// The average blue of the same 25 points, from 0 to 255.
+pub fn blue_near(tab: BrowserTab, x: F64, y: F64) -> Int {
+  points_near(x, y).map(point => color_at(tab, point.0, point.1).b).sum() / 25
+}
+
+fn points_near(x: F64, y: F64) -> List<(F64, F64)> {
+  List.filled_by(25, k => (x + F64(k % 5 - 2) * 0.8, y + F64(k / 5 - 2) * 0.8))
 }
 
 // How many of 60 points on the lower half of a circle have this hue.
