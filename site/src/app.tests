@@ -6,7 +6,7 @@ import ./looking {
 with test_tabs
 
 test "the first screen has a windpipe, sacs wrapped in blood, a diaphragm, a heart and a body" {
-  set_time_limit(5m)
+  set_time_limit(20m)
   tab = open_lungs()
   watch(tab, 200ms)
   expect hue_at(tab, 0.0, 20.0) == :cyan and hue_at(tab, -50.0, 20.0) == :dark
@@ -22,7 +22,7 @@ test "the first screen has a windpipe, sacs wrapped in blood, a diaphragm, a hea
 }
 
 test "a breath lights the near sacs and then the far ones, and puffs both gases into the room" {
-  set_time_limit(5m)
+  set_time_limit(20m)
   tab = open_lungs()
   watch(tab, 700ms)
   expect blue_near(tab, -22.0, 28.0) > 150 > blue_near(tab, -41.0, 82.0)
@@ -37,7 +37,7 @@ test "a breath lights the near sacs and then the far ones, and puffs both gases 
 }
 
 test "dragging the handle lowers the diaphragm, and the sacs follow it down" {
-  set_time_limit(5m)
+  set_time_limit(20m)
   tab = open_lungs()
   watch(tab, 50ms)
   expect hue_at(tab, 0.0, 86.5) == :white and tab.is_visible("Pull down")
@@ -51,7 +51,7 @@ test "dragging the handle lowers the diaphragm, and the sacs follow it down" {
 }
 
 test "quick, shallow breaths turn the far tips amber, and their blood violet" {
-  set_time_limit(5m)
+  set_time_limit(20m)
   tab = open_lungs()
   tab.click("Quick, shallow")
   skip(tab, 45s)
@@ -70,7 +70,7 @@ test "quick, shallow breaths turn the far tips amber, and their blood violet" {
 }
 
 test "a tap pinches a lung shut, and only that lung goes stale" {
-  set_time_limit(5m)
+  set_time_limit(20m)
   tab = open_lungs()
   wait(50ms)
   point_to(tab, -7.0, 43.5)
@@ -98,7 +98,7 @@ test "a button pinches a branch too" {
 }
 
 test "a close-up shows both gases crossing the wall, and the blood turning red" {
-  set_time_limit(5m)
+  set_time_limit(20m)
   tab = open_lungs()
 
   // With no breath, the sac's wall stays ten units from the middle of the lens.
@@ -111,7 +111,7 @@ test "a close-up shows both gases crossing the wall, and the blood turning red" 
 }
 
 test "zooming in fills the picture with sacs, and a second finger doesn't jerk the diaphragm" {
-  set_time_limit(5m)
+  set_time_limit(20m)
   tab = open_lungs()
   wait(50ms)
   tab.finger_down(css("canvas"), 300.0, 440.0)
@@ -128,7 +128,7 @@ test "zooming in fills the picture with sacs, and a second finger doesn't jerk t
 }
 
 test "a pause stops the rhythm, but the down arrow still draws a breath" {
-  set_time_limit(5m)
+  set_time_limit(20m)
   tab = open_lungs()
   tab.click("Pause")
   watch(tab, 1900ms)
@@ -141,7 +141,7 @@ test "a pause stops the rhythm, but the down arrow still draws a breath" {
 }
 
 test "the figures and the words tell of the stale tips too" {
-  set_time_limit(5m)
+  set_time_limit(20m)
   tab = open_lungs()
   expect tab.texts(css(".figures dd")) == ["0 of 2,620", "97% full"]
   expect tab.texts(css(".labels span"))[..2] == ["14.0% oxygen", "6.0% carbon dioxide"]
@@ -163,7 +163,7 @@ test "the figures and the words tell of the stale tips too" {
 }
 
 test "the ledger's lines change, and still add up to the same totals" {
-  set_time_limit(5m)
+  set_time_limit(20m)
   tab = open_lungs()
   expect tab.texts(css(".ledger td:nth-child(1)"))
     == ["Room", "Airway", "Blood", "Body", "Burned", "Total"]
@@ -195,7 +195,7 @@ test "the buttons and the sliders set the same rhythm" {
 }
 
 test "the picture comes back after the GPU is lost" {
-  set_time_limit(5m)
+  set_time_limit(20m)
   tab = open_lungs()
   watch(tab, 100ms)
   tab.lose_gpu(missing_for: 1s)

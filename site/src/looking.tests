@@ -6,8 +6,8 @@ pub fn open_lungs() -> BrowserTab {
   tab = open_blank_tab()
   tab.add_gpu()
   tab.resize(1160, 600)
-  tab.visit("/")
   tab.set_gpu_drawing(false)
+  tab.visit("/")
   tab
 }
 
@@ -49,9 +49,7 @@ pub fn hue_at(tab: BrowserTab, x: F64, y: F64) -> Hue {
 
 // How many of 25 points near a place have this hue. They span a few sacs.
 pub fn count_near(tab: BrowserTab, x: F64, y: F64, hue: Hue) -> Int {
-  List
-    .filled_by(25, k => hue_at(tab, x + F64(k % 5 - 2) * 0.8, y + F64(k / 5 - 2) * 0.8))
-    .count(seen => seen == hue)
+  points_near(x, y).map(point => hue_at(tab, point.0, point.1)).count(seen => seen == hue)
 }
 
 // The average blue of the same 25 points, from 0 to 255.
