@@ -165,11 +165,17 @@ test "the figures and the words tell of the stale tips too" {
 test "the ledger's lines change, and still add up to the same totals" {
   set_time_limit(20m)
   tab = open_lungs()
+  expect tab.texts(css(".ledger th")) == ["In mL", "Oxygen", "Carbon dioxide"]
   expect tab.texts(css(".ledger td:nth-child(1)"))
     == ["Room", "Airway", "Blood", "Body", "Burned", "Total"]
   (oxygen, carbon_dioxide) =
     (column(tab, css("td:nth-child(2)")), column(tab, css("td:nth-child(3)")))
   expect oxygen[0] == 8_360_000_000_000 and carbon_dioxide[0] == 16_000_000_000
+
+  // The airway starts with 997.1024 mL of used air. For each of the 2,620 sacs, the blood has six
+  // bright loads and five spent ones, and the body has one and a half spent ones.
+  expect oxygen[1..5] == [139_594_336, 162_964_000, 19_650_000, 0]
+  expect carbon_dioxide[1..5] == [59_826_144, 228_988_000, 33_798_000, 0]
 
   // A runner burns 21 mL a second.
   tab.click("Running")

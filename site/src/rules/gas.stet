@@ -25,6 +25,11 @@ fn air(volume: Amount, oxygen: Amount, carbon_dioxide: Amount) -> Mix {
 }
 
 pub fn Mix.amount(self, gas: Gas) -> Amount {
+  // Every count goes through this, so a slip here would hide a gas from all of their claims.
+  claim if gas == :oxygen { result == @oxygen }
+  claim if gas == :carbon_dioxide { result == @carbon_dioxide }
+  claim if gas == :nitrogen { result == @nitrogen }
+
   match gas {
     :oxygen => @oxygen
     :carbon_dioxide => @carbon_dioxide

@@ -96,6 +96,14 @@ pub fn Person.tally(self) -> Tally {
       == @at_start.amount(gas) + made_by_burning(gas) * @burned
   }
 
+  // Each is the count of the place that it's named for.
+  claim result.room == @airway.air[room] and result.body == @tissue
+  claim every gas: Gas {
+    result.airway.amount(gas) == total(@airway.air[room + 1..], gas)
+  }
+
+  claim every gas: Gas { result.blood.amount(gas) == @blood.holds(gas) }
+
   var in_blood = pooled(@blood.capillaries)
   in_blood.add(pooled(@blood.vessels))
   in_airway = pooled(@airway.air[room + 1..])
