@@ -14,6 +14,14 @@ pub table Activity | label: Str | steps_per_flow: Int | need: Amount {
   running          | "Running"  | 1                   | 350_000
 }
 
+spec fn Activity.need_a_minute(self) -> Int { @need * 3600 / @steps_per_flow }
+
+pub proof fn a_busier_body_needs_more(calmer: Activity, busier: Activity) {
+  require Int(calmer) < Int(busier)
+  claim 0 < calmer.need_a_minute() < busier.need_a_minute()
+  claim busier.steps_per_flow < calmer.steps_per_flow
+}
+
 pub data Simulation {
   person: Person,
   diaphragm: Diaphragm = Diaphragm(),

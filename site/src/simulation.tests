@@ -40,3 +40,21 @@ test "a runner needs more than calm breaths" {
   expect after(15, Pattern.calm.rhythm, :running).blood < 0.8
   expect after(15, Rhythm { rate: 30, depth: 1200 }, :running).blood > 0.95
 }
+
+test "a sitter burns 240 mL of oxygen a minute, a walker 540 and a runner 1,260" {
+  (activity, a_minute) =
+    each((Activity.sitting, 240), (Activity.walking, 540), (Activity.running, 1260))
+  var simulation = Simulation { ..Simulation(Anatomy().tree()), activity }
+  while F64(simulation.steps) * step_seconds < 0.999 {
+    simulation.move_air()
+    simulation.move_blood()
+  }
+
+  expect simulation.person.burned * 60 == a_minute * milliliter
+}
+
+test "on the same breaths, a walker's sacs are staler than a sitter's, and fresher than a runner's" {
+  set_time_limit(120s)
+  far = Activity.all.map(activity => after(8, Pattern.calm.rhythm, activity).far)
+  expect far[0] > far[1] > far[2]
+}
