@@ -102,12 +102,7 @@ pub fn Airway.exchange(edit self, edit blood: [Mix]) {
   }
 
   claim every sac in 0..blood.size {
-    wall.is_downhill((old @air)[@tree.first_sac + sac], (old blood)[sac], blood[sac])
-  }
-
-  // What a sac loses, its own blood gains.
-  claim every sac in 0..blood.size {
-    wall.is_a_trade(
+    wall.allows(
       (old @air)[@tree.first_sac + sac],
       (old blood)[sac],
       @air[@tree.first_sac + sac],

@@ -34,11 +34,23 @@ pub fn Blood.carbon_dioxide_share(self, vessel: Size) -> F64 {
   F64(wall.carbon_dioxide_level(@vessels[vessel])) / F64(1_000_000 * @capillaries.size / 2)
 }
 
+spec fn is_topped_up(before: Mix, after: Mix, source: Mix) -> Bool {
+  every gas: Gas {
+    kept = before.amount(gas) * 15 / 16
+    kept <= after.amount(gas) <= kept + 1 + source.amount(gas)
+  }
+}
+
 // Moves the same volume of blood past every point: an eighth of a vessel, which is a sixteenth of
 // each capillary.
 pub fn Blood.flow(edit self) {
   claim every gas: Gas { @holds(gas) == (old self).holds(gas) }
   claim @capillaries.size == old @capillaries.size
+
+  // A sac keeps the rest of its own blood, and gains only from what's coming back from the body.
+  claim every sac in 0..@capillaries.size {
+    is_topped_up((old @capillaries)[sac], @capillaries[sac], (old @vessels)[vessel_count - 1])
+  }
 
   var returning = @vessels[vessel_count - 1].remove(1.0 / 8.0)
   for at in reverse 1..vessel_count { pour(edit @vessels, at - 1, at, 1.0 / 8.0) }
@@ -49,6 +61,15 @@ pub fn Blood.flow(edit self) {
       @holds(gas) + returning.amount(gas) + leaving.amount(gas) == (old self).holds(gas)
     }
 
+    invariant every gas: Gas {
+      returning.amount(gas) <= (old @vessels)[vessel_count - 1].amount(gas)
+    }
+
+    invariant every sac in at..@capillaries.size { @capillaries[sac] == (old @capillaries)[sac] }
+    invariant every sac in 0..at {
+      is_topped_up((old @capillaries)[sac], @capillaries[sac], (old @vessels)[vessel_count - 1])
+    }
+
     leaving.add(@capillaries[at].remove(1.0 / 16.0))
     share = returning.remove(1.0 / F64(@capillaries.size - at))
     @capillaries[at].add(share)
@@ -57,4 +78,11 @@ pub fn Blood.flow(edit self) {
   // The last capillary takes all that's left, so this is nothing unless there are no sacs.
   leaving.add(returning)
   @vessels[0].add(leaving)
+}
+
+// The blood as it will be after a flow. It's for claims, which can't call a function that edits.
+pub fn Blood.flowed(self) -> Blood {
+  var moved = copy self
+  moved.flow()
+  moved
 }

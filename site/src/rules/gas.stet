@@ -54,6 +54,11 @@ pub fn Mix.add(edit self, more: Mix) {
 pub fn Mix.remove(edit self, share: F64) -> Mix {
   claim every gas: Gas { @amount(gas) + result.amount(gas) == old @amount(gas) }
 
+  // A sixteenth, which is what a flow takes from a capillary, is exact but for rounding.
+  claim if share == 1.0 / 16.0 {
+    every gas: Gas { -16 < 16 * result.amount(gas) - old @amount(gas) < 16 }
+  }
+
   part = Mix {
     oxygen: share_of(@oxygen, share),
     carbon_dioxide: share_of(@carbon_dioxide, share),

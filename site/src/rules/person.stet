@@ -3,6 +3,7 @@
 import ./airway { Airway, Stretch, Tree, room }
 import ./blood { Blood, in_body }
 import ./gas { Amount, Gas, Mix, pooled, total }
+import ./wall
 
 pub data Tally { room: Mix, airway: Mix, blood: Mix, body: Mix }
 
@@ -62,10 +63,21 @@ pub fn Person.set_pinched(edit self, cell: Size, is_shut: Bool) {
   @airway.set_pinched(cell, is_shut)
 }
 
+// Whether each sac has traded as the wall allows, and with its own capillary, once the blood that
+// was in `before` had moved on.
+pub spec fn Person.has_traded_since(self, before: Person) -> Bool {
+  arrived = before.blood.flowed().capillaries
+  @airway.tree == before.airway.tree and every sac in 0..@blood.capillaries.size {
+    cell = @airway.tree.first_sac + sac
+    wall.allows(before.airway.air[cell], arrived[sac], @airway.air[cell], @blood.capillaries[sac])
+  }
+}
+
 // Moves the blood on, and lets it trade gas with the sacs and the body, which burns the oxygen that
 // it needs if it has that much.
 pub fn Person.circulate(edit self, need: Amount) {
   claim @burned == old @burned + min(need, old @tissue.oxygen) and @at_start == old @at_start
+  claim @has_traded_since(old self)
 
   // The blood is no way round a pinch for air: it reaches no tube, and carries no nitrogen.
   claim every tube in 0..@airway.tree.first_sac { @airway.air[tube] == (old @airway).air[tube] }

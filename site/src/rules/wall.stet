@@ -4,22 +4,31 @@
 // "Less" means a lower level, which a textbook calls partial pressure. Air's level is the gas's
 // share of it, in parts per million, and blood's is the level of the air that it would balance.
 import ./gas { Amount, Gas, Mix }
+import ./pressure
 
 // The oxygen in one sac's blood when its hemoglobin is full.
 pub const full_load = 6400
 
 pub fn level_in_air(air: Mix, gas: Gas) -> Int {
+  claim result == pressure.in_air(air.amount(gas), air)
+
   air.amount(gas) * 1_000_000 / max(air.volume(), 1)
 }
 
 // Hemoglobin takes its first oxygen easily and its last with difficulty. These four lines follow
 // its curve, and meet where it's 75%, 90% and 97% full.
 pub fn oxygen_level(blood: Mix) -> Int {
+  claim result == pressure.of_oxygen_in_blood(blood.oxygen)
+
   held = blood.oxygen
   max(max(12 * held, 28 * held - 76_800), max(94 * held - 456_960, 435 * held - 2_573_888))
 }
 
-pub fn carbon_dioxide_level(blood: Mix) -> Int { 8 * blood.carbon_dioxide }
+pub fn carbon_dioxide_level(blood: Mix) -> Int {
+  claim result == pressure.of_carbon_dioxide_in_blood(blood.carbon_dioxide)
+
+  8 * blood.carbon_dioxide
+}
 
 // The most oxygen that blood can hold without passing this level.
 fn oxygen_held_at(level: Size) -> Size {
@@ -29,42 +38,52 @@ fn oxygen_held_at(level: Size) -> Size {
   )
 }
 
-// The blood only gains if it has less than the air, and only loses if it has more.
-pub spec fn goes_toward_less(in_air: Int, in_blood: Int, gain: Int) -> Bool {
-  (gain <= 0 or in_blood < in_air) and (gain >= 0 or in_blood > in_air)
+// The blood only gains if it has less than the air, and only loses if it has more. And the wall
+// isn't sealed: a difference of a tenth of a percent of an atmosphere always moves some gas.
+spec fn goes_toward_less(in_air: Int, in_blood: Int, gain: Int) -> Bool {
+  if gain > 0 { return in_blood < in_air }
+  if gain < 0 { return in_blood > in_air }
+  -1000 < in_air - in_blood < 1000
 }
 
 // Whether blood could become `after`, beside this air, if each gas only crossed toward less.
-pub spec fn is_downhill(air: Mix, blood: Mix, after: Mix) -> Bool {
-  goes_toward_less(level_in_air(air, :oxygen), oxygen_level(blood), after.oxygen - blood.oxygen)
+spec fn is_downhill(air: Mix, blood: Mix, after: Mix) -> Bool {
+  goes_toward_less(
+    pressure.in_air(air.oxygen, air),
+    pressure.of_oxygen_in_blood(blood.oxygen),
+    after.oxygen - blood.oxygen,
+  )
     and goes_toward_less(
-      level_in_air(air, :carbon_dioxide),
-      carbon_dioxide_level(blood),
+      pressure.in_air(air.carbon_dioxide, air),
+      pressure.of_carbon_dioxide_in_blood(blood.carbon_dioxide),
       after.carbon_dioxide - blood.carbon_dioxide,
     )
     and after.nitrogen == blood.nitrogen
 }
 
 // Whether the two sides have as much of each gas between them as they had.
-pub spec fn is_a_trade(air: Mix, blood: Mix, air_after: Mix, blood_after: Mix) -> Bool {
+spec fn is_a_trade(air: Mix, blood: Mix, air_after: Mix, blood_after: Mix) -> Bool {
   every gas: Gas {
     air_after.amount(gas) + blood_after.amount(gas) == air.amount(gas) + blood.amount(gas)
   }
 }
 
+// The wall's whole rule: what one side loses the other gains, and that's the side that had less.
+pub spec fn allows(air: Mix, blood: Mix, air_after: Mix, blood_after: Mix) -> Bool {
+  is_a_trade(air, blood, air_after, blood_after) and is_downhill(air, blood, blood_after)
+}
+
 // Takes the blood halfway to a balance with the air.
 pub fn exchange(edit air: Mix, edit blood: Mix) {
-  claim is_a_trade(old air, old blood, air, blood)
-  claim is_downhill(old air, old blood, blood)
+  claim allows(old air, old blood, air, blood)
 
-  // The wall isn't sealed: a difference of a tenth of a percent always moves some gas.
-  claim if (level_in_air(old air, :oxygen) - oxygen_level(old blood)).abs() >= 1000 {
-    blood.oxygen != old blood.oxygen
+  // However pressure is worked out, the room's air has to freshen spent blood.
+  claim if old air.oxygen * 5 > old air.volume() and old blood.oxygen < full_load * 9 / 10 {
+    blood.oxygen > old blood.oxygen
   }
 
-  claim if (level_in_air(old air, :carbon_dioxide) - carbon_dioxide_level(old blood)).abs()
-      >= 1000 {
-    blood.carbon_dioxide != old blood.carbon_dioxide
+  claim if old air.carbon_dioxide * 100 < old air.volume() and old blood.carbon_dioxide > 7000 {
+    blood.carbon_dioxide < old blood.carbon_dioxide
   }
 
   oxygen = crossing(air.oxygen, blood.oxygen, oxygen_held_at(level_in_air(air, :oxygen)))

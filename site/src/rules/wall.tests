@@ -30,6 +30,17 @@ test "a last nanoliter stays put if it would tip the balance" {
   expect blood.carbon_dioxide == 3
 }
 
+// Severinghaus (1979) fitted this formula to human blood. It takes mmHg, and the gases in a sac
+// share 713 of those, since water vapor has the rest.
+test "from spent blood to full, the curve follows a real person's" {
+  percent = each(75..101)
+  mmhg = F64(oxygen_level(Mix { oxygen: full_load * percent / 100 })) * 713.0 / 1_000_000.0
+  error = 100.0 / (23_400.0 / (mmhg.powi(3) + 150.0 * mmhg) + 1.0) - F64(percent)
+
+  // The long line from 75% to 90% cuts under the real curve.
+  expect error.abs() < (if 75 < percent < 90 { 3.5 } else { 1.75 })
+}
+
 type InSac = Int where 0 <= it <= 200_000
 type InBlood = Int where 0 <= it <= 30_000
 
