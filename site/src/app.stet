@@ -3,9 +3,17 @@ import browser
 import extra/zoomable/buttons
 import ./controls
 import ./framing { max_zoom }
+import ./hand { Hand }
 import ./labels
 import ./readouts
+import ./rules/person { Person }
 import ./session
+import ./world { World }
+
+// Only a tap and the two buttons change a pinch, and only a step of the world moves any gas.
+claim never uses Person.set_pinched except [Hand.let_go, session.pinch_any, session.release_all]
+claim never uses Person.breathe except [World.step]
+claim never uses Person.circulate except [World.step]
 
 view Page() {
   <main class="dark">

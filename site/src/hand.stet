@@ -22,6 +22,8 @@ pub fn Hand.new() -> Hand { Hand {} }
 pub fn Hand.is_gripping(self) -> Bool { @grip is not :nothing }
 
 pub fn Hand.press(edit self, edit world: World, at: Vec2) {
+  claim world.simulation.person == old world.simulation.person
+
   @over = target_at(world, at)
   if @over is :diaphragm { @grip = :diaphragm(at.y - world.handle_drop()) }
   if @over is :ring(index) { @grip = :ring(index) }
@@ -29,6 +31,8 @@ pub fn Hand.press(edit self, edit world: World, at: Vec2) {
 }
 
 pub fn Hand.move(edit self, edit world: World, at: Vec2) {
+  claim world.simulation.person == old world.simulation.person
+
   match @grip {
     :nothing => @over = target_at(world, at)
     :ring(index) => world.move_ring(index, at)
@@ -39,6 +43,12 @@ pub fn Hand.move(edit self, edit world: World, at: Vec2) {
 
 // A tap is a press that ends where it began.
 pub fn Hand.let_go(edit self, edit world: World, is_tap: Bool = false) {
+  claim if is_tap and (old @over) is :tube(cell) {
+    world.pinches() == (old world).pinches().with_item_at(cell, not (old world).pinches()[cell])
+  } else {
+    world.simulation.person == old world.simulation.person
+  }
+
   if is_tap and @over is :tube(cell) { world.toggle_pinch(cell) }
   if @grip is :diaphragm(_) { world.simulation.diaphragm.let_go() }
   self = Hand()

@@ -50,6 +50,16 @@ test "a tap on one lung's tube stops that lung alone, and a tap beside the pinch
   expect world.pinched().is_empty()
 }
 
+test "a tap that lets one pinch go leaves the other lung shut" {
+  var world = World()
+  for x in [-7, 7, -7] { tap(edit world, vec2(F32(x), 43)) }
+  run(edit world, 110)
+  for cell in world.anatomy.first_sac..world.anatomy.shapes.size {
+    has_swelled = world.simulation.person.airway.air[cell].volume() > 400_000
+    expect has_swelled == (world.anatomy.shapes[cell].to.x < 0)
+  }
+}
+
 test "with the windpipe pinched, a pull draws no air" {
   var world = World()
   tap(edit world, vec2(0, 20))

@@ -55,9 +55,7 @@ pub fn pinch_any() {
   if not cells.is_empty() { @world.toggle_pinch(cells[Random.below(cells.size)]) }
 }
 
-pub fn release_all() {
-  for cell in @world.pinched() { @world.toggle_pinch(cell) }
-}
+pub fn release_all() { @world.release_all() }
 
 // The first finger down is the hand. Any other only helps to zoom.
 pub fn press(event: PointerEvent) {

@@ -36,7 +36,12 @@ pub fn World.new() -> World {
   }
 }
 
+pub spec fn World.pinches(self) -> [Bool] { @simulation.person.airway.is_pinched }
+
 pub fn World.step(edit self) {
+  claim @simulation.person.at_start == old @simulation.person.at_start
+  claim @simulation.person.has_held_pinches_since(old @simulation.person)
+
   @simulation.move_air()
   before = @probes.map(watcher => @simulation.person.airway.air[watcher.cell])
   @simulation.move_blood()
@@ -58,6 +63,11 @@ fn World.follow_flows(edit self) {
 
 // The cells that are pinched shut.
 pub fn World.pinched(self) -> List<Size> {
+  claim every cell in result { cell < @pinches().size and @pinches()[cell] }
+  claim every cell in 0..@pinches().size {
+    if @pinches()[cell] { result.has(cell) }
+  }
+
   var cells = List<Size>()
   for cell, is_pinched in @simulation.person.airway.is_pinched {
     if is_pinched { cells.push(cell) }
@@ -67,12 +77,22 @@ pub fn World.pinched(self) -> List<Size> {
 }
 
 pub fn World.toggle_pinch(edit self, cell: Size) {
+  claim @pinches() == (old self).pinches().with_item_at(cell, not (old self).pinches()[cell])
+
   @simulation.person.set_pinched(cell, not @simulation.person.airway.is_pinched[cell])
+}
+
+pub fn World.release_all(edit self) {
+  claim not @pinches().has(true)
+
+  for cell in @pinched() { @simulation.person.set_pinched(cell, false) }
 }
 
 // The open cells whose pinching would plainly show: each feeds a good patch of sacs, and is clear
 // of the fork before it.
 pub fn World.worth_pinching(self) -> List<Size> {
+  claim every cell in result { cell < @pinches().size and not @pinches()[cell] }
+
   var cells = List<Size>()
   for cell, shape in @anatomy.shapes {
     if @simulation.person.airway.is_cut_off[cell] or not 60 <= shape.feeds <= 500 { continue }

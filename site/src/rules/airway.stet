@@ -32,13 +32,15 @@ pub type Airway {
 }
   claim @air.size == @is_pinched.size == @is_cut_off.size == @tree.cells.size
   // A cell is cut off just when there's a pinch somewhere between it and the room.
-  claim not @is_cut_off[room]
+  claim not @is_cut_off[room] and not @is_pinched[room]
   claim every cell in 1..@air.size {
     @is_cut_off[cell] == (@is_pinched[cell] or @is_cut_off[@tree.cells[cell].parent])
   }
 
 // It begins as it would be after a breath out, with used air in every tube.
 pub fn Airway.new(take tree: Tree) -> Airway {
+  claim result.tree == tree and not result.is_pinched.has(true)
+
   var air = tree.cells.map(cell => used_air(cell.volume))
   air[room] = fresh_air(tree.cells[room].volume)
   all_open = List.filled(air.size, false)

@@ -34,6 +34,7 @@ pub type Person {
 
 pub fn Person.new(take tree: Tree) -> Person {
   claim result.burned == 0
+  claim result.airway.tree == tree and not result.airway.is_pinched.has(true)
 
   lungs = Airway(tree)
   stream = Blood(lungs.sacs().size)
@@ -47,9 +48,28 @@ pub fn Person.new(take tree: Tree) -> Person {
   Person { airway: lungs, blood: stream, tissue, at_start }
 }
 
+// Whether the same cells are pinched, and no air has passed one of them. A sac's other gases may
+// have crossed its wall, so there it's the nitrogen that shows this.
+pub spec fn Person.has_held_pinches_since(self, before: Person) -> Bool {
+  (now, then) = (@airway, before.airway)
+  now.tree == then.tree
+    and now.is_pinched == then.is_pinched
+    and now.is_cut_off == then.is_cut_off
+    and every cell in 0..now.air.size {
+      if now.is_cut_off[cell] {
+        if cell < now.tree.first_sac {
+          now.air[cell] == then.air[cell]
+        } else {
+          now.air[cell].nitrogen == then.air[cell].nitrogen
+        }
+      }
+    }
+}
+
 pub fn Person.breathe(edit self, stretch: Stretch) {
   claim @burned == old @burned and @at_start == old @at_start
   claim @blood == old @blood and @tissue == old @tissue
+  claim @airway.stretch == stretch and @has_held_pinches_since(old self)
   claim every cell in 0..@airway.air.size {
     if (old @airway).is_cut_off[cell] { @airway.air[cell] == (old @airway).air[cell] }
   }
@@ -59,6 +79,11 @@ pub fn Person.breathe(edit self, stretch: Stretch) {
 
 pub fn Person.set_pinched(edit self, cell: Size, is_shut: Bool) {
   claim @burned == old @burned and @at_start == old @at_start
+  claim @airway.is_pinched == (old @airway).is_pinched.with_item_at(cell, is_shut)
+
+  // Pinching moves no gas.
+  claim @airway.air == (old @airway).air and @airway.tree == (old @airway).tree
+  claim @blood == old @blood and @tissue == old @tissue
 
   @airway.set_pinched(cell, is_shut)
 }
@@ -77,7 +102,7 @@ pub spec fn Person.has_traded_since(self, before: Person) -> Bool {
 // it needs if it has that much.
 pub fn Person.circulate(edit self, need: Amount) {
   claim @burned == old @burned + min(need, old @tissue.oxygen) and @at_start == old @at_start
-  claim @has_traded_since(old self)
+  claim @has_traded_since(old self) and @has_held_pinches_since(old self)
 
   // The blood is no way round a pinch for air: it reaches no tube, and carries no nitrogen.
   claim every tube in 0..@airway.tree.first_sac { @airway.air[tube] == (old @airway).air[tube] }
