@@ -13,7 +13,7 @@ import ./simulation { Simulation, step_seconds }
 pub const ring_radius: F32 = 2
 
 // `inhaled` is the milliliters that the sacs hold beyond their resting volume, and `draft` is how
-// fast that's rising, in liters a second.
+// fast air is coming in from the room, in liters a second.
 pub type World {
   pub readonly anatomy: Anatomy,
   pub readonly sacs_by_distance: List<Int>,
@@ -42,6 +42,7 @@ pub fn World.step(edit self) {
   claim @simulation.person.at_start == old @simulation.person.at_start
   claim @simulation.person.has_held_pinches_since(old @simulation.person)
 
+  in_room = @simulation.person.airway.air[airway.room].volume()
   @simulation.move_air()
   before = @probes.map(watcher => @simulation.person.airway.air[watcher.cell])
   @simulation.move_blood()
@@ -49,14 +50,15 @@ pub fn World.step(edit self) {
     watcher.step(step_seconds, before[index], @simulation.person.airway.air[watcher.cell])
   }
 
-  @follow_flows()
+  @follow_flows(in_room - @simulation.person.airway.air[airway.room].volume())
 }
 
-fn World.follow_flows(edit self) {
+// The draft follows the nanoliters that left the room, and not the sacs' swelling, since the blood
+// changes that even behind a pinch.
+fn World.follow_flows(edit self, drawn_in: Int) {
   extra = @simulation.person.airway.sacs().sum(sac => sac.volume() - sac_volume)
-  inhaled = F64(extra) / F64(milliliter)
-  @draft += ((inhaled - @inhaled) / 1000.0 / step_seconds - @draft) * 0.25
-  @inhaled = inhaled
+  @inhaled = F64(extra) / F64(milliliter)
+  @draft += (F64(drawn_in) / F64(1000 * milliliter) / step_seconds - @draft) * 0.25
   @blood_travel += step_seconds * 3.0 / F64(@simulation.activity.steps_per_flow)
   @room.step(step_seconds, F32(@draft), @simulation.person.airway.air[airway.room + 1])
 }

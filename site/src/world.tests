@@ -9,3 +9,32 @@ test "the picture's clocks still move smoothly after a week" {
   expect (after.time - before.time - step_seconds).abs() < 0.0005
   expect (after.blood_travel - before.blood_travel - step_seconds).abs() < 0.0005
 }
+
+// The sacs still swell and shrink a little, as they trade gas with the blood.
+test "nothing is shown going in or out of a pinched windpipe" {
+  set_time_limit(120s)
+  var world = World()
+  world.simulation.rhythm.rate = 40
+  world.simulation.rhythm.depth = 1000
+  for _ in 0..180 { world.step() }
+
+  // Five seconds is long enough for the last breath's puff to fade.
+  world.toggle_pinch(1)
+  for _ in 0..330 { world.step() }
+  expect world.room.motes.count(mote => mote.velocity != Vec2.zero()) == 0
+  expect world.draft.abs() < 0.000_001
+}
+
+test "the draft carries in what a breath takes from the room, and then carries it out" {
+  var world = World()
+  for (pull, expected) in [(300.0, 0.3), (100.0, -0.2)] {
+    world.simulation.diaphragm.hold(pull)
+    var liters = 0.0
+    for _ in 0..45 {
+      world.step()
+      liters += world.draft / 60.0
+    }
+
+    expect (liters - expected).abs() < 0.002
+  }
+}
