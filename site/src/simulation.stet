@@ -40,6 +40,25 @@ pub fn Simulation.move_air(edit self) {
   @person.breathe(stretch.to_int_clamped(0, max_stretch))
 }
 
+// The person halfway through the next step. It's for claims, which can't call a function that
+// edits.
+pub fn Simulation.after_air(self) -> Person {
+  var moved = copy self
+  moved.move_air()
+  moved.person
+}
+
+// The blood moves at every few steps, and then each sac trades with it as the wall allows.
+pub spec fn Simulation.has_moved_blood_since(self, before: Person) -> Bool {
+  if @steps % @activity.steps_per_flow == 0 {
+    @person.has_traded_since(before)
+  } else {
+    @person == before
+  }
+}
+
 pub fn Simulation.move_blood(edit self) {
+  claim @has_moved_blood_since(old @person)
+
   if @steps % @activity.steps_per_flow == 0 { @person.circulate(@activity.need) }
 }

@@ -42,6 +42,18 @@ pub fn World.step(edit self) {
   claim @simulation.person.at_start == old @simulation.person.at_start
   claim @simulation.person.has_held_pinches_since(old @simulation.person)
 
+  // Once the air has moved, gas only crosses as the wall allows, and each close-up shows which way.
+  spec aired = (old @simulation).after_air()
+  claim @simulation.has_moved_blood_since(aired)
+  claim @probes.size == old @probes.size
+  claim every index, watcher in @probes {
+    watcher.shows(
+      (old @probes)[index],
+      aired.airway.air[watcher.cell],
+      @simulation.person.airway.air[watcher.cell],
+    )
+  }
+
   in_room = @simulation.person.airway.air[airway.room].volume()
   @simulation.move_air()
   before = @probes.map(watcher => @simulation.person.airway.air[watcher.cell])

@@ -38,3 +38,12 @@ test "the draft carries in what a breath takes from the room, and then carries i
     expect (liters - expected).abs() < 0.002
   }
 }
+
+test "each close-up has oxygen going into the blood, and carbon dioxide coming out" {
+  var world = World()
+  for _ in 0..240 { world.step() }
+  crossings = world.probes[each(0, 1)].crossings
+  expect crossings.count(crossing => crossing.kind == :oxygen) >= 5
+  expect crossings.count(crossing => crossing.kind == :carbon_dioxide) >= 5
+  expect crossings.all(crossing => crossing.is_into_blood == (crossing.kind == :oxygen))
+}
