@@ -16,6 +16,7 @@ spec fn Line.counts(self, place: Str, held: [Mix]) -> Bool {
 // Burned oxygen is added back, and the carbon dioxide that it made is taken off, so that the totals
 // stay what they were at the start. They're added up from the lines above them, as a pupil would.
 pub fn lines(person: Person) -> List<Line> {
+  claim never panics
   claim result.size == 6
   claim result[0].counts("Room", [person.airway.air[room]])
   claim result[1].counts("Airway", person.airway.air[room + 1..])

@@ -1,6 +1,6 @@
 // The air in the room, the tubes and the sacs. They form a tree of cells, with the room at its root
 // and a sac at each tip, and air only ever moves between a cell and its parent.
-import ./gas { Amount, Gas, Mix, fresh_air, milliliter, pour, total, used_air }
+import ./gas { Amount, Gas, Mix, can_pool, fresh_air, milliliter, pour, total, used_air }
 import ./wall
 
 pub const room = 0
@@ -63,6 +63,8 @@ pub fn Airway.set_pinched(edit self, pinched: Size, is_shut: Bool) {
 // Stretches or relaxes every sac that air can reach. It's done a sip at a time, so that no air
 // skips a cell on its way in.
 pub fn Airway.breathe(edit self, stretch: Stretch) {
+  proved require can_pool(@air)
+  claim never panics
   claim every gas: Gas { total(@air, gas) == total(old @air, gas) }
 
   // No air passes a pinch, in either direction.
@@ -92,6 +94,8 @@ fn Airway.shortfall(self, cell: Size) -> Int {
 
 // Draws air into a cell from its parent, or pushes it back if the amount is negative.
 fn draw(edit air: [Mix], cell: Size, parent: Size, amount: Int) {
+  proved require cell < air.size and parent < air.size and can_pool(air)
+
   (from, to) = if amount > 0 { (parent, cell) } else { (cell, parent) }
   pour(edit air, from, to, F64(amount.abs()) / F64(max(air[from].volume(), 1)))
 }
@@ -99,6 +103,8 @@ fn draw(edit air: [Mix], cell: Size, parent: Size, amount: Int) {
 // Lets gas cross the wall of every sac, to or from that sac's own blood.
 pub fn Airway.exchange(edit self, edit blood: [Mix]) {
   require blood.size == @air.size - @tree.first_sac
+  proved require @air.all(wall.can_measure) and blood.all(wall.can_measure)
+  claim never panics
   claim every gas: Gas {
     total(@air, gas) + total(blood, gas) == total(old @air, gas) + total(old blood, gas)
   }

@@ -1,6 +1,6 @@
 // The gas in the blood. It runs from the sacs through a ring of vessels, which passes through the
 // body halfway round, and is then shared out among the sacs again.
-import ./gas { Gas, Mix, pour, total }
+import ./gas { Gas, Mix, max_amount, no_place_has_more_than_all, pour, total }
 import ./wall { full_load }
 
 pub const vessel_count = 20
@@ -44,6 +44,8 @@ spec fn is_topped_up(before: Mix, after: Mix, source: Mix) -> Bool {
 // Moves the same volume of blood past every point: an eighth of a vessel, which is a sixteenth of
 // each capillary.
 pub fn Blood.flow(edit self) {
+  proved require every gas: Gas { @holds(gas) <= max_amount }
+  claim never panics
   claim every gas: Gas { @holds(gas) == (old self).holds(gas) }
   claim @capillaries.size == old @capillaries.size
 
@@ -70,6 +72,12 @@ pub fn Blood.flow(edit self) {
       is_topped_up((old @capillaries)[sac], @capillaries[sac], (old @vessels)[vessel_count - 1])
     }
 
+    proof no_place_has_more_than_all(@capillaries)
+    proof no_place_has_more_than_all(@vessels)
+    prove every gas: Gas {
+      @capillaries[at].amount(gas) + returning.amount(gas) + leaving.amount(gas) <= max_amount
+    }
+
     leaving.add(@capillaries[at].remove(1.0 / 16.0))
     share = returning.remove(1.0 / F64(@capillaries.size - at))
     @capillaries[at].add(share)
@@ -82,6 +90,9 @@ pub fn Blood.flow(edit self) {
 
 // The blood as it will be after a flow. It's for claims, which can't call a function that edits.
 pub fn Blood.flowed(self) -> Blood {
+  proved require every gas: Gas { @holds(gas) <= max_amount }
+  claim never panics
+
   var moved = copy self
   moved.flow()
   moved

@@ -3,7 +3,8 @@
 pub const milliliter = 1_000_000
 
 // No place can hold more of a gas than this, which is more than there is in the whole room.
-pub type Amount = Int where 0 <= it <= 100_000_000 * milliliter
+pub const max_amount = 100_000_000 * milliliter
+pub type Amount = Int where 0 <= it <= max_amount
 
 pub table Gas    | label: Str {
   oxygen         | "Oxygen"
@@ -42,12 +43,30 @@ pub fn Mix.volume(self) -> Int { @oxygen + @carbon_dioxide + @nitrogen }
 // How much of one gas there is in all of these places.
 pub spec fn total(places: [Mix], gas: Gas) -> Int { places.sum(mix => mix.amount(gas)) }
 
+pub proof fn no_place_has_more_than_all(places: [Mix]) {
+  claim every gas: Gas { total(places, gas) >= 0 }
+  claim every at in 0..places.size {
+    every gas: Gas { places[at].amount(gas) <= total(places, gas) }
+  }
+}
+
+// Whether one place could hold all the gas that's in these.
+pub spec fn can_pool(places: [Mix]) -> Bool {
+  every gas: Gas { total(places, gas) <= max_amount }
+}
+
 pub fn Mix.add(edit self, more: Mix) {
   claim every gas: Gas { @amount(gas) == old @amount(gas) + more.amount(gas) }
 
   @oxygen += more.oxygen
   @carbon_dioxide += more.carbon_dioxide
   @nitrogen += more.nitrogen
+}
+
+pub fn Mix.add_all(edit self, places: [Mix]) {
+  claim every gas: Gas { @amount(gas) == old @amount(gas) + total(places, gas) }
+
+  for mix in places { @add(mix) }
 }
 
 // Takes out the same share of each gas, from 0.0 to 1.0, and returns what it took.
@@ -77,6 +96,8 @@ fn share_of(amount: Amount, share: F64) -> Amount {
 
 // Moves a share of the gas in one place to another.
 pub fn pour(edit places: [Mix], from: Size, to: Size, share: F64) {
+  proved require from < places.size and to < places.size and can_pool(places)
+  claim never panics
   claim every gas: Gas { total(places, gas) == total(old places, gas) }
   claim every other in 0..places.size {
     other == from or other == to or places[other] == (old places)[other]
@@ -88,6 +109,8 @@ pub fn pour(edit places: [Mix], from: Size, to: Size, share: F64) {
 
 // All the gas in these places, added together.
 pub fn pooled(places: [Mix]) -> Mix {
+  proved require can_pool(places)
+  claim never panics
   claim every gas: Gas { result.amount(gas) == total(places, gas) }
 
   var pool = Mix {}

@@ -2,7 +2,7 @@
 // of each gas holds whatever they do.
 import ./airway { Airway, Stretch, Tree, room }
 import ./blood { Blood, in_body }
-import ./gas { Amount, Gas, Mix, pooled, total }
+import ./gas { Amount, Gas, Mix, max_amount, no_place_has_more_than_all, pooled, total }
 import ./wall
 
 pub data Tally { room: Mix, airway: Mix, blood: Mix, body: Mix }
@@ -17,13 +17,17 @@ pub table made_by_burning(gas: Gas) -> Int {
   :nitrogen       => 0
 }
 
+// The gas that there is to begin with. Since it's conserved, this one test keeps every later sum in
+// range, even if all the oxygen were burned and it all ended up in one sac.
+type Supply = Mix where it.oxygen + it.carbon_dioxide <= wall.max_measured
+
 // `burned` is all the oxygen that the body has used.
 pub type Person {
   pub readonly airway: Airway,
   pub readonly blood: Blood,
   pub readonly tissue: Mix,
   pub readonly burned: Size = 0,
-  pub readonly at_start: Mix,
+  pub readonly at_start: Supply,
 }
   claim @blood.capillaries.size == @airway.air.size - @airway.tree.first_sac
   // Burning is the only way that any gas is made or lost.
@@ -42,9 +46,9 @@ pub fn Person.new(take tree: Tree) -> Person {
   for _ in 0..tissue_vessels { tissue.add(stream.vessels[in_body]) }
 
   var at_start = copy tissue
-  at_start.add(pooled(lungs.air))
-  at_start.add(pooled(stream.capillaries))
-  at_start.add(pooled(stream.vessels))
+  at_start.add_all(lungs.air)
+  at_start.add_all(stream.capillaries)
+  at_start.add_all(stream.vessels)
   Person { airway: lungs, blood: stream, tissue, at_start }
 }
 
@@ -67,6 +71,7 @@ pub spec fn Person.has_held_pinches_since(self, before: Person) -> Bool {
 }
 
 pub fn Person.breathe(edit self, stretch: Stretch) {
+  claim never panics
   claim @burned == old @burned and @at_start == old @at_start
   claim @blood == old @blood and @tissue == old @tissue
   claim @airway.stretch == stretch and @has_held_pinches_since(old self)
@@ -101,6 +106,7 @@ pub spec fn Person.has_traded_since(self, before: Person) -> Bool {
 // Moves the blood on, and lets it trade gas with the sacs and the body, which burns the oxygen that
 // it needs if it has that much.
 pub fn Person.circulate(edit self, need: Amount) {
+  claim never panics
   claim @burned == old @burned + min(need, old @tissue.oxygen) and @at_start == old @at_start
   claim @has_traded_since(old self) and @has_held_pinches_since(old self)
 
@@ -117,16 +123,24 @@ pub fn Person.circulate(edit self, need: Amount) {
 
   @blood.flow()
   @airway.exchange(edit @blood.capillaries)
+  proof no_place_has_more_than_all(@airway.air)
+  proof no_place_has_more_than_all(@blood.capillaries)
+  proof no_place_has_more_than_all(@blood.vessels)
   even_out(edit @tissue, edit @blood.vessels[in_body])
 }
 
 fn even_out(edit tissue: Mix, edit vessel: Mix) {
+  proved require every gas: Gas { tissue.amount(gas) + vessel.amount(gas) <= max_amount }
+  claim never panics
+
   tissue.add(vessel)
   vessel = tissue.remove(1.0 / F64(tissue_vessels + 1))
 }
 
 // Counts the gas afresh, cell by cell.
 pub fn Person.tally(self) -> Tally {
+  claim never panics
+
   // The four counts that a pupil sees leave nothing out, and have nothing twice.
   claim every gas: Gas {
     total([result.room, result.airway, result.blood, result.body], gas)

@@ -3,11 +3,18 @@
 // A liter of blood and a liter of air hold gas differently, so their counts can't be compared.
 // "Less" means a lower level, which a textbook calls partial pressure. Air's level is the gas's
 // share of it, in parts per million, and blood's is the level of the air that it would balance.
-import ./gas { Amount, Gas, Mix }
+import ./gas { Amount, Gas, Mix, milliliter }
 import ./pressure
 
 // The oxygen in one sac's blood when its hemoglobin is full.
 pub const full_load = 6400
+
+// With more of a gas than this in one place, working out its level could overflow.
+pub const max_measured = 9_000_000 * milliliter
+
+pub spec fn can_measure(air: Mix) -> Bool {
+  air.oxygen <= max_measured and air.carbon_dioxide <= max_measured
+}
 
 pub fn level_in_air(air: Mix, gas: Gas) -> Int {
   claim result == pressure.in_air(air.amount(gas), air)
@@ -75,6 +82,8 @@ pub spec fn allows(air: Mix, blood: Mix, air_after: Mix, blood_after: Mix) -> Bo
 
 // Takes the blood halfway to a balance with the air.
 pub fn exchange(edit air: Mix, edit blood: Mix) {
+  proved require can_measure(air) and can_measure(blood)
+  claim never panics
   claim allows(old air, old blood, air, blood)
 
   // However pressure is worked out, the room's air has to freshen spent blood.
