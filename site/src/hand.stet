@@ -3,6 +3,7 @@ import shading { Vec2 }
 import ./anatomy/branching { Shape }
 import ./anatomy/chest
 import ./diaphragm { max_depth }
+import ./rules/airway { room }
 import ./world { World, ring_radius }
 
 // A tap can miss a tube by this much, and only pinches one that feeds this many sacs.
@@ -19,9 +20,18 @@ pub type Hand { pub readonly over: Target = :nothing, grip: Grip = :nothing }
 
 pub fn Hand.new() -> Hand { Hand {} }
 
+// Whether what it points at and holds is in this world.
+fn Hand.is_in(self, world: World) -> Bool {
+  if @grip is :ring(index) and index >= world.probes.size { return false }
+  if @over is :tube(cell) { room < cell < world.anatomy.shapes.size } else { true }
+}
+
 pub fn Hand.is_gripping(self) -> Bool { @grip is not :nothing }
 
 pub fn Hand.press(edit self, edit world: World, at: Vec2) {
+  require @is_in(world)
+  claim never panics
+  claim @is_in(world)
   claim world.simulation.person == old world.simulation.person
 
   @over = target_at(world, at)
@@ -31,18 +41,24 @@ pub fn Hand.press(edit self, edit world: World, at: Vec2) {
 }
 
 pub fn Hand.move(edit self, edit world: World, at: Vec2) {
+  require @is_in(world)
+  claim never panics
+  claim @is_in(world)
   claim world.simulation.person == old world.simulation.person
 
   match @grip {
     :nothing => @over = target_at(world, at)
     :ring(index) => world.move_ring(index, at)
     :diaphragm(relaxed_y) =>
-      world.simulation.diaphragm.hold((at.y - relaxed_y) / chest.diaphragm_travel * max_depth)
+      world.hold_diaphragm((at.y - relaxed_y) / chest.diaphragm_travel * max_depth)
   }
 }
 
 // A tap is a press that ends where it began.
 pub fn Hand.let_go(edit self, edit world: World, is_tap: Bool = false) {
+  require @is_in(world)
+  claim never panics
+  claim @is_in(world)
   claim if is_tap and (old @over) is :tube(cell) {
     world.pinches() == (old world).pinches().with_item_at(cell, not (old world).pinches()[cell])
   } else {
@@ -50,11 +66,15 @@ pub fn Hand.let_go(edit self, edit world: World, is_tap: Bool = false) {
   }
 
   if is_tap and @over is :tube(cell) { world.toggle_pinch(cell) }
-  if @grip is :diaphragm(_) { world.simulation.diaphragm.let_go() }
+  if @grip is :diaphragm(_) { world.let_diaphragm_go() }
   self = Hand()
 }
 
 fn target_at(world: World, at: Vec2) -> Target {
+  claim never panics
+  claim if result is :ring(index) { index < world.probes.size }
+  claim if result is :tube(cell) { room < cell < world.anatomy.shapes.size }
+
   for index in 0..world.probes.size {
     if (at - world.ring(index)).length() < ring_radius + reach { return :ring(index) }
   }

@@ -63,7 +63,7 @@ test "a tap that lets one pinch go leaves the other lung shut" {
 test "with the windpipe pinched, a pull draws no air" {
   var world = World()
   tap(edit world, vec2(0, 20))
-  world.simulation.diaphragm.hold(1500.0)
+  world.hold_diaphragm(1500.0)
   run(edit world, 40)
   expect world.inhaled.abs() < 5.0 and world.handle_drop() > 10.0
 }

@@ -59,6 +59,6 @@ fn Room.puff(edit self, breath: Mix) {
 }
 
 fn Room.roll(edit self) -> F32 {
-  @seed += 1
+  @seed = @seed +% 1
   random(@seed)
 }

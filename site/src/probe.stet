@@ -22,6 +22,8 @@ pub type Probe {
 
 // It watches the sac that's nearest to a place in the resting chest.
 pub fn Probe.new(anatomy: Anatomy, at: Vec2) -> Probe {
+  claim anatomy.is_sac(result.cell)
+
   shapes = anatomy.shapes
   var cell = anatomy.first_sac
   for other in anatomy.first_sac..shapes.size {
@@ -64,6 +66,7 @@ spec fn Probe.has_paid(self, kind: Gas, due: Int) -> Bool {
 
 // Takes the sac's air from just before it traded with its blood, and just after.
 pub fn Probe.step(edit self, seconds: F32, before: Mix, after: Mix) {
+  claim never panics
   claim @shows(old self, before, after)
 
   for edit crossing in @crossings { crossing.progress += seconds / seconds_to_cross }
@@ -97,7 +100,7 @@ fn Probe.launch(edit self, count: Size, kind: Gas, is_into_blood: Bool) {
   }
 
   for _ in 0..count {
-    @seed += 1
+    @seed = @seed +% 1
     @crossings.push(Crossing { kind, is_into_blood, side: random(@seed) * 2 - 1 })
   }
 }

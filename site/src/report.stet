@@ -35,6 +35,8 @@ pub data Report {
 }
 
 pub fn Report.new(world: World) -> Report {
+  claim never panics
+
   oxygen = world.sacs_by_distance.map(cell => percent(world, cell, :oxygen))
   stale_sacs = oxygen.count(level => level < stale_percent)
   Report {

@@ -8,11 +8,11 @@ fn report_after(seconds: Int, edit world: World) -> Report {
 test "the story follows the way of breathing" {
   var world = World()
   for pattern in Pattern.all {
-    world.simulation.rhythm = pattern.rhythm
+    world.set_rhythm(pattern.rhythm)
     expect Report(world).story.name == pattern.name
   }
 
-  world.simulation.diaphragm.hold(100.0)
+  world.hold_diaphragm(100.0)
   expect Report(world).story == :by_hand
   world.toggle_pinch(3)
   expect Report(world).story == :pinched
@@ -22,7 +22,7 @@ test "a runner who breathes calmly has every sac stale, and is told to breathe m
   set_time_limit(120s)
   var world = World()
   expect Report(world).stale_sacs == 0
-  world.simulation.activity = :running
+  world.set_activity(:running)
   report = report_after(7, edit world)
   expect report.stale_sacs == report.sacs and report.story == :starved
 }

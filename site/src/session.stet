@@ -37,14 +37,14 @@ pub live drawn_by_hand: Int? = if @world.simulation.diaphragm.is_held() {
   none
 }
 
-pub fn set_rhythm(chosen: Rhythm) { @world.simulation.rhythm = chosen }
+pub fn set_rhythm(chosen: Rhythm) { @world.set_rhythm(chosen) }
 
-pub fn set_activity(chosen: Activity) { @world.simulation.activity = chosen }
+pub fn set_activity(chosen: Activity) { @world.set_activity(chosen) }
 
 pub fn toggle_pause() { @is_paused = not @is_paused }
 
 pub fn pull_by_key(is_down: Bool) {
-  if @is_key_down and not is_down { @world.simulation.diaphragm.let_go() }
+  if @is_key_down and not is_down { @world.let_diaphragm_go() }
   @is_key_down = is_down
 }
 
@@ -145,7 +145,7 @@ task play {
 fn step() {
   // A key keeps a little ahead of the diaphragm, which makes a slow and steady breath.
   if @is_key_down {
-    @world.simulation.diaphragm.hold(@world.simulation.diaphragm.pull + 15.0)
+    @world.hold_diaphragm(@world.simulation.diaphragm.pull + 15.0)
   }
 
   if not @is_paused or @world.simulation.diaphragm.is_held() { @world.step() }

@@ -34,6 +34,9 @@ pub fn Simulation.new(take tree: Tree) -> Simulation { Simulation { person: Pers
 
 // Each step is a call of this, and then one of `move_blood`.
 pub fn Simulation.move_air(edit self) {
+  require @steps < Int.max_value()
+  claim never panics
+
   @steps += 1
   @diaphragm.step(@rhythm, step_seconds)
   stretch = @diaphragm.pull * F64(milliliter) / F64(@person.airway.sacs().size)
@@ -43,6 +46,9 @@ pub fn Simulation.move_air(edit self) {
 // The person halfway through the next step. It's for claims, which can't call a function that
 // edits.
 pub fn Simulation.after_air(self) -> Person {
+  require @steps < Int.max_value()
+  claim never panics
+
   var moved = copy self
   moved.move_air()
   moved.person
@@ -58,6 +64,7 @@ pub spec fn Simulation.has_moved_blood_since(self, before: Person) -> Bool {
 }
 
 pub fn Simulation.move_blood(edit self) {
+  claim never panics
   claim @has_moved_blood_since(old @person)
 
   if @steps % @activity.steps_per_flow == 0 { @person.circulate(@activity.need) }

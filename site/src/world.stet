@@ -2,13 +2,13 @@
 import shading { Camera2d, Vec2, vec2 }
 import ./anatomy/branching { Anatomy }
 import ./anatomy/chest
-import ./diaphragm { max_depth }
+import ./diaphragm { Rhythm, max_depth }
 import ./motes { Room }
 import ./probe { Probe }
 import ./rules/airway { sac_volume }
-import ./rules/gas { milliliter }
+import ./rules/gas { milliliter, pooled }
 import ./scene/paint { Stage }
-import ./simulation { Simulation, step_seconds }
+import ./simulation { Activity, Simulation, step_seconds }
 
 pub const ring_radius: F32 = 2
 
@@ -17,13 +17,17 @@ pub const ring_radius: F32 = 2
 pub type World {
   pub readonly anatomy: Anatomy,
   pub readonly sacs_by_distance: List<Int>,
-  pub simulation: Simulation,
+  pub readonly simulation: Simulation,
   pub readonly probes: List<Probe>,
   pub readonly room: Room = Room(),
   pub readonly inhaled: F64 = 0.0,
   draft: F64 = 0.0,
   blood_travel: F64 = 0.0,
 }
+  // The airway that's drawn is the one that's counted.
+  claim @anatomy.depicts(@simulation.person.airway.tree)
+  claim @probes.size == 2 and every watcher in @probes { @anatomy.is_sac(watcher.cell) }
+  claim @sacs_by_distance.size > 0 and every cell in @sacs_by_distance { @anatomy.is_sac(cell) }
 
 pub fn World.new() -> World {
   anatomy = Anatomy()
@@ -39,6 +43,8 @@ pub fn World.new() -> World {
 pub spec fn World.pinches(self) -> [Bool] { @simulation.person.airway.is_pinched }
 
 pub fn World.step(edit self) {
+  require @simulation.steps < Int.max_value()  // That would take five billion years.
+  claim never panics
   claim @simulation.person.at_start == old @simulation.person.at_start
   claim @simulation.person.has_held_pinches_since(old @simulation.person)
 
@@ -68,12 +74,20 @@ pub fn World.step(edit self) {
 // The draft follows the nanoliters that left the room, and not the sacs' swelling, since the blood
 // changes that even behind a pinch.
 fn World.follow_flows(edit self, drawn_in: Int) {
-  extra = @simulation.person.airway.sacs().sum(sac => sac.volume() - sac_volume)
-  @inhaled = F64(extra) / F64(milliliter)
+  sacs = @simulation.person.airway.sacs()
+  @inhaled = (F64(pooled(sacs).volume()) - F64(sacs.size) * F64(sac_volume)) / F64(milliliter)
   @draft += (F64(drawn_in) / F64(1000 * milliliter) / step_seconds - @draft) * 0.25
   @blood_travel += step_seconds * 3.0 / F64(@simulation.activity.steps_per_flow)
   @room.step(step_seconds, F32(@draft), @simulation.person.airway.air[airway.room + 1])
 }
+
+pub fn World.set_rhythm(edit self, rhythm: Rhythm) { @simulation.rhythm = rhythm }
+
+pub fn World.set_activity(edit self, activity: Activity) { @simulation.activity = activity }
+
+pub fn World.hold_diaphragm(edit self, pull: F64) { @simulation.diaphragm.hold(pull) }
+
+pub fn World.let_diaphragm_go(edit self) { @simulation.diaphragm.let_go() }
 
 // The cells that are pinched shut.
 pub fn World.pinched(self) -> List<Size> {
@@ -91,12 +105,15 @@ pub fn World.pinched(self) -> List<Size> {
 }
 
 pub fn World.toggle_pinch(edit self, cell: Size) {
+  require airway.room < cell < @anatomy.shapes.size
+  claim never panics
   claim @pinches() == (old self).pinches().with_item_at(cell, not (old self).pinches()[cell])
 
   @simulation.person.set_pinched(cell, not @simulation.person.airway.is_pinched[cell])
 }
 
 pub fn World.release_all(edit self) {
+  claim never panics
   claim not @pinches().has(true)
 
   for cell in @pinched() { @simulation.person.set_pinched(cell, false) }
@@ -105,7 +122,10 @@ pub fn World.release_all(edit self) {
 // The open cells whose pinching would plainly show: each feeds a good patch of sacs, and is clear
 // of the fork before it.
 pub fn World.worth_pinching(self) -> List<Size> {
-  claim every cell in result { cell < @pinches().size and not @pinches()[cell] }
+  claim never panics
+  claim every cell in result {
+    airway.room < cell < @pinches().size and not @pinches()[cell]
+  }
 
   var cells = List<Size>()
   for cell, shape in @anatomy.shapes {

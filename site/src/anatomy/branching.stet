@@ -19,6 +19,7 @@ fn tube_radius(sacs: F32) -> F32 { 0.105 * sacs.pow(0.42) }
 
 // The shapes are in the same order as the airway's cells.
 pub data Anatomy { shapes: List<Shape>, first_sac: Size }
+  where room < first_sac < shapes.size and shapes[room].feeds == 0
 
 pub fn Anatomy.new() -> Anatomy {
   (left, right) = (sac_places(-1), sac_places(1))
@@ -37,7 +38,18 @@ pub fn Anatomy.new() -> Anatomy {
   Anatomy { first_sac: growth.tubes.size, shapes: growth.tubes + growth.sacs }
 }
 
+// Whether there's a shape for each of the tree's cells, and they're joined as those are.
+pub spec fn Anatomy.depicts(self, tree: Tree) -> Bool {
+  @shapes.size == tree.cells.size
+    and @first_sac == tree.first_sac
+    and every cell in 0..@shapes.size { @shapes[cell].parent == tree.cells[cell].parent }
+}
+
+pub spec fn Anatomy.is_sac(self, cell: Int) -> Bool { @first_sac <= cell < @shapes.size }
+
 pub fn Anatomy.tree(self) -> Tree {
+  claim @depicts(result)
+
   cells = List.filled_by(@shapes.size, cell => {
     shape = @shapes[cell]
     volume = if cell >= @first_sac { sac_volume } else { Int(shape.feeds) * sip }
@@ -49,6 +61,8 @@ pub fn Anatomy.tree(self) -> Tree {
 
 // The cells that are sacs, from the nearest to the room to the farthest.
 pub fn Anatomy.sacs_by_distance(self) -> List<Int> {
+  claim result.size == @shapes.size - @first_sac and every cell in result { @is_sac(cell) }
+
   List
     .filled_by(@shapes.size - @first_sac, sac => @first_sac + sac)
     .sorted_by(cell => @shapes[cell].distance)

@@ -20,6 +20,9 @@ pub fn Reading.freshening(self, stalk: Reading, draft: F32) -> F32 {
 
 // There's a reading for each cell of the airway.
 pub fn read_cells(person: Person, anatomy: Anatomy) -> List<Reading> {
+  proved require anatomy.depicts(person.airway.tree)
+  claim never panics
+
   var readings = List.filled_by(anatomy.shapes.size, cell => read_cell(person, cell))
   for cell in reverse 2..readings.size {
     shape = anatomy.shapes[cell]
