@@ -37,6 +37,9 @@ pub fn Simulation.move_air(edit self) {
   require @steps < Int.max_value()
   claim never panics
 
+  // Nothing crosses a wall in this half of a step.
+  claim @person.blood == old @person.blood and @person.tissue == old @person.tissue
+
   @steps += 1
   @diaphragm.step(@rhythm, step_seconds)
   stretch = @diaphragm.pull * F64(milliliter) / F64(@person.airway.sacs().size)

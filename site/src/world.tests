@@ -1,3 +1,5 @@
+import ./diaphragm { Depth }
+
 test "the picture's clocks still move smoothly after a week" {
   var world = World()
   world.simulation.steps = 60 * 604_830
@@ -46,4 +48,62 @@ test "each close-up has oxygen going into the blood, and carbon dioxide coming o
   expect crossings.count(crossing => crossing.kind == :oxygen) >= 5
   expect crossings.count(crossing => crossing.kind == :carbon_dioxide) >= 5
   expect crossings.all(crossing => crossing.is_into_blood == (crossing.kind == :oxygen))
+}
+
+type Move =
+  | breathe(Rhythm)
+  | work(Activity)
+  | pull(Depth)
+  | let_go
+  | pinch(u8)
+  | release_all
+  | watch(is_upper: Bool, x: i8, y: u8)
+
+type Lesson = List<Move> where it.size <= 6
+
+fn World.make(edit self, move: Move) {
+  match move {
+    :breathe(rhythm) => @set_rhythm(rhythm)
+    :work(activity) => @set_activity(activity)
+    :pull(depth) => @hold_diaphragm(F64(depth))
+    :let_go => @let_diaphragm_go()
+    :pinch(cell) => @toggle_pinch(Int(cell) + 1)
+    :release_all => @release_all()
+    :watch(is_upper, x, y) => @move_ring(if is_upper { 0 } else { 1 }, vec2(F32(x), F32(y)))
+  }
+}
+
+// These are what the proofs leave out. A float could drift or become NaN, and a list could grow for
+// ever. And wall.tests supposes that a sac keeps its nitrogen.
+fn World.run_soundly(edit self, steps: Int) {
+  for _ in 0..steps { @step() }
+  expect -0.2 < @fullness() < 1.2 and @draft.abs() < 5.0
+  expect @room.motes.size < 4000 and @probes.all(watcher => watcher.crossings.size < 1000)
+  expect @simulation.person.airway.sacs().all(sac => sac.nitrogen >= sac_volume * 2 / 3)
+}
+
+test "nothing that a pupil does upsets the world" (lesson: Lesson) {
+  set_time_limit(10m)
+  var world = World()
+  for move in lesson {
+    world.make(move)
+    world.run_soundly(20)
+  }
+}
+
+test "a runner who is choked for a minute gets well in another" {
+  set_time_limit(10m)
+  var world = World()
+  world.set_activity(:running)
+  world.hold_diaphragm(each(0.0, 1500.0))
+  world.run_soundly(60)
+  world.toggle_pinch(1)
+  world.let_diaphragm_go()
+  for _ in 0..600 { world.run_soundly(6) }
+  expect world.simulation.person.blood.saturation(0) < 0.05
+
+  world.release_all()
+  world.set_activity(:sitting)
+  for _ in 0..600 { world.run_soundly(6) }
+  expect world.simulation.person.blood.saturation(0) > 0.95
 }
