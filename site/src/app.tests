@@ -200,6 +200,18 @@ test "the buttons and the sliders set the same rhythm" {
   expect tab.texts(css("[aria-pressed=true]")) == ["Running"]
 }
 
+test "no run of clicks and keys makes the page panic" {
+  set_time_limit(20m)
+  tab = open_lungs()
+  for _ in 0..8 {
+    tab.run_random_steps(8)
+    skip(tab, 300ms)
+  }
+
+  oxygen = column(tab, css("td:nth-child(2)"))
+  expect oxygen[..5].sum() == oxygen[5] == 8_360_322_208_336
+}
+
 test "the picture comes back after the GPU is lost" {
   set_time_limit(20m)
   tab = open_lungs()

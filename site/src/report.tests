@@ -26,3 +26,31 @@ test "a runner who breathes calmly has every sac stale, and is told to breathe m
   report = report_after(7, edit world)
   expect report.stale_sacs == report.sacs and report.story == :starved
 }
+
+test "the stale sacs are just those behind a pinch, and each close-up has its own sac's figures" {
+  set_time_limit(120s)
+  var world = World()
+  branch = world.worth_pinching()[0]
+  world.toggle_pinch(branch)
+  behind = world.sacs_by_distance.filter(cell => world.simulation.person.airway.is_cut_off[cell])
+  sac = copy world.anatomy.shapes[behind[0]]
+  world.move_ring(0, sac.to)
+
+  report = report_after(20, edit world)
+  expect report.stale_sacs == world.anatomy.shapes[branch].feeds
+  expect report.watched[0].distance == sac.distance
+  expect report.watched[0].oxygen < 8.0 and report.watched[1].oxygen > 13.0
+}
+
+test "a sac counts as stale once it has under 10% oxygen" {
+  set_time_limit(120s)
+  var world = World()
+  world.toggle_pinch(1)
+  for _ in 0..20 {
+    report = report_after(1, edit world)
+    sacs = world.simulation.person.airway.sacs()
+    expect report.stale_sacs == sacs.count(sac => sac.oxygen * 10 < sac.volume())
+  }
+
+  expect Report(world).stale_sacs == 2620
+}
