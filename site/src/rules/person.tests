@@ -35,3 +35,13 @@ test "a body with no air burns only the oxygen that it had" {
   take_breaths(edit person, 30)
   expect inside * 9 / 10 < person.burned <= inside
 }
+
+test "blood leaves the body in balance with it, so that the tissue has three times as much" {
+  var person = Person(fork())
+  person.circulate(8000)
+
+  // The tissue had 15,000 of oxygen and 25,800 of carbon dioxide, and an eighth of a vessel of
+  // bright blood has come to bring the vessel's to 5,150 and 8,450.
+  expect person.blood.vessels[in_body] == Mix { oxygen: 3038, carbon_dioxide: 10_563 }
+  expect person.tally().body == Mix { oxygen: 9112, carbon_dioxide: 31_687 }
+}
