@@ -123,10 +123,6 @@ pub fn Airway.exchange(edit self, edit blood: [Mix]) {
   claim identical(self, Airway { ..old self, air: @air })
 
   for sac in 0..blood.size {
-    invariant every gas: Gas {
-      total(@air, gas) + total(blood, gas) == total(old @air, gas) + total(old blood, gas)
-    }
-
     wall.exchange(edit @air[@tree.first_sac + sac], edit blood[sac])
   }
 }

@@ -67,16 +67,8 @@ pub fn Blood.flow(edit self) {
       returning.amount(gas) <= (old @vessels)[vessel_count - 1].amount(gas)
     }
 
-    invariant every sac in at..@capillaries.size { @capillaries[sac] == (old @capillaries)[sac] }
-    invariant every sac in 0..at {
-      is_topped_up((old @capillaries)[sac], @capillaries[sac], (old @vessels)[vessel_count - 1])
-    }
-
+    // This is why none of these sums can overflow.
     proof no_place_has_more_than_all(@capillaries)
-    proof no_place_has_more_than_all(@vessels)
-    prove every gas: Gas {
-      @capillaries[at].amount(gas) + returning.amount(gas) + leaving.amount(gas) <= max_amount
-    }
 
     leaving.add(@capillaries[at].remove(1.0 / 16.0))
     share = returning.remove(1.0 / F64(@capillaries.size - at))

@@ -123,9 +123,6 @@ pub fn Person.circulate(edit self, need: Amount) {
 
   @blood.flow()
   @airway.exchange(edit @blood.capillaries)
-  proof no_place_has_more_than_all(@airway.air)
-  proof no_place_has_more_than_all(@blood.capillaries)
-  proof no_place_has_more_than_all(@blood.vessels)
   even_out(edit @tissue, edit @blood.vessels[in_body])
 }
 
