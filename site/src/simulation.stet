@@ -37,8 +37,11 @@ pub fn Simulation.move_air(edit self) {
   require @steps < Int.max_value()
   claim never panics
 
-  // Nothing crosses a wall in this half of a step.
+  // Nothing crosses a wall in this half of a step, so nothing at all changes behind a pinch.
   claim @person.blood == old @person.blood and @person.tissue == old @person.tissue
+  claim every cell, air in old @person.airway.air {
+    if (old @person).airway.is_cut_off[cell] { @person.airway.air[cell] == air }
+  }
 
   @steps += 1
   @diaphragm.step(@rhythm, step_seconds)
