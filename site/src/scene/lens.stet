@@ -51,7 +51,7 @@ fn Lens.air_at(self, at: Vec2, depth: F32, stage: Stage) -> Rgb {
   plume = smoothstep(0.8, 0, (inlet * vec2(1.7, 1)).length()) * @sac.freshening(@stalk, stage.draft)
 
   blur = stage.pixel / lens_radius * 6
-  (in_sac, in_stalk) = (at / @sac_radius() * 5.5 + @center, at * 10 - vec2(0.5, @sac.swell * 40))
+  (in_sac, in_stalk) = (at / @sac_radius() * 5.5 + @center, at * 10 - vec2(0.5, @sac.intake * 40))
   roaming = molecules(in_sac, @sac.oxygen, @sac.carbon_dioxide, stage.time, blur)
   passing = molecules(in_stalk, @stalk.oxygen, @stalk.carbon_dioxide, stage.time, blur)
   air

@@ -6,8 +6,16 @@ import ../rules/person { Person }
 import ../rules/wall { full_load }
 
 // `swell` is a sac's volume over its resting volume, and `saturation` is how full of oxygen its
-// blood is. For a tube, both are the average of the sacs that it feeds.
-pub data Reading { oxygen: F32, carbon_dioxide: F32, swell: F32, saturation: F32, is_cut_off: Bool }
+// blood is. `intake` rises by about 1.0 as a sac draws in its resting volume, and carries the
+// molecules along the tubes. For a tube, each is the average of the sacs that it feeds.
+pub data Reading {
+  oxygen: F32,
+  carbon_dioxide: F32,
+  swell: F32,
+  saturation: F32,
+  intake: F32,
+  is_cut_off: Bool,
+}
 
 // How strongly the room's air is pouring into a sac from its stalk, from 0.0 to 1.0.
 pub fn Reading.freshening(self, stalk: Reading, draft: F32) -> F32 {
@@ -28,6 +36,7 @@ pub fn read_cells(person: Person, anatomy: Anatomy) -> List<Reading> {
     shape = anatomy.shapes[cell]
     share = F32(shape.feeds) / F32(anatomy.shapes[shape.parent].feeds)
     readings[shape.parent].swell += readings[cell].swell * share
+    readings[shape.parent].intake += readings[cell].intake * share
     readings[shape.parent].saturation += readings[cell].saturation * share
   }
 
@@ -43,6 +52,7 @@ pub fn read_cell(person: Person, cell: Size) -> Reading {
     carbon_dioxide: F32(air.carbon_dioxide) / volume,
     swell: if sac < 0 { 0 } else { volume / sac_volume },
     saturation: if sac < 0 { 0 } else { F32(person.blood.capillaries[sac].oxygen) / full_load },
+    intake: if sac < 0 { 0 } else { volume / sac_volume },
     is_cut_off: person.airway.is_cut_off[cell],
   }
 }

@@ -27,3 +27,14 @@ test "the windpipe is drawn with the average of all the sacs" {
   windpipe = read_cells(person, anatomy)[1]
   expect (windpipe.swell - 1.5).abs() < 0.001 and (windpipe.saturation - 0.96875).abs() < 0.001
 }
+
+test "the molecules in a pinched windpipe stay where they are, while the blood shrinks the sacs" {
+  anatomy = Anatomy()
+  var person = Person(anatomy.tree())
+  person.set_pinched(5, true)
+  before = read_cells(person, anatomy)[5]
+  for _ in 0..300 { person.circulate(350_000) }
+
+  after = read_cells(person, anatomy)[5]
+  expect after.swell < 0.97 and after.intake == before.intake
+}

@@ -150,8 +150,8 @@ fn Tube.air_at(self, spot: Spot, depth: F32, stage: Stage, here: Reading, before
   carbon_dioxide = mix(before.carbon_dioxide, here.carbon_dioxide, entered)
   air = air_color(oxygen) * mix(0.85, 0.3, smoothstep(0.2, 0.8, depth) * saturate(spot.radius))
 
-  // The molecules move with the sacs' swelling, though slower than the air, or they'd be a blur.
-  drifted = vec2(@path + spot.along - here.swell * 70, spot.across)
+  // The molecules move with the air, though more slowly, or they'd be a blur.
+  drifted = vec2(@path + spot.along - here.intake * 70, spot.across)
   dots = molecules(drifted * 0.95, oxygen, carbon_dioxide, stage.time, stage.pixel * 0.6)
   air.mix(dots.rgb(), dots.a * smoothstep(0.4, 0.7, spot.radius))
     * (if here.is_cut_off { 0.3 } else { 1 })
