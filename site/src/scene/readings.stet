@@ -56,3 +56,10 @@ pub fn read_cell(person: Person, cell: Size) -> Reading {
     is_cut_off: person.airway.is_cut_off[cell],
   }
 }
+
+// Whatever a step does, it carries no molecule to or from a sac that's behind a pinch.
+pub proof fn no_air_is_shown_passing_a_pinch(before: Person, after: Person, cell: Size) {
+  require after.has_held_pinches_since(before)
+  require cell < after.airway.air.size and after.airway.is_cut_off[cell]
+  claim identical(read_cell(after, cell).intake, read_cell(before, cell).intake)
+}
