@@ -2,12 +2,16 @@
 import shading { smoothstep }
 import ../anatomy/branching { Anatomy }
 import ../rules/airway { sac_volume }
+import ../rules/gas { used_air }
 import ../rules/person { Person }
 import ../rules/wall { full_load }
 
+// The air that a sac has drawn in is measured by its nitrogen, since the blood changes the rest.
+const resting_nitrogen = F32(used_air(sac_volume).nitrogen)
+
 // `swell` is a sac's volume over its resting volume, and `saturation` is how full of oxygen its
 // blood is. `intake` rises by about 1.0 as a sac draws in its resting volume, and carries the
-// molecules along the tubes. For a tube, each is the average of the sacs that it feeds.
+// molecules along the tubes. A tube has the average saturation and intake of its sacs.
 pub data Reading {
   oxygen: F32,
   carbon_dioxide: F32,
@@ -35,7 +39,6 @@ pub fn read_cells(person: Person, anatomy: Anatomy) -> List<Reading> {
   for cell in reverse 2..readings.size {
     shape = anatomy.shapes[cell]
     share = F32(shape.feeds) / F32(anatomy.shapes[shape.parent].feeds)
-    readings[shape.parent].swell += readings[cell].swell * share
     readings[shape.parent].intake += readings[cell].intake * share
     readings[shape.parent].saturation += readings[cell].saturation * share
   }
@@ -52,7 +55,7 @@ pub fn read_cell(person: Person, cell: Size) -> Reading {
     carbon_dioxide: F32(air.carbon_dioxide) / volume,
     swell: if sac < 0 { 0 } else { volume / sac_volume },
     saturation: if sac < 0 { 0 } else { F32(person.blood.capillaries[sac].oxygen) / full_load },
-    intake: if sac < 0 { 0 } else { volume / sac_volume },
+    intake: if sac < 0 { 0 } else { F32(air.nitrogen) / resting_nitrogen },
     is_cut_off: person.airway.is_cut_off[cell],
   }
 }

@@ -25,7 +25,10 @@ test "the windpipe is drawn with the average of all the sacs" {
   var person = Person(anatomy.tree())
   person.breathe(sac_volume / 2)
   windpipe = read_cells(person, anatomy)[1]
-  expect (windpipe.swell - 1.5).abs() < 0.001 and (windpipe.saturation - 0.96875).abs() < 0.001
+  expect (windpipe.saturation - 0.96875).abs() < 0.001
+
+  // The sacs had 671 mL of nitrogen, and have drawn 127 from the tubes and 206 from the room.
+  expect (windpipe.intake - 1.496).abs() < 0.001
 }
 
 test "the molecules in a pinched windpipe stay where they are, while the blood shrinks the sacs" {
@@ -35,6 +38,6 @@ test "the molecules in a pinched windpipe stay where they are, while the blood s
   before = read_cells(person, anatomy)[5]
   for _ in 0..300 { person.circulate(350_000) }
 
-  after = read_cells(person, anatomy)[5]
-  expect after.swell < 0.97 and after.intake == before.intake
+  after = read_cells(person, anatomy)
+  expect after[anatomy.first_sac].swell < 0.97 and after[5].intake == before.intake
 }
