@@ -60,6 +60,28 @@ test "a tap that lets one pinch go leaves the other lung shut" {
   }
 }
 
+test "a tap on one of a pinch's fingers lets it go" {
+  var world = World()
+  tap(edit world, vec2(-7, 43))
+  tap(edit world, vec2(-10.5, 39.5))
+  expect world.pinched() == []
+}
+
+test "a pinch that covers a ring can be let go" {
+  var world = World()
+  tap(edit world, vec2(-12, 47))
+  world.move_ring(0, vec2(-12, 47))
+  tap(edit world, vec2(-12, 47))
+  expect world.pinched() == []
+}
+
+test "a tap on a thin tube leaves the trunk beside it open" {
+  var world = World()
+  thin = copy world.anatomy.shapes[2529]
+  tap(edit world, thin.from.mix(thin.to, 0.1))
+  expect world.pinched().map(cell => world.anatomy.shapes[cell].feeds) == [thin.feeds]
+}
+
 test "with the windpipe pinched, a pull draws no air" {
   var world = World()
   tap(edit world, vec2(0, 20))
