@@ -103,3 +103,43 @@ test "a close-up's ring can be dragged to a sac in the other lung" {
   hand.move(edit world, vec2(-40, 60))
   expect (world.ring(1) - vec2(-40, 60)).length() < 1.5 and world.ring(0).x > 0
 }
+
+test "every part of a pinch that's drawn can be tapped, in a full chest or an empty one" {
+  set_time_limit(120s)
+  var world = World()
+  world.hold_diaphragm(each(0.0, 1500.0))
+  run(edit world, 40)
+
+  for cell in 1..world.anatomy.first_sac by 7 {
+    shape = copy world.anatomy.shapes[cell]
+    if shape.feeds < thinnest { continue }
+    middle = chest.stretched(shape.middle(), world.fullness())
+    world.toggle_pinch(cell)
+    world.move_ring(0, middle)
+
+    grid = List.filled_by(900, k => vec2(F32(k % 30), F32(k / 30)) * 0.5 - 7.25)
+    drawn = grid.filter(offset => shape.outside_fingers(offset) < -0.01)
+    expect drawn.size > 20
+    for offset in drawn { expect target_at(world, middle + offset) == :tube(cell) }
+    world.release_all()
+  }
+}
+
+// Whether one of many discs along a cell covers a point.
+fn covers(shape: Shape, at: Vec2) -> Bool {
+  List
+    .filled_by(51, k => shape.from.mix(shape.to, F32(k) / 50))
+    .any(center => (at - center).length() < shape.radius())
+}
+
+test "a pointer that's on a tube picks one that's under it" {
+  set_time_limit(120s)
+  world = World()
+  shapes = world.anatomy.shapes
+  for shape in shapes.filter(tube => tube.feeds >= thinnest) {
+    for along in [0.1, 0.5, 0.9] {
+      at = shape.from.mix(shape.to, F32(along))
+      expect tube_at(world, at) is :tube(cell) and covers(shapes[cell], at)
+    }
+  }
+}

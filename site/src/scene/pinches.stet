@@ -1,7 +1,7 @@
 // A pinch is two fingertips that meet in the middle of a tube.
 import gpu
 import graphics { RenderPass }
-import shading { Quad, Rgba, Vec2, abs, black, saturate, smoothstep, sqrt, vec2 }
+import shading { Quad, Rgba, Vec2, black, saturate, smoothstep, sqrt }
 import ../anatomy/branching { Shape }
 import ../hand { Hand }
 import ../world { World }
@@ -20,20 +20,15 @@ pub fn draw(edit pass: RenderPass, stage: Stage, world: World, hand: Hand) {
   pass.draw_quads(
     gpu.Buffer.of(shown),
     :alpha,
-    pinch => Quad.square(stage.place(pinch.shape.middle()), pinch.finger_radius() * 5),
+    pinch => Quad.square(stage.place(pinch.shape.middle()), pinch.shape.finger_radius() * 5),
     (pixel, pinch) => pinch.color_at(pixel.position_2d(), stage),
   )
 }
 
-fn Pinch.finger_radius(self) -> F32 { 0.65 + @shape.radius() * 0.5 }
-
 fn Pinch.color_at(self, at: Vec2, stage: Stage) -> Rgba {
   local = at - stage.place(@shape.middle())
-  heading = (@shape.to - @shape.from).normalize_or_zero()
-  radius = @finger_radius()
-  from_tip = abs(local.cross(heading)) - @shape.radius() * (1 - @closed)
-  outside =
-    vec2(local.dot(heading), from_tip - from_tip.clamp(radius, radius * 2.2)).length() - radius
+  radius = @shape.finger_radius()
+  outside = @shape.outside_fingers(local, apart: @shape.radius() * (1 - @closed))
 
   finger = ivory * (0.35 + sqrt(saturate(-outside / radius)) * 0.65)
   shadow = smoothstep(radius * 0.7, 0, outside) * 0.9 * @closed
