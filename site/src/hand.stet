@@ -75,6 +75,7 @@ fn target_at(world: World, at: Vec2) -> Target {
   claim if result is :ring(index) { index < world.probes.size }
   claim if result is :tube(cell) { room < cell < world.anatomy.shapes.size }
 
+  if pinch_at(world, at) is some(cell) { return :tube(cell) }
   for index in 0..world.probes.size {
     if (at - world.ring(index)).length() < ring_radius + reach { return :ring(index) }
   }
@@ -84,6 +85,18 @@ fn target_at(world: World, at: Vec2) -> Target {
   is_on_muscle = resting.x.abs() < 50 and 0 < below < 7
   if is_on_muscle or (at - world.handle()).length() < 8 { return :diaphragm }
   tube_at(world, resting)
+}
+
+// The pinch whose fingers or cell are at a point. It covers the rings, and earlier pinches.
+fn pinch_at(world: World, at: Vec2) -> Size? {
+  resting = chest.at_rest(at, world.fullness())
+  for cell in reverse world.pinched() {
+    shape = world.anatomy.shapes[cell]
+    middle = chest.stretched(shape.middle(), world.fullness())
+    if shape.outside_fingers(at - middle) < 0 or gap(shape, resting) < 0 { return cell }
+  }
+
+  none
 }
 
 fn tube_at(world: World, resting: Vec2) -> Target {
@@ -102,4 +115,10 @@ fn tube_at(world: World, resting: Vec2) -> Target {
   nearest
 }
 
-fn gap(shape: Shape, at: Vec2) -> F32 { (at - shape.middle()).length() - shape.radius() }
+// How far a point is outside a cell of tube, which is negative inside it.
+fn gap(shape: Shape, at: Vec2) -> F32 {
+  (span, offset) = (shape.to - shape.from, at - shape.from)
+  heading = span.normalize_or_zero()
+  along = min(max(offset.dot(heading), 0), span.length())
+  (offset - heading * along).length() - shape.radius()
+}

@@ -63,7 +63,7 @@ test "a tap that lets one pinch go leaves the other lung shut" {
 test "a tap on one of a pinch's fingers lets it go" {
   var world = World()
   tap(edit world, vec2(-7, 43))
-  tap(edit world, vec2(-10.5, 39.5))
+  tap(edit world, vec2(-10.5, 40.2))
   expect world.pinched() == []
 }
 
