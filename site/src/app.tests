@@ -140,6 +140,23 @@ test "a pause stops the rhythm, but the down arrow still draws a breath" {
   expect hue_at(tab, -22.0, 92.5) == :red
 }
 
+test "a touch of the down arrow doesn't take the diaphragm out of the pointer's hand" {
+  set_time_limit(20m)
+  tab = open_lungs()
+  wait(50ms)
+  point_to(tab, 0.0, 88.0)
+  tab.pointer_down()
+  point_to(tab, 0.0, 93.5)
+  skip(tab, 600ms)
+  expect tab.texts(css(".labels b"))[0] == "750 mL"
+
+  tab.key_down("down")
+  skip(tab, 300ms)
+  tab.key_up("down")
+  skip(tab, 600ms)
+  expect tab.texts(css(".labels b"))[0] == "750 mL"
+}
+
 test "the figures and the words tell of the stale tips too" {
   set_time_limit(20m)
   tab = open_lungs()
