@@ -157,6 +157,28 @@ test "a touch of the down arrow doesn't take the diaphragm out of the pointer's 
   expect tab.texts(css(".labels b"))[0] == "750 mL"
 }
 
+test "the diaphragm is held for just as long as the pointer or the key holds it" {
+  set_time_limit(20m)
+  tab = open_lungs()
+  wait(50ms)
+  point_to(tab, 0.0, 88.0)
+
+  // Each takes hold and lets go, both while the other holds and while it doesn't.
+  var by_pointer = false, by_key = false
+  for is_key in [false, true, false, true, true, false, true, false] {
+    if is_key {
+      by_key = not by_key
+      if by_key { tab.key_down("down") } else { tab.key_up("down") }
+    } else {
+      by_pointer = not by_pointer
+      if by_pointer { tab.pointer_down() } else { tab.pointer_up() }
+    }
+
+    wait(50ms)
+    expect tab.is_visible("Pull down") == not (by_pointer or by_key)
+  }
+}
+
 test "the figures and the words tell of the stale tips too" {
   set_time_limit(20m)
   tab = open_lungs()
