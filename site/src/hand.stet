@@ -13,8 +13,8 @@ const thinnest = 8
 pub type Target = nothing | diaphragm | ring(index: Size) | tube(cell: Size)
 
 // `relaxed_y` is where the pointer would be if the diaphragm were relaxed, so that taking hold of
-// it doesn't make it jump.
-type Grip = nothing | diaphragm(relaxed_y: F32) | ring(index: Size)
+// it doesn't make it jump, and `y` is where it is.
+type Grip = nothing | diaphragm(relaxed_y: F32, y: F32) | ring(index: Size)
 
 pub type Hand { pub readonly over: Target = :nothing, grip: Grip = :nothing }
 
@@ -35,7 +35,7 @@ pub fn Hand.press(edit self, edit world: World, at: Vec2) {
   claim world.simulation.person == old world.simulation.person
 
   @over = target_at(world, at)
-  if @over is :diaphragm { @grip = :diaphragm(at.y - world.handle_drop()) }
+  if @over is :diaphragm { @grip = :diaphragm(at.y - world.handle_drop(), at.y) }
   if @over is :ring(index) { @grip = :ring(index) }
   @move(edit world, at)
 }
@@ -49,8 +49,19 @@ pub fn Hand.move(edit self, edit world: World, at: Vec2) {
   match @grip {
     :nothing => @over = target_at(world, at)
     :ring(index) => world.move_ring(index, at)
-    :diaphragm(relaxed_y) =>
-      world.hold_diaphragm((at.y - relaxed_y) / chest.diaphragm_travel * max_depth)
+    :diaphragm(relaxed_y, _) => @grip = :diaphragm(relaxed_y, at.y)
+  }
+
+  @keep_hold(edit world)
+}
+
+// Call this before each step too, since something else may have let the diaphragm go.
+pub fn Hand.keep_hold(self, edit world: World) {
+  claim never panics
+  claim world.simulation.person == old world.simulation.person
+
+  if @grip is :diaphragm(relaxed_y, y) {
+    world.hold_diaphragm((y - relaxed_y) / chest.diaphragm_travel * max_depth)
   }
 }
 
@@ -66,7 +77,7 @@ pub fn Hand.let_go(edit self, edit world: World, is_tap: Bool = false) {
   }
 
   if is_tap and @over is :tube(cell) { world.toggle_pinch(cell) }
-  if @grip is :diaphragm(_) { world.let_diaphragm_go() }
+  if @grip is :diaphragm(_, _) { world.let_diaphragm_go() }
   self = Hand()
 }
 

@@ -143,6 +143,8 @@ task play {
 
 // Time goes on during a pause for as long as someone holds the diaphragm.
 fn step() {
+  @pointer.keep_hold(edit @world)
+
   // A key keeps a little ahead of the diaphragm, which makes a slow and steady breath.
   if @is_key_down {
     @world.hold_diaphragm(@world.simulation.diaphragm.pull + 15.0)
