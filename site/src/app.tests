@@ -201,6 +201,17 @@ test "the figures and the words tell of the stale tips too" {
   expect (label.x + label.width / 2.0 - 1050.0).abs() < 1.0 and 515.0 < label.y < 525.0
 }
 
+test "a runner's warning stays up through the next breath" {
+  set_time_limit(20m)
+  tab = open_lungs()
+  tab.click("Running")
+  skip(tab, 8s)
+  for _ in 0..16 {
+    expect tab.has_text(css(".story"), "would be gasping")
+    skip(tab, 125ms)
+  }
+}
+
 test "the ledger's lines change, and still add up to the same totals" {
   set_time_limit(20m)
   tab = open_lungs()
