@@ -1,4 +1,4 @@
-import ./diaphragm { Pattern }
+import ./diaphragm { Pattern, Rhythm }
 
 fn report_after(seconds: Int, edit world: World) -> Report {
   for _ in 0..seconds * 60 { world.step() }
@@ -25,6 +25,31 @@ test "a runner who breathes calmly has every sac stale, and is told to breathe m
   world.set_activity(:running)
   report = report_after(7, edit world)
   expect report.stale_sacs == report.sacs and report.story == :starved
+}
+
+// The stories that are told, in order, if the figures are read about as often as the page does.
+fn stories_during(seconds: Int, edit world: World, edit report: Report) -> List<Story> {
+  var stories: List<Story> = [report.story]
+  for _ in 0..seconds * 60 / 8 {
+    for _ in 0..8 { world.step() }
+    report = Report(world)
+    if stories.last() != report.story { stories.push(report.story) }
+  }
+
+  stories
+}
+
+test "a runner who is short of air is warned once, until the breaths are enough" {
+  set_time_limit(10m)
+  (rate, depth) = each((5, 1500), (8, 1000), (16, 900), (30, 500), (40, 420))
+  var world = World()
+  world.set_activity(:running)
+  world.set_rhythm(Rhythm { rate, depth })
+  var report = Report(world)
+  expect stories_during(25, edit world, edit report)[1..] == [:starved]
+
+  world.set_rhythm(Rhythm { rate: 30, depth: 1200 })
+  expect stories_during(8, edit world, edit report) == [:starved, :deep]
 }
 
 test "the stale sacs are just those behind a pinch, and each close-up has its own sac's figures" {
