@@ -1,6 +1,7 @@
 // What the page says about the lungs, in figures and in words.
 import ./rules/gas { Gas }
 import ./rules/wall
+import ./simulation { step_seconds }
 import ./world { World }
 
 // A sac is stale if it has less than this percent of oxygen, which is about half of what the room
@@ -10,6 +11,8 @@ const band_count = 30
 
 // Breaths of fewer milliliters than this miss the farthest sacs, or barely reach them.
 const shallow_depth = 350
+
+const seconds_to_read = 3.0
 
 pub table Story | words: Str {
   calm          | "Fresh air has to fill the tubes before it reaches any sac. Drag the diaphragm, tap a tube to pinch it, or try quick, shallow breaths."
@@ -25,6 +28,7 @@ pub table Story | words: Str {
 pub data Watched { distance: Int, oxygen: F64, carbon_dioxide: F64 }
 
 // `bands` has the percent of oxygen in equal groups of sacs, from the nearest to the farthest.
+// While the body is short of air, `starved_at` is the last step when nearly every sac was stale.
 pub data Report {
   story: Story,
   blood_percent: F64,
@@ -32,15 +36,18 @@ pub data Report {
   sacs: Int,
   bands: List<F64>,
   watched: List<Watched>,
+  starved_at: Int?,
 }
 
-pub fn Report.new(world: World) -> Report {
+pub fn Report.new(world: World, earlier: Report? = none) -> Report {
   claim never panics
 
   oxygen = world.sacs_by_distance.map(cell => percent(world, cell, :oxygen))
   stale_sacs = oxygen.count(level => level < stale_percent)
+  starved_at = last_starved(world, F64(stale_sacs) / F64(oxygen.size), earlier?.starved_at)
   Report {
-    story: story_of(world, F64(stale_sacs) / F64(oxygen.size)),
+    story: story_of(world, starved_at is not none),
+    starved_at,
     blood_percent: world.simulation.person.blood.saturation(0) * 100.0,
     stale_sacs,
     sacs: oxygen.size,
@@ -57,11 +64,21 @@ fn percent(world: World, cell: Size, kind: Gas) -> F64 {
   F64(wall.level_in_air(world.simulation.person.airway.air[cell], kind)) / 10_000.0
 }
 
-fn story_of(world: World, stale_share: F64) -> Story {
+// Each breath freshens some sacs for a moment. So that the warning doesn't flicker, it lasts until
+// a whole breath has gone by without cause for it, and then long enough to be read.
+fn last_starved(world: World, stale_share: F64, earlier: Int?) -> Int? {
+  if stale_share > 0.9 { return world.simulation.steps }
+  step = try earlier
+  seconds_since = (F64(world.simulation.steps) - F64(step)) * step_seconds
+  one_breath = 60.0 / F64(max(world.simulation.rhythm.rate, 1))
+  if seconds_since < one_breath + seconds_to_read { step } else { none }
+}
+
+fn story_of(world: World, is_starved: Bool) -> Story {
   rhythm = world.simulation.rhythm
   if not world.pinched().is_empty() { return :pinched }
   if not world.simulation.diaphragm.follows_rhythm() { return :by_hand }
   if rhythm.rate == 0 or rhythm.depth == 0 { return :held }
-  if stale_share > 0.9 { return :starved }
+  if is_starved { return :starved }
   if rhythm.depth < shallow_depth { :shallow } else if rhythm.depth < 800 { :calm } else { :deep }
 }

@@ -32,7 +32,7 @@ fn stories_during(seconds: Int, edit world: World, edit report: Report) -> List<
   var stories: List<Story> = [report.story]
   for _ in 0..seconds * 60 / 8 {
     for _ in 0..8 { world.step() }
-    report = Report(world)
+    report = Report(world, earlier: report)
     if stories.last() != report.story { stories.push(report.story) }
   }
 

@@ -115,7 +115,7 @@ task read_figures {
 
   loop {
     await sleep(125ms)
-    @summary = Report(@world)
+    @summary = Report(@world, earlier: @summary)
     @counts = ledger.lines(@world.simulation.person)
   }
 }
