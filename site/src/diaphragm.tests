@@ -12,6 +12,22 @@ test "forty breaths a minute go in and out in a second and a half" {
   expect 0.0 <= diaphragm.pull < 2.0
 }
 
+// The liters that a rhythm draws in over a minute, once it has had a second to settle.
+fn liters_drawn(rhythm: Rhythm) -> F64 {
+  var diaphragm = Diaphragm(), drawn = 0.0
+  for step in -60..3600 {
+    before = diaphragm.pull
+    diaphragm.step(rhythm, 1.0 / 60.0)
+    if step >= 0 { drawn += max(diaphragm.pull - before, 0.0) }
+  }
+
+  drawn / 1000.0
+}
+
+test "sixty of the deepest breaths draw in about ninety liters" {
+  expect 89.0 < liters_drawn(Rhythm { rate: 60, depth: 1500 }) <= 90.0
+}
+
 test "a held breath stays where it was" {
   var diaphragm = Diaphragm()
   run(edit diaphragm, :deep, 200)
