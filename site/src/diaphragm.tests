@@ -28,6 +28,12 @@ test "sixty of the deepest breaths draw in about ninety liters" {
   expect 89.0 < liters_drawn(Rhythm { rate: 60, depth: 1500 }) <= 90.0
 }
 
+// The diaphragm lags a thirtieth of a second, which rounds about 1% off the quickest breaths.
+test "every rhythm draws in the liters that it's said to" (rhythm: Rhythm) {
+  said = rhythm.liters_a_minute()
+  expect (liters_drawn(rhythm) - said).abs() <= said * 0.012
+}
+
 test "a held breath stays where it was" {
   var diaphragm = Diaphragm()
   run(edit diaphragm, :deep, 200)
