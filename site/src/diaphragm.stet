@@ -12,6 +12,9 @@ pub data Rhythm { rate: Rate, depth: Depth }
 
 pub fn Rhythm.liters_a_minute(self) -> F64 { F64(@rate * @depth) / 1000.0 }
 
+// How fast the air moves halfway through breathing in, in milliliters a second.
+fn Rhythm.peak_flow(self) -> F64 { F64(@rate * @depth) / 60.0 * tau / 2.0 }
+
 // The first three move the same eight liters a minute, so only the size of a breath sets them
 // apart.
 pub table Pattern | label: Str       | rhythm: Rhythm {
@@ -21,7 +24,7 @@ pub table Pattern | label: Str       | rhythm: Rhythm {
   held            | "Hold"           | Rhythm { rate: 0, depth: 500 }
 }
 
-// No breath can be faster than this many milliliters a second.
+// No breath can be faster than this many milliliters a second, unless the rhythm needs more.
 const max_flow = 3200.0
 
 // After a hand lets go, the rhythm waits this many seconds in case the hand takes another breath.
@@ -61,5 +64,6 @@ pub fn Diaphragm.step(edit self, rhythm: Rhythm, seconds: F64) {
 
   // It follows a hand or a rhythm closely, and springs back gently when it's let go.
   eagerness = if @driver is :resting(_) { 2.5 } else { 30.0 }
-  @pull += ((goal - @pull) * eagerness).clamp(-max_flow, max_flow) * seconds
+  limit = max(max_flow, rhythm.peak_flow())
+  @pull += ((goal - @pull) * eagerness).clamp(-limit, limit) * seconds
 }
