@@ -27,6 +27,16 @@ test "a runner who breathes calmly has every sac stale, and is told to breathe m
   expect report.stale_sacs == report.sacs and report.story == :starved
 }
 
+// The blood takes more oxygen than it leaves carbon dioxide, and the room makes up the difference.
+test "a little air seeps into a held breath, and the words allow for it" {
+  var world = World()
+  world.set_rhythm(Pattern.held.rhythm)
+  before = world.simulation.person.tally().room.volume()
+  report = report_after(5, edit world)
+  expect 10_000_000 < before - world.simulation.person.tally().room.volume() < 20_000_000
+  expect not report.story.words.contains("No air")
+}
+
 // The stories that are told, in order, if the figures are read about as often as the page does.
 fn stories_during(seconds: Int, edit world: World, edit report: Report) -> List<Story> {
   var stories: List<Story> = [report.story]
