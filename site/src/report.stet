@@ -19,7 +19,7 @@ pub table Story | words: Str {
   by_hand       | "Pull a little, and fresh air only fills the tubes. Pull farther, and watch it reach the near sacs first and the far tips last."
   shallow       | "The tubes hold about 150 mL. A small breath turns back before it reaches the far tips, so they get their own used air again."
   deep          | "A deep breath fills the tubes once, and all the rest of it goes to the sacs. It reaches even the farthest tips."
-  held          | "No air is moving, but the blood goes on taking oxygen and leaving carbon dioxide. Every sac goes stale."
+  held          | "Hardly any air moves, but the blood goes on taking oxygen and leaving carbon dioxide. Every sac goes stale."
   pinched       | "No air passes a pinch. Blood still flows round the sacs beyond it, until they have no oxygen to give. Tap the pinch to let go."
   starved       | "The body has burned oxygen faster than its breaths brought it in. A real person would be gasping: breathe deeper and faster."
 }
