@@ -1,6 +1,7 @@
 import test_tabs { css, open_tab, wait }
 import ./looking {
-  blue_near, column, count_near, count_under, hue_at, numbers, open_lungs, point_to, skip, watch,
+  blue_near, column, count_near, count_under, hue_at, numbers, open_lungs, point_to, skip, steer,
+  watch,
 }
 
 with test_tabs
@@ -94,6 +95,20 @@ test "a button pinches a branch too" {
   tab.click("Pinch a branch")
   tab.click("Pinch a branch")
   tab.click("Let all go")
+  expect tab.is_disabled("Let all go")
+}
+
+test "the keyboard can pinch the windpipe, and let it go" {
+  set_time_limit(20m)
+  tab = open_lungs()
+  wait(50ms)
+  tab.press_in(css("canvas"), "tab")
+  steer(tab, -20, -40)
+  tab.press("enter")
+  watch(tab, 50ms)
+  expect tab.is_enabled("Let all go") and count_near(tab, 4.0, 20.0, :white) >= 4
+
+  tab.press("enter")
   expect tab.is_disabled("Let all go")
 }
 

@@ -30,6 +30,15 @@ pub fn point_to(tab: BrowserTab, x: F64, y: F64) {
   tab.point_at(css("canvas"), (x + 60.0) * 5.0, y * 5.0)
 }
 
+// Moves the crosshair by whole units. It starts in the middle of the canvas, at (20, 60).
+pub fn steer(tab: BrowserTab, right: Int, down: Int) {
+  for (units, less, more) in [(right, "left", "right"), (down, "up", "down")] {
+    key = if units < 0 { less } else { more }
+    for _ in 0..units.abs() / 10 { tab.press("shift+{key}") }
+    for _ in 0..units.abs() % 10 { tab.press(key) }
+  }
+}
+
 fn color_at(tab: BrowserTab, x: F64, y: F64) -> test_tabs.TestColor {
   tab.color_at(css("canvas"), (x + 60.0) * 5.0, y * 5.0)
 }
