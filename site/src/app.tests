@@ -1,7 +1,7 @@
 import test_tabs { css, open_tab, wait }
 import ./looking {
-  blue_near, column, count_near, count_under, hue_at, numbers, open_lungs, point_to, skip, steer,
-  watch,
+  Pupil, blue_near, column, count_near, count_under, hue_at, numbers, open_lungs, point_to, skip,
+  steer, watch,
 }
 
 with test_tabs
@@ -110,6 +110,49 @@ test "the keyboard can pinch the windpipe, and let it go" {
 
   tab.press("enter")
   expect tab.is_disabled("Let all go")
+}
+
+test "whatever a mouse can do in the picture, the keyboard can" {
+  set_time_limit(20m)
+  by_keys = each(false, true)
+  tab = open_lungs()
+  tab.click("Hold")
+  wait(50ms)
+  tab.press_in(css("canvas"), "tab")
+  var pupil = Pupil { tab, by_keys }
+
+  pupil.grip(46, 84)
+  pupil.go_to(21, 23)
+  pupil.let_go()
+  skip(tab, 300ms)
+  expect tab.texts(css(".labels b"))[1..] == ["27 cells from the room", "27 cells from the room"]
+
+  // Only the lung on the left is still pinched, which has 1,347 of the sacs.
+  for x in [-10, 10, 10] {
+    pupil.grip(x, 46)
+    if not by_keys { pupil.let_go() }
+  }
+
+  pupil.grip(0, 86)
+  pupil.go_to(0, 90)
+  skip(tab, 600ms)
+  expect tab.texts(css(".labels b"))[0] == "260 mL"
+  pupil.let_go()
+  expect tab.is_visible("Pull down")
+
+  // The close-ups are out of sight to the right, until the picture is moved.
+  tab.press_in("Zoom in", "enter")
+  tab.press("enter")
+  label = tab.bounding_box(css(".labels p:last-child"))
+  if by_keys {
+    tab.press("shift+tab")
+    steer(tab, 120, 0)
+  } else {
+    pupil.grip(60, 20)
+    pupil.go_to(36, 20)
+  }
+
+  expect (label.x - tab.bounding_box(css(".labels p:last-child")).x - 120.0).abs() < 1.0
 }
 
 test "a close-up shows both gases crossing the wall, and the blood turning red" {

@@ -39,6 +39,23 @@ pub fn steer(tab: BrowserTab, right: Int, down: Int) {
   }
 }
 
+// Someone who works the picture by a mouse, or by the crosshair.
+pub data Pupil { tab: BrowserTab, by_keys: Bool, x: Int = 20, y: Int = 60 }
+
+pub fn Pupil.go_to(edit self, x: Int, y: Int) {
+  if @by_keys { steer(@tab, x - @x, y - @y) } else { point_to(@tab, F64(x), F64(y)) }
+  (@x, @y) = (x, y)
+}
+
+pub fn Pupil.grip(edit self, x: Int, y: Int) {
+  @go_to(x, y)
+  if @by_keys { @tab.press("enter") } else { @tab.pointer_down() }
+}
+
+pub fn Pupil.let_go(self) {
+  if @by_keys { @tab.press("enter") } else { @tab.pointer_up() }
+}
+
 fn color_at(tab: BrowserTab, x: F64, y: F64) -> test_tabs.TestColor {
   tab.color_at(css("canvas"), (x + 60.0) * 5.0, y * 5.0)
 }
