@@ -8,6 +8,8 @@ A pair of lungs for a biology class, drawn in the browser by WebGPU. An airway b
 - **Drag a ring** to any sac to see gas crossing its wall, or zoom in by the wheel or two fingers.
 - **Make the body run,** and find a way of breathing that keeps up.
 
+With a keyboard, Tab past the picture to a crosshair. The arrows move it, and push a zoomed picture along at its edges. Enter or Space taps a tube, takes hold of a ring or the diaphragm, or lets go.
+
 To run it:
 
     stet run --watch    # serves it at http://127.0.0.1:8080

@@ -29,6 +29,38 @@ canvas.can-grip { cursor: grab; }
 canvas.can-pinch { cursor: pointer; }
 canvas.gripping { cursor: grabbing; }
 
+.crosshair {
+  position: absolute;
+  inset: -13px auto auto -13px;
+  width: 26px;
+  height: 26px;
+  color: white;
+  background:
+    linear-gradient(currentColor 0 0) center / 2px 100% no-repeat,
+    linear-gradient(currentColor 0 0) center / 100% 2px no-repeat;
+  border-radius: 50%;
+  outline: 2px solid;
+  outline-offset: 0;
+  filter: drop-shadow(0 0 1px black) drop-shadow(0 0 2px black);
+}
+
+.crosshair.gripping { color: yellow; }
+
+#crosshair-keys {
+  position: absolute;
+  inset: 8px 8px auto 130px;
+  width: fit-content;
+  padding: 4px 10px;
+  font-size: 12px;
+  color: #f6ecdf;
+  background: #080c18;
+  border-radius: 6px;
+}
+
+.crosshair, #crosshair-keys { pointer-events: none; }
+.crosshair:not(:focus) { opacity: 0; }
+.crosshair:not(:focus) + #crosshair-keys { display: none; }
+
 .oxygen { color: var(--oxygen); }
 .carbon-dioxide { color: var(--carbon-dioxide); }
 .blood { color: var(--blood); }

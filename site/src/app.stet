@@ -29,6 +29,7 @@ view Page() {
     </aside>
     <div class="figure">
       <Canvas/>
+      <Aim/>
       if session.has_gpu == true {
         <labels.Labels/>
         <ZoomButtons/>
@@ -57,6 +58,26 @@ view Canvas() {
     on.keyup={if event.key == "ArrowDown" { session.pull_by_key(false) }}
     on.blur={session.pull_by_key(false)}
   ></canvas>
+}
+
+// The crosshair and its keys only show while it has the focus.
+view Aim() {
+  (x, y) = session.aim.point(session.framing)
+
+  <div
+    class="crosshair"
+    class.gripping={session.aim.hand.is_gripping()}
+    role="application"
+    aria-label="Crosshair"
+    aria-describedby="crosshair-keys"
+    tabindex="0"
+    style.transform="translate({x}px, {y}px)"
+    on.keydown={session.aim_by_key(event)}
+    on.blur={session.stop_aiming()}
+  ></div>
+  <p id="crosshair-keys">
+    "Arrows aim, faster with Shift. Enter pinches a tube, takes a ring or the diaphragm, or lets go."
+  </p>
 }
 
 view ZoomButtons() {

@@ -155,6 +155,18 @@ test "whatever a mouse can do in the picture, the keyboard can" {
   expect (label.x - tab.bounding_box(css(".labels p:last-child")).x - 120.0).abs() < 1.0
 }
 
+test "the crosshair lets the diaphragm go when it loses the focus" {
+  set_time_limit(20m)
+  tab = open_lungs()
+  wait(50ms)
+  tab.press_in(css("canvas"), "tab")
+  steer(tab, -20, 30)
+  tab.press("space")
+  expect not tab.is_visible("Pull down") and tab.is_visible(css("#crosshair-keys"))
+  tab.press("tab")
+  expect tab.is_visible("Pull down") and not tab.is_visible(css("#crosshair-keys"))
+}
+
 test "a close-up shows both gases crossing the wall, and the blood turning red" {
   set_time_limit(20m)
   tab = open_lungs()

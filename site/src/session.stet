@@ -3,6 +3,7 @@ import browser
 import gpu
 import graphics
 import extra/gestures
+import ./crosshair { Crosshair }
 import ./diaphragm { Rhythm }
 import ./framing { Framing }
 import ./hand { Hand }
@@ -14,6 +15,7 @@ import ./world { World }
 
 var world = World()
 pub var pointer = Hand()
+pub var aim = Crosshair()
 var fingers = gestures.Pointers()
 var first_finger = 0
 var screen: HTMLCanvasElement? = none
@@ -85,6 +87,23 @@ pub fn cancel(event: PointerEvent) {
   if is_hand(event) { @pointer.let_go(edit @world) }
 }
 
+pub fn aim_by_key(event: KeyEvent) {
+  if event.ctrl or event.alt or event.meta { return }
+  pixels = if event.shift { 50.0 } else { 5.0 }
+  match event.key {
+    "ArrowLeft" => @aim.move(edit @world, edit @framing, -pixels, 0.0)
+    "ArrowRight" => @aim.move(edit @world, edit @framing, pixels, 0.0)
+    "ArrowUp" => @aim.move(edit @world, edit @framing, 0.0, -pixels)
+    "ArrowDown" => @aim.move(edit @world, edit @framing, 0.0, pixels)
+    "Enter" | " " => if not event.repeat { @aim.press(edit @world, @framing) }
+    else => return
+  }
+
+  event.prevent_default()
+}
+
+pub fn stop_aiming() { @aim.let_go(edit @world) }
+
 pub fn turn_wheel(event: PointerEvent) {
   @framing.follow(gestures.wheel(event, always_zooms: true))
 }
@@ -137,13 +156,15 @@ task play {
     }
 
     fit(canvas)
-    picture.draw(canvas, @world, @pointer, @framing)
+    shown_hand = if @aim.hand.over is :nothing { @pointer } else { @aim.hand }
+    picture.draw(canvas, @world, shown_hand, @framing)
   }
 }
 
 // Time goes on during a pause for as long as someone holds the diaphragm.
 fn step() {
   @pointer.keep_hold(edit @world)
+  @aim.hand.keep_hold(edit @world)
 
   // A key keeps a little ahead of the diaphragm, which makes a slow and steady breath.
   if @is_key_down {
