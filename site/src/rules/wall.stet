@@ -12,6 +12,10 @@ pub const full_load = 6400
 // With more of a gas than this in one place, working out its level could overflow.
 pub const max_measured = 9_000_000 * milliliter
 
+// In a sac with less air than this, a nanoliter could move the air's level by more than it moves
+// the blood's, and so tip the balance. It's about two fifths of a resting sac.
+const least_air = 125_000
+
 pub spec fn can_measure(air: Mix) -> Bool {
   air.oxygen <= max_measured and air.carbon_dioxide <= max_measured
 }
@@ -68,6 +72,28 @@ spec fn is_downhill(air: Mix, blood: Mix, after: Mix) -> Bool {
     and after.nitrogen == blood.nitrogen
 }
 
+// The side that gained a gas doesn't end with more of it than the other.
+spec fn is_short_of_balance(in_air: Int, in_blood: Int, gain: Int) -> Bool {
+  (gain <= 0 or in_blood <= in_air) and (gain >= 0 or in_blood >= in_air)
+}
+
+// Each gas is judged by itself, since one that leaves a sac makes the other a larger share of it.
+spec fn does_not_overshoot(air: Mix, blood: Mix, air_after: Mix, blood_after: Mix) -> Bool {
+  is_short_of_balance(
+    pressure.in_air(air_after.oxygen, Mix { ..air, oxygen: air_after.oxygen }),
+    pressure.of_oxygen_in_blood(blood_after.oxygen),
+    blood_after.oxygen - blood.oxygen,
+  )
+    and is_short_of_balance(
+      pressure.in_air(air_after.carbon_dioxide, Mix {
+        ..air,
+        carbon_dioxide: air_after.carbon_dioxide,
+      }),
+      pressure.of_carbon_dioxide_in_blood(blood_after.carbon_dioxide),
+      blood_after.carbon_dioxide - blood.carbon_dioxide,
+    )
+}
+
 // Whether the two sides have as much of each gas between them as they had.
 spec fn is_a_trade(air: Mix, blood: Mix, air_after: Mix, blood_after: Mix) -> Bool {
   every gas: Gas {
@@ -76,8 +102,11 @@ spec fn is_a_trade(air: Mix, blood: Mix, air_after: Mix, blood_after: Mix) -> Bo
 }
 
 // The wall's whole rule: what one side loses the other gains, and that's the side that had less.
+// It goes no farther than a balance, or the last of it would cross toward the side with more.
 pub spec fn allows(air: Mix, blood: Mix, air_after: Mix, blood_after: Mix) -> Bool {
-  is_a_trade(air, blood, air_after, blood_after) and is_downhill(air, blood, blood_after)
+  is_a_trade(air, blood, air_after, blood_after)
+    and is_downhill(air, blood, blood_after)
+    and (air.volume() < least_air or does_not_overshoot(air, blood, air_after, blood_after))
 }
 
 // Takes the blood halfway to a balance with the air.
@@ -98,6 +127,9 @@ pub fn exchange(edit air: Mix, edit blood: Mix) {
   oxygen = crossing(air.oxygen, blood.oxygen, oxygen_held_at(level_in_air(air, :oxygen)))
   carbon_dioxide =
     crossing(air.carbon_dioxide, blood.carbon_dioxide, level_in_air(air, :carbon_dioxide) / 8)
+  proof air_changes_gently(air.oxygen, air.volume(), oxygen)
+  proof air_changes_gently(air.carbon_dioxide, air.volume(), carbon_dioxide)
+
   air.oxygen -= oxygen
   blood.oxygen += oxygen
   air.carbon_dioxide -= carbon_dioxide
@@ -109,4 +141,14 @@ pub fn exchange(edit air: Mix, edit blood: Mix) {
 fn crossing(in_air: Amount, in_blood: Amount, balance: Size) -> Int {
   if in_blood > balance { return (balance + 1 - in_blood) / 2 }
   min((balance - in_blood) / 2, in_air)
+}
+
+// Each nanoliter that crosses moves the air's level by eight at most, and the blood's by no less.
+proof fn air_changes_gently(amount: Int, volume: Int, lost: Int) {
+  require lost <= amount and 0 <= amount <= volume
+
+  spec before = amount * 1_000_000 / max(volume, 1)
+  spec after = (amount - lost) * 1_000_000 / max(volume - lost, 1)
+  claim if volume >= least_air and lost > 0 { before <= after + 8 * lost }
+  claim if volume >= least_air and lost < 0 { after <= before - 8 * lost }
 }

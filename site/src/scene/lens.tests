@@ -1,7 +1,15 @@
 import ../rules/gas { Gas }
 
 fn resting_lens() -> Lens {
-  sac = Reading { oxygen: 0.14, carbon_dioxide: 0.06, swell: 1, saturation: 1, intake: 1, is_cut_off: false }
+  sac = Reading {
+    oxygen: 0.14,
+    carbon_dioxide: 0.06,
+    swell: 1,
+    saturation: 1,
+    intake: 1,
+    is_cut_off: false,
+  }
+
   Lens { center: vec2(0, 0), sac, stalk: sac, arriving_saturation: 0.75 }
 }
 
