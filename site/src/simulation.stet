@@ -60,10 +60,12 @@ pub fn Simulation.after_air(self) -> Person {
   moved.person
 }
 
-// The blood moves at every few steps, and then each sac trades with it as the wall allows.
+// The blood moves at every few steps, and then each sac trades with it as the wall allows, and the
+// body burns what its activity needs, or all that it has.
 pub spec fn Simulation.has_moved_blood_since(self, before: Person) -> Bool {
   if @steps % @activity.steps_per_flow == 0 {
     @person.has_traded_since(before)
+      and @person.burned == before.burned + min(@activity.need, before.tissue.oxygen)
   } else {
     @person == before
   }

@@ -81,9 +81,17 @@ fn World.follow_flows(edit self, drawn_in: Int) {
   @room.step(step_seconds, F32(@draft), @simulation.person.airway.air[airway.room + 1])
 }
 
-pub fn World.set_rhythm(edit self, rhythm: Rhythm) { @simulation.rhythm = rhythm }
+pub fn World.set_rhythm(edit self, rhythm: Rhythm) {
+  claim identical(@simulation, Simulation { ..old @simulation, rhythm })
 
-pub fn World.set_activity(edit self, activity: Activity) { @simulation.activity = activity }
+  @simulation.rhythm = rhythm
+}
+
+pub fn World.set_activity(edit self, activity: Activity) {
+  claim identical(@simulation, Simulation { ..old @simulation, activity })
+
+  @simulation.activity = activity
+}
 
 pub fn World.hold_diaphragm(edit self, pull: F64) { @simulation.diaphragm.hold(pull) }
 
