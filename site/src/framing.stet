@@ -3,6 +3,8 @@ import shading { Camera2d, Vec2, vec2 }
 import extra/gestures
 import extra/zoomable/zoom { Extent, Zoom }
 
+must not panic
+
 // There's room for close-ups beside the chest on a wide canvas, and under it on a tall one.
 const wide_figure = Camera2d { top_left: vec2(-60, 0), size: vec2(160, 120) }
 const tall_figure = Camera2d { top_left: vec2(-58, 0), size: vec2(116, 174) }
