@@ -32,13 +32,27 @@ test "a last nanoliter stays put if it would tip the balance" {
 
 // Severinghaus (1979) fitted this formula to human blood. It takes mmHg, and the gases in a sac
 // share 713 of those, since water vapor has the rest.
-test "from spent blood to full, the curve follows a real person's" {
-  percent = each(75..101)
+test "from empty blood to full, the curve follows a real person's" {
+  percent = each(1..101)
   mmhg = F64(oxygen_level(Mix { oxygen: full_load * percent / 100 })) * 713.0 / 1_000_000.0
   error = 100.0 / (23_400.0 / (mmhg.powi(3) + 150.0 * mmhg) + 1.0) - F64(percent)
 
-  // The long line from 75% to 90% cuts under the real curve.
-  expect error.abs() < (if 75 < percent < 90 { 3.5 } else { 1.75 })
+  // The long lines cut across the real curve, most of all at the foot of its S.
+  allowed = match percent {
+    1..=39 => 9.0
+    40..=74 | 76..=89 => 3.5
+    else => 1.75
+  }
+
+  expect error.abs() < allowed
+}
+
+// Real blood holds 20 mL of oxygen in 100 when it's full, and gains about 4 of carbon dioxide as
+// that goes from 40 mmHg to 46 or 47.
+test "carbon dioxide raises the blood's level about as steeply as a real person's" {
+  rise = carbon_dioxide_level(Mix { carbon_dioxide: 7000 + full_load * 4 / 20 })
+    - carbon_dioxide_level(Mix { carbon_dioxide: 7000 })
+  expect 6.0 < F64(rise) * 713.0 / 1_000_000.0 < 7.5
 }
 
 type InSac = Int where 0 <= it <= 200_000
