@@ -41,13 +41,13 @@ test "dragging the handle lowers the diaphragm, and the sacs follow it down" {
   set_time_limit(20m)
   tab = open_lungs()
   watch(tab, 50ms)
-  expect hue_at(tab, 0.0, 86.5) == :white and tab.is_visible("Pull down")
+  expect hue_at(tab, 0.0, 86.5) == :ivory and tab.is_visible("Pull down")
 
   point_to(tab, 0.0, 88.0)
   tab.pointer_down()
   point_to(tab, 0.0, 110.0)
   watch(tab, 1s)
-  expect hue_at(tab, 0.0, 97.5) == :white and hue_at(tab, -22.0, 92.5) == :red
+  expect hue_at(tab, 0.0, 97.5) == :ivory and hue_at(tab, -22.0, 92.5) == :red
   expect count_near(tab, -22.0, 85.0, :cyan) >= 4 and tab.is_visible("1,500 mL")
 }
 
@@ -67,7 +67,7 @@ test "quick, shallow breaths turn the far tips amber, and their blood violet" {
   tab.pointer_down()
   point_to(tab, -20.0, 22.0)
   watch(tab, 50ms)
-  expect count_near(tab, 78.0, 84.0, :cyan) >= 15 and count_near(tab, -20.0, 22.0, :white) >= 2
+  expect count_near(tab, 78.0, 84.0, :cyan) >= 15 and count_near(tab, -20.0, 22.0, :ivory) >= 2
 }
 
 test "a tap pinches a lung shut, and only that lung goes stale" {
@@ -79,7 +79,7 @@ test "a tap pinches a lung shut, and only that lung goes stale" {
   tab.pointer_up()
   skip(tab, 37s)
   watch(tab, 400ms)
-  expect count_near(tab, -7.0, 43.5, :white) >= 4 and count_near(tab, 7.0, 43.5, :white) <= 1
+  expect count_near(tab, -7.0, 43.5, :ivory) >= 4 and count_near(tab, 7.0, 43.5, :ivory) == 0
   expect count_near(tab, -22.0, 28.0, :amber) >= 4 and count_near(tab, -22.0, 28.0, :violet) >= 2
   expect count_near(tab, 22.0, 28.0, :cyan) >= 4 and count_near(tab, 22.0, 28.0, :amber) == 0
 
@@ -106,7 +106,7 @@ test "the keyboard can pinch the windpipe, and let it go" {
   steer(tab, -20, -40)
   tab.press("enter")
   watch(tab, 50ms)
-  expect tab.is_enabled("Let all go") and count_near(tab, 4.0, 20.0, :white) >= 4
+  expect tab.is_enabled("Let all go") and count_near(tab, 4.0, 20.0, :ivory) >= 4
 
   tab.press("enter")
   expect tab.is_disabled("Let all go")

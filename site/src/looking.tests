@@ -60,12 +60,17 @@ fn color_at(tab: BrowserTab, x: F64, y: F64) -> test_tabs.TestColor {
   tab.color_at(css("canvas"), (x + 60.0) * 5.0, y * 5.0)
 }
 
-pub type Hue = dark | white | cyan | amber | red | violet | other
+pub type Hue = dark | ivory | cyan | amber | red | violet | other
 
 pub fn hue_at(tab: BrowserTab, x: F64, y: F64) -> Hue {
   color = color_at(tab, x, y)
   (r, g, b) = (color.r, color.g, color.b)
-  if min(r, min(g, b)) > 200 { return :white }
+
+  // Cartilage and oxygen can be as pale as a finger, but they're pink or blue.
+  if min(r, min(g, b)) > 200 {
+    return if r >= g > b { :ivory } else { :other }
+  }
+
   if b > r + 50 and g > r + 30 { return :cyan }
   if r > g + 20 and g > b + 40 { return :amber }
   if r > g + 50 and r > b + 30 { return :red }
