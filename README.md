@@ -16,11 +16,17 @@ To run it:
     stet prove          # proves the rules
     stet test           # runs the tests, of which those that draw need Chromium
 
-## Questions for the owner
+## Following a breath
 
-- **Should the room be aired?** It's closed, so that the count is exact. On a screen that's left on, calm breaths leave tips stale after about five days, and every sac after eight, until the page is reloaded. Airing it would add a line to the table.
-- **Should "Hold" shut the throat?** It only stills the diaphragm, so a little air seeps in as the blood takes gas away: about 65 mL in a minute from a relaxed chest.
-- **Is a straight line good enough for the foot of hemoglobin's curve?** The real one is S-shaped. Blood that's under 40% full shows up to 9 points fuller than real blood would, which only a suffocating body reaches.
+A breath begins when the diaphragm starts down, and is measured where it turns back up. Its fresh air is what has come from the room since it began, less any pushed back out. All other air is old, however rich in oxygen.
+
+- **The figures** split what came in between the tubes and the sacs, in whole mL that add up. What the blood has taken counts for the sacs. A sac is reached if at least 1% of its air is fresh. They follow a breath that a hand draws or holds, and otherwise are those of the last finished one.
+- **By hand,** a rise of under 50 mL doesn't end a breath, and a pull of under 50 mL isn't reported. A breath that wavers is measured at its deepest, or later if more has come in by then. Once it's let go it counts as finished, so that it can be kept during a pause, but a hand that takes it again before it has risen 50 mL goes on with it.
+- **Fresh air to the sacs** is the sacs' figure times the rate. It's a dash by hand, and after each change of rate or depth until a whole breath has been taken. A rate or depth of zero gives 0.0 at once, until a hand takes a breath.
+- **"Show this breath"** paints the fresh air and dims the old. What's left of it turns old as the next breath begins.
+- **"Keep this breath"** adds the last finished breath to a list of up to six, which a reload clears. A row never changes. It says "By hand" if a hand moved or held the breath, and "Mixed" if the rate or depth changed during it, or if a change just before it made it only part of a breath. Neither has liters a minute.
+
+Measuring, showing and keeping breaths moves no gas.
 
 ## The rules
 
@@ -51,6 +57,12 @@ These are **only tested**:
 ## What's simplified
 
 The resting lungs and the blood hold much less than a person's, so that a change shows in seconds. Tubes have no resistance, gas only mixes along them as air moves, and every sac gets the same blood. Nobody gasps or faints. The dots follow the amounts of gas, but aren't themselves counted.
+
+It has three limits by choice:
+
+- **The room is closed,** so that the count is exact. On a screen that's left on, calm breaths leave tips stale after about five days, and every sac after eight, until the page is reloaded.
+- **"Hold" leaves the throat open.** It only stills the diaphragm, so a little air seeps in as the blood takes gas away: about 65 mL in a minute from a relaxed chest.
+- **The foot of hemoglobin's curve is a straight line,** where the real one is S-shaped. Blood that's under 40% full shows up to 9 points fuller than real blood would, which only a suffocating body reaches.
 
 ## The code
 
