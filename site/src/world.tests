@@ -1,4 +1,5 @@
 import ./diaphragm { Depth }
+import ./ledger
 
 test "the picture's clocks still move smoothly after a week" {
   var world = World()
@@ -106,4 +107,33 @@ test "a runner who is choked for a minute gets well in another" {
   world.set_activity(:sitting)
   for _ in 0..600 { world.run_soundly(6) }
   expect world.simulation.person.blood.saturation(0) > 0.95
+}
+
+// These counts came from the program as it was before it followed breaths.
+test "the same actions give the same gas table, to the nanoliter" {
+  set_time_limit(120s)
+  var world = World()
+  moves: List<Move> = [
+    :work(:walking),
+    :pinch(40),
+    :breathe(Rhythm { rate: 60, depth: 1500 }),
+    :pull(700),
+    :release_all,
+    :let_go,
+    :breathe(Rhythm { rate: 40, depth: 200 }),
+    :work(:running),
+  ]
+
+  for move in moves {
+    world.make(move)
+    world.run_soundly(150)
+  }
+
+  expect ledger.lines(world.simulation.person)[..4].map(line => (line.oxygen, line.carbon_dioxide))
+    == [
+      (8_359_848_486_057, 16_162_749_112),
+      (103_167_056, 69_335_866),
+      (145_147_281, 260_915_705),
+      (15_407_942, 39_611_461),
+    ]
 }
