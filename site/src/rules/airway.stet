@@ -1,6 +1,7 @@
 // The air in the room, the tubes and the sacs. They form a tree of cells, with the room at its root
 // and a sac at each tip, and air only ever moves between a cell and its parent.
-import ./gas { Amount, Gas, Mix, can_pool, fresh_air, milliliter, pour, total, used_air }
+import ./fresh { Fresh }
+import ./gas { Amount, Gas, Mix, Volume, can_pool, fresh_air, milliliter, pour, total, used_air }
 import ./wall
 
 pub const room = 0
@@ -29,6 +30,7 @@ pub type Airway {
   pub readonly is_pinched: List<Bool>,
   pub readonly is_cut_off: List<Bool>,
   pub readonly stretch: Stretch = 0,
+  pub readonly fresh: Fresh,
 }
   claim @air.size == @is_pinched.size == @is_cut_off.size == @tree.cells.size
   // A cell is cut off just when there's a pinch somewhere between it and the room.
@@ -36,6 +38,7 @@ pub type Airway {
   claim every cell in 1..@air.size {
     @is_cut_off[cell] == (@is_pinched[cell] or @is_cut_off[@tree.cells[cell].parent])
   }
+  claim @fresh.is_part_of(@air)
 
 // It begins as it would be after a breath out, with used air in every tube.
 pub fn Airway.new(take tree: Tree) -> Airway {
@@ -44,7 +47,7 @@ pub fn Airway.new(take tree: Tree) -> Airway {
   var air = tree.cells.map(cell => used_air(cell.volume))
   air[room] = fresh_air(tree.cells[room].volume)
   all_open = List.filled(air.size, false)
-  Airway { tree, air, is_pinched: all_open, is_cut_off: all_open }
+  Airway { tree, air, is_pinched: all_open, is_cut_off: all_open, fresh: Fresh(all_open.size, 0) }
 }
 
 pub fn Airway.sacs(self) -> [Mix] { @air[@tree.first_sac..] }
@@ -52,12 +55,22 @@ pub fn Airway.sacs(self) -> [Mix] { @air[@tree.first_sac..] }
 pub fn Airway.set_pinched(edit self, pinched: Size, is_shut: Bool) {
   require room < pinched < @air.size
   claim @is_pinched == (old @is_pinched).with_item_at(pinched, is_shut)
-  claim @air == old @air and @tree == old @tree
+  claim @air == old @air and @tree == old @tree and @fresh == old @fresh
 
   @is_pinched[pinched] = is_shut
   for cell in 1..@air.size {
     @is_cut_off[cell] = @is_pinched[cell] or @is_cut_off[@tree.cells[cell].parent]
   }
+}
+
+// From here on, all the air that's inside counts as old, and all that's in the room as fresh.
+pub fn Airway.begin_breath(edit self) {
+  claim never panics
+  claim identical(self, Airway { ..old self, fresh: @fresh })
+  claim @fresh.in_cell[room] == @fresh.at_start == @air[room].volume() and @fresh.taken == 0
+  claim every cell in 1..@air.size { @fresh.in_cell[cell] == 0 }
+
+  @fresh = Fresh(@air.size, @air[room].volume())
 }
 
 // Stretches or relaxes every sac that air can reach. It's done a sip at a time, so that no air
@@ -72,14 +85,19 @@ pub fn Airway.breathe(edit self, stretch: Stretch) {
     if @is_cut_off[cell] { @air[cell] == (old @air)[cell] }
   }
 
-  claim identical(self, Airway { ..old self, air: @air, stretch })
+  claim every cell in 0..@air.size {
+    if @is_cut_off[cell] { @fresh.in_cell[cell] == (old @fresh).in_cell[cell] }
+  }
+
+  claim @fresh.at_start == old @fresh.at_start and @fresh.taken == old @fresh.taken
+  claim identical(self, Airway { ..old self, air: @air, fresh: @fresh, stretch })
 
   sips = max((stretch - @stretch).abs().ceil_div(sip), 1)
   @stretch = stretch
   for _ in 0..sips {
     for cell in reverse 1..@air.size {
       if not @is_cut_off[cell] {
-        draw(edit @air, cell, @tree.cells[cell].parent, @shortfall(cell))
+        draw(edit @air, edit @fresh, cell, @tree.cells[cell].parent, @shortfall(cell))
       }
     }
   }
@@ -93,11 +111,14 @@ fn Airway.shortfall(self, cell: Size) -> Int {
 }
 
 // Draws air into a cell from its parent, or pushes it back if the amount is negative.
-fn draw(edit air: [Mix], cell: Size, parent: Size, amount: Int) {
-  proved require cell < air.size and parent < air.size and can_pool(air)
+fn draw(edit air: [Mix], edit marked: Fresh, cell: Size, parent: Size, amount: Int) {
+  proved require parent < cell < air.size and can_pool(air) and marked.is_part_of(air)
+  claim marked.is_part_of(air)
 
   (from, to) = if amount > 0 { (parent, cell) } else { (cell, parent) }
-  pour(edit air, from, to, F64(amount.abs()) / F64(max(air[from].volume(), 1)))
+  held = air[from].volume()
+  pour(edit air, from, to, F64(amount.abs()) / F64(max(held, 1)))
+  marked.carry(from, to, held, held - air[from].volume())
 }
 
 // Lets gas cross the wall of every sac, to or from that sac's own blood.
@@ -120,9 +141,20 @@ pub fn Airway.exchange(edit self, edit blood: [Mix]) {
 
   claim every tube in 0..@tree.first_sac { @air[tube] == (old @air)[tube] }
   claim every cell in 0..@air.size { @air[cell].nitrogen == (old @air)[cell].nitrogen }
-  claim identical(self, Airway { ..old self, air: @air })
+  claim every cell in 0..@air.size { @fresh.in_cell[cell] <= (old @fresh).in_cell[cell] }
+  claim every tube in 0..@tree.first_sac { @fresh.in_cell[tube] == (old @fresh).in_cell[tube] }
+  claim @fresh.at_start == old @fresh.at_start
+  claim identical(self, Airway { ..old self, air: @air, fresh: @fresh })
 
   for sac in 0..blood.size {
-    wall.exchange(edit @air[@tree.first_sac + sac], edit blood[sac])
+    cell = @tree.first_sac + sac
+    before = copy @air[cell]
+    wall.exchange(edit @air[cell], edit blood[sac])
+    @fresh.absorb(cell, before.volume(), given_up(before, @air[cell]))
   }
+}
+
+// The gas that a sac has given its blood. Whatever it got back is old air, so that isn't taken off.
+fn given_up(before: Mix, after: Mix) -> Volume {
+  max(before.oxygen - after.oxygen, 0) + max(before.carbon_dioxide - after.carbon_dioxide, 0)
 }

@@ -65,3 +65,37 @@ test "letting go of one pinch leaves another beyond it shut" {
   airway.set_pinched(1, false)
   expect airway.is_cut_off[far_sac] and not airway.is_cut_off[near_sac]
 }
+
+test "fresh air goes wherever the room's oxygen does, on the way in and on the way out" {
+  var airway = stale_fork()
+  airway.begin_breath()
+  for stretch in [700, 2500, 6000, 9100, 30_000, 24_000, 26_000, 0] {
+    airway.breathe(stretch)
+    for cell in 1..airway.air.size {
+      expect (airway.fresh.in_cell[cell] * 209 / 1000 - airway.air[cell].oxygen).abs() <= 10
+    }
+  }
+}
+
+test "air that an earlier breath left is old, however rich in oxygen" {
+  var airway = stale_fork()
+  airway.begin_breath()
+  airway.breathe(20 * sip)
+  airway.begin_breath()
+  airway.breathe(21 * sip)
+  expect reached(airway).size == 9
+  expect airway.fresh.in_cell[1..] == [2 * sip, 0, 0, 0, 0, 0, 0, 0, 0]
+}
+
+test "the blood takes a sac's fresh air along with its old, and gives back only old" {
+  var airway = Airway(fork()), blood = List.filled(2, Mix { carbon_dioxide: 20_000 })
+  airway.set_pinched(far_branch, true)
+  airway.begin_breath()
+
+  // After the five sips that were in its tubes, the near sac is half fresh.
+  airway.breathe(sac_volume + 10 * sip)
+  before = airway.fresh.in_cell[near_sac]
+  airway.exchange(edit blood)
+  expect blood[0].oxygen > 3000 and (airway.fresh.taken - blood[0].oxygen / 2).abs() <= 1
+  expect airway.fresh.in_cell[near_sac] == before - airway.fresh.taken
+}

@@ -6,6 +6,9 @@ pub const milliliter = 1_000_000
 pub const max_amount = 100_000_000 * milliliter
 pub type Amount = Int where 0 <= it <= max_amount
 
+// An amount of all three gases together.
+pub type Volume = Int where 0 <= it <= 3 * max_amount
+
 pub table Gas    | label: Str {
   oxygen         | "Oxygen"
   carbon_dioxide | "Carbon dioxide"
@@ -38,7 +41,7 @@ pub fn Mix.amount(self, gas: Gas) -> Amount {
   }
 }
 
-pub fn Mix.volume(self) -> Int { @oxygen + @carbon_dioxide + @nitrogen }
+pub fn Mix.volume(self) -> Volume { @oxygen + @carbon_dioxide + @nitrogen }
 
 // How much of one gas there is in all of these places.
 pub spec fn total(places: [Mix], gas: Gas) -> Int { places.sum(mix => mix.amount(gas)) }

@@ -53,7 +53,8 @@ pub fn Person.new(take tree: Tree) -> Person {
 }
 
 // Whether the same cells are pinched, and no air has passed one of them. A sac's other gases may
-// have crossed its wall, so there it's the nitrogen that shows this.
+// have crossed its wall, so there it's the nitrogen that shows this. Nor is any more of the air
+// behind a pinch counted as fresh.
 pub spec fn Person.has_held_pinches_since(self, before: Person) -> Bool {
   (now, then) = (@airway, before.airway)
   now.tree == then.tree
@@ -68,6 +69,20 @@ pub spec fn Person.has_held_pinches_since(self, before: Person) -> Bool {
         }
       }
     }
+    and every cell in 0..now.air.size {
+      if now.is_cut_off[cell] { now.fresh.in_cell[cell] <= then.fresh.in_cell[cell] }
+    }
+}
+
+pub fn Person.begin_breath(edit self) {
+  claim never panics
+
+  // It only changes which air counts as fresh, and moves no gas.
+  claim identical(self, Person { ..old self, airway: @airway })
+  claim @airway.air == (old @airway).air and @airway.stretch == (old @airway).stretch
+  claim @has_held_pinches_since(old self)
+
+  @airway.begin_breath()
 }
 
 pub fn Person.breathe(edit self, stretch: Stretch) {
