@@ -15,6 +15,9 @@ claim never uses Person.set_pinched except [Hand.let_go, session.pinch_any, sess
 claim never uses Person.breathe except [World.step]
 claim never uses Person.circulate except [World.step]
 
+// Nor can anything else change which air counts as fresh.
+claim never uses Person.begin_breath except [World.step]
+
 // Starting again with a new person would be a way round those, and round the count.
 claim never uses Person.new except [session.world]
 

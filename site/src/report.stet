@@ -4,9 +4,6 @@ import ./rules/wall
 import ./simulation { step_seconds }
 import ./world { World }
 
-// A sac is stale if it has less than this percent of oxygen, which is about half of what the room
-// has.
-const stale_percent = 10.0
 const band_count = 30
 
 // Breaths of fewer milliliters than this miss the farthest sacs, or barely reach them.
@@ -43,12 +40,12 @@ pub fn Report.new(world: World, earlier: Report? = none) -> Report {
   claim never panics
 
   oxygen = world.sacs_by_distance.map(cell => percent(world, cell, :oxygen))
-  stale_sacs = oxygen.count(level => level < stale_percent)
+  stale_sacs = world.simulation.person.airway.stale_sacs()
   starved_at = last_starved(world, F64(stale_sacs) / F64(oxygen.size), earlier?.starved_at)
   Report {
     story: story_of(world, starved_at is not none),
     starved_at,
-    blood_percent: world.simulation.person.blood.saturation(0) * 100.0,
+    blood_percent: world.simulation.person.blood_percent(),
     stale_sacs,
     sacs: oxygen.size,
     bands: oxygen.chunks(oxygen.size.ceil_div(band_count)).map(band => band.sum() / F64(band.size)),

@@ -1,5 +1,6 @@
 // Runs a person through time: the diaphragm moves the air, and the heart moves the blood.
 import ./diaphragm { Diaphragm, Pattern, Rhythm }
+import ./meter { Meter }
 import ./rules/airway { Tree, max_stretch }
 import ./rules/gas { Amount, milliliter }
 import ./rules/person { Person }
@@ -27,6 +28,7 @@ pub data Simulation {
   diaphragm: Diaphragm = Diaphragm(),
   rhythm: Rhythm = Pattern.calm.rhythm,
   activity: Activity = :sitting,
+  meter: Meter = Meter(),
   steps: Int = 0,
 }
 
@@ -45,8 +47,10 @@ pub fn Simulation.move_air(edit self) {
 
   @steps += 1
   @diaphragm.step(@rhythm, step_seconds)
+  if @meter.follow(@diaphragm, @rhythm) { @person.begin_breath() }
   stretch = @diaphragm.pull * F64(milliliter) / F64(@person.airway.sacs().size)
   @person.breathe(stretch.to_int_clamped(0, max_stretch))
+  @meter.measure(@person, @activity)
 }
 
 // The person halfway through the next step. It's for claims, which can't call a function that

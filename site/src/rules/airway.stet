@@ -16,6 +16,10 @@ pub type Stretch = Int where 0 <= it <= max_stretch
 // the air in the tubes moves on by one cell.
 pub const sip = 1600
 
+// A sac is stale if it has less than this percent of oxygen, which is about half of what the room
+// has.
+pub const stale_percent = 10
+
 // `volume` is what the cell holds when nothing stretches it.
 pub data Cell { parent: Size, volume: Amount }
 
@@ -51,6 +55,10 @@ pub fn Airway.new(take tree: Tree) -> Airway {
 }
 
 pub fn Airway.sacs(self) -> [Mix] { @air[@tree.first_sac..] }
+
+pub fn Airway.stale_sacs(self) -> Size {
+  @sacs().count(sac => sac.oxygen < (sac.volume() * stale_percent).ceil_div(100))
+}
 
 pub fn Airway.set_pinched(edit self, pinched: Size, is_shut: Bool) {
   require room < pinched < @air.size

@@ -149,6 +149,9 @@ fn even_out(edit tissue: Mix, edit vessel: Mix) {
   vessel = tissue.remove(1.0 / F64(tissue_vessels + 1))
 }
 
+// How full of oxygen the blood is as it leaves the lungs.
+pub fn Person.blood_percent(self) -> F64 { @blood.saturation(0) * 100.0 }
+
 // Counts the gas afresh, cell by cell.
 pub fn Person.tally(self) -> Tally {
   claim never panics

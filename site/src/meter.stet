@@ -1,0 +1,103 @@
+// Watches the diaphragm, to tell where each breath begins and ends. Its volumes are in milliliters.
+import ./breath { Breath, Manner }
+import ./diaphragm { Diaphragm, Rhythm }
+import ./rules/person { Person }
+import ./simulation { Activity }
+
+// A hand's place is an F32, so one that's held still can stir the diaphragm by up to this much.
+const stir = 0.01
+
+// A hand wavers, so its pulls and rises only count once they come to 50.
+const least_by_hand = 50.0 - stir
+
+// The diaphragm lags its rhythm a little, but a whole breath covers this share of the depth.
+const whole_share = 0.98
+
+// A breath that hasn't ended. `highest` and `deepest` are the diaphragm's least and greatest pull.
+// `latest` is how the last step left it, and `fullest` is what would be recorded if it ended now.
+type Inhale {
+  manner: Manner,
+  highest: F64,
+  deepest: F64,
+  latest: Breath? = none,
+  fullest: Breath? = none,
+}
+
+fn Inhale.is_reported(self) -> Bool {
+  @manner is not :by_hand or @deepest - @highest >= least_by_hand
+}
+
+// A new rhythm can send the diaphragm down from partway through a breath, which isn't a whole one.
+fn Inhale.record(self) -> Breath? {
+  is_partial = @manner is :steady(rhythm) and @deepest - @highest < F64(rhythm.depth) * whole_share
+  Breath { ..try @fullest, manner: if is_partial { :mixed } else { @manner } }
+}
+
+// `pull` is where the diaphragm was at the last step.
+pub type Meter { pull: F64 = 0.0, inhale: Inhale? = none, ended: Breath? = none }
+
+pub fn Meter.new() -> Meter { Meter {} }
+
+// Call this once the diaphragm has moved, and before the air does. Returns true if a breath begins.
+pub fn Meter.follow(edit self, diaphragm: Diaphragm, rhythm: Rhythm) -> Bool {
+  descent = diaphragm.pull - @pull
+  @pull = diaphragm.pull
+  is_by_hand = not diaphragm.follows_rhythm()
+  manner: Manner = if is_by_hand { :by_hand } else { :steady(rhythm) }
+
+  if edit @inhale is some(inhale) {
+    if inhale.manner != manner and inhale.manner is not :by_hand {
+      inhale.manner = if is_by_hand { :by_hand } else { :mixed }
+    }
+
+    goes_on = if inhale.manner is :by_hand {
+      is_by_hand and inhale.deepest - diaphragm.pull < least_by_hand
+    } else {
+      descent >= 0.0
+    }
+
+    if goes_on {
+      inhale.highest = min(inhale.highest, diaphragm.pull)
+      inhale.deepest = max(inhale.deepest, diaphragm.pull)
+      return false
+    }
+
+    if inhale.is_reported() { @ended = inhale.record() }
+  }
+
+  begins = descent > if is_by_hand { stir } else { 0.0 }
+  @inhale = if begins { Inhale { manner, highest: @pull - descent, deepest: @pull } } else { none }
+  begins
+}
+
+// Call this once the air has moved.
+pub fn Meter.measure(edit self, person: Person, activity: Activity) {
+  if edit @inhale is some(inhale) {
+    now = Breath(inhale.manner, person, activity)
+
+    // More can come in after a hand has eased back, as when a pinch is let go.
+    has_grown = inhale.fullest is some(fullest) and now.figures.came_in > fullest.figures.came_in
+    if @pull >= inhale.deepest or has_grown { inhale.fullest = now }
+    inhale.latest = now
+  }
+}
+
+// A hand's breath counts as soon as it's let go, since during a pause the diaphragm can't rise.
+pub fn Meter.last_finished(self, diaphragm: Diaphragm) -> Breath? {
+  if not diaphragm.is_held() and @by_hand() is some(inhale) { inhale.record() } else { @ended }
+}
+
+// The breath whose figures are up.
+pub fn Meter.shown(self, diaphragm: Diaphragm) -> Breath? {
+  if diaphragm.is_held() and @by_hand() is some(inhale) {
+    inhale.latest
+  } else {
+    @last_finished(diaphragm)
+  }
+}
+
+// The breath that a hand has drawn far enough to report, if it hasn't ended.
+fn Meter.by_hand(self) -> Inhale? {
+  inhale = try @inhale
+  if inhale.manner is :by_hand and inhale.is_reported() { inhale } else { none }
+}
