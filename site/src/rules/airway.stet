@@ -113,13 +113,15 @@ pub fn Airway.breathe(edit self, stretch: Stretch) {
 
 // How much air a cell lacks, which is negative if it has too much. A sac asks for a sip at most,
 // and a tube asks for whatever its children have just taken.
-fn Airway.shortfall(self, cell: Size) -> Int {
+inline fn Airway.shortfall(self, cell: Size) -> Int {
   missing = @tree.cells[cell].volume - @air[cell].volume()
   if cell < @tree.first_sac { missing } else { (missing + @stretch).clamp(-sip, sip) }
 }
 
-// Draws air into a cell from its parent, or pushes it back if the amount is negative.
-fn draw(edit air: [Mix], edit marked: Fresh, cell: Size, parent: Size, amount: Int) {
+// Draws air into a cell from its parent, or pushes it back if the amount is negative. The
+// hardest breathing does this 70,000 times a frame, which is why it and all that it calls are
+// inline.
+inline fn draw(edit air: [Mix], edit marked: Fresh, cell: Size, parent: Size, amount: Int) {
   proved require parent < cell < air.size and can_pool(air) and marked.is_part_of(air)
   claim marked.is_part_of(air)
 

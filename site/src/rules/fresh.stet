@@ -27,7 +27,7 @@ pub spec fn Fresh.is_part_of(self, air: [Mix]) -> Bool {
 }
 
 // One cell held this much air, and has just passed some of it to another.
-pub fn Fresh.carry(edit self, from: Size, to: Size, held: Volume, moved: Volume) {
+pub inline fn Fresh.carry(edit self, from: Size, to: Size, held: Volume, moved: Volume) {
   proved require from < @in_cell.size and to < @in_cell.size
   proved require @in_cell[from] <= held and moved <= held
   claim never panics
@@ -49,11 +49,12 @@ pub fn Fresh.absorb(edit self, sac: Size, held: Volume, moved: Volume) {
 
 // Air that leaves a cell is as fresh as the rest. However that's rounded, no more fresh air leaves
 // than there was, and no more old.
-fn fresh_part(fresh: Volume, held: Volume, moved: Volume) -> Volume {
+inline fn fresh_part(fresh: Volume, held: Volume, moved: Volume) -> Volume {
   proved require fresh <= held and moved <= held
   claim result <= fresh and 0 <= moved - result <= held - fresh
 
   if fresh == 0 { return 0 }
-  exact = F64(moved) * F64(fresh) / F64(held)
+  if fresh == held { return moved }
+  exact = F64(fresh) / F64(held) * F64(moved)
   (exact + 0.5).to_int_clamped(max(moved - (held - fresh), 0), min(moved, fresh))
 }

@@ -41,7 +41,7 @@ pub fn Mix.amount(self, gas: Gas) -> Amount {
   }
 }
 
-pub fn Mix.volume(self) -> Volume { @oxygen + @carbon_dioxide + @nitrogen }
+pub inline fn Mix.volume(self) -> Volume { @oxygen + @carbon_dioxide + @nitrogen }
 
 // How much of one gas there is in all of these places.
 pub spec fn total(places: [Mix], gas: Gas) -> Int { places.sum(mix => mix.amount(gas)) }
@@ -58,7 +58,7 @@ pub spec fn can_pool(places: [Mix]) -> Bool {
   every gas: Gas { total(places, gas) <= max_amount }
 }
 
-pub fn Mix.add(edit self, more: Mix) {
+pub inline fn Mix.add(edit self, more: Mix) {
   claim every gas: Gas { @amount(gas) == old @amount(gas) + more.amount(gas) }
 
   @oxygen += more.oxygen
@@ -73,7 +73,7 @@ pub fn Mix.add_all(edit self, places: [Mix]) {
 }
 
 // Takes out the same share of each gas, from 0.0 to 1.0, and returns what it took.
-pub fn Mix.remove(edit self, share: F64) -> Mix {
+pub inline fn Mix.remove(edit self, share: F64) -> Mix {
   claim every gas: Gas { @amount(gas) + result.amount(gas) == old @amount(gas) }
 
   // A sixteenth, which is what a flow takes from a capillary, is exact but for rounding.
@@ -93,12 +93,12 @@ pub fn Mix.remove(edit self, share: F64) -> Mix {
   part
 }
 
-fn share_of(amount: Amount, share: F64) -> Amount {
+inline fn share_of(amount: Amount, share: F64) -> Amount {
   (F64(amount) * share + 0.5).to_int_clamped(0, amount)
 }
 
 // Moves a share of the gas in one place to another.
-pub fn pour(edit places: [Mix], from: Size, to: Size, share: F64) {
+pub inline fn pour(edit places: [Mix], from: Size, to: Size, share: F64) {
   proved require from < places.size and to < places.size and can_pool(places)
   claim never panics
   claim every gas: Gas { total(places, gas) == total(old places, gas) }
