@@ -9,6 +9,7 @@
   --oxygen: #38d4ff;
   --carbon-dioxide: #ffb330;
   --blood: #ff5c68;
+  --fresh: #ff6bf3;
 }
 
 html, body { margin: 0; height: 100%; overflow: hidden; }
@@ -111,9 +112,21 @@ canvas.gripping { cursor: grabbing; }
 .story { min-height: 4.35em; font-size: 13.5px; line-height: 1.45; color: #c5cfe8; }
 
 .figures { display: flex; justify-content: space-between; margin: 0; }
-.figures dt, .axis { font-size: 12px; color: var(--muted-foreground); }
-.figures dd { margin: 0; font-size: 22px; font-weight: 600; line-height: 1.2; }
-.figures small { font-size: 12px; font-weight: 400; color: var(--muted-foreground); }
+:is(.figures, .breath) dt, .axis { font-size: 12px; color: var(--muted-foreground); }
+:is(.figures, .breath) dd { margin: 0; font-size: 22px; font-weight: 600; line-height: 1.2; }
+:is(.figures, .breath) small { font-size: 12px; font-weight: 400; color: var(--muted-foreground); }
+
+.panel .breath { gap: 4px; }
+.breath dl { display: grid; grid-template-columns: auto auto; gap: 3px 0; margin: 0; }
+.breath dl > :nth-child(even) { text-align: right; }
+.breath dl > :only-child { grid-column: span 2; display: flex; align-items: baseline; justify-content: space-between; }
+.breath dl > :only-child dt { font-size: 13px; font-weight: 600; }
+.breath dd { font-size: 19px; }
+
+.in-tubes { color: #b4bfdc; }
+.in-sacs { color: var(--fresh); }
+.breath-bar { display: flex; height: 12px; overflow: hidden; background: #18213a; border-radius: 3px; }
+.breath-bar div { background: currentColor; }
 
 .bands { display: flex; align-items: end; gap: 2px; height: clamp(50px, 30vh - 140px, 150px); background: #0e1528; }
 .bands div { flex: 1; border-radius: 2px 2px 0 0; }
@@ -129,6 +142,7 @@ canvas.gripping { cursor: grabbing; }
 
 @media (max-width: 900px) and (orientation: portrait) {
   main { grid-template: "figure" 66dvh "panel" 34dvh / minmax(0, 1fr); }
-  .panel { border-right: 0; border-top: 1px solid #1c2540; }
+  .panel > :first-child, .breath { order: -1; }
+  .panel { gap: 12px; padding-top: 12px; border-right: 0; border-top: 1px solid #1c2540; }
   .panel h1 { font-size: 19px; }
 }

@@ -1,6 +1,7 @@
 // The page: a panel of controls beside the figure that the GPU draws.
 import browser
 import extra/zoomable/buttons
+import ./breath_panel
 import ./controls
 import ./framing { max_zoom }
 import ./hand { Hand }
@@ -30,6 +31,7 @@ view Page() {
       </section>
       <controls.Breathing/>
       <controls.Experiments/>
+      <breath_panel.Latest/>
       <readouts.Sacs/>
       <readouts.Ledger/>
     </aside>

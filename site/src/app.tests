@@ -316,7 +316,7 @@ test "the buttons and the sliders set the same rhythm" {
   tab.type("Rate", "30")
   tab.type("Depth", "1200")
   tab.click("Running")
-  expect tab.is_visible("Breathing 36.0 liters a minute")
+  expect tab.is_visible("Rhythm set to 36.0 liters a minute")
   expect tab.texts(css("[aria-pressed=true]")) == ["Running"]
 }
 

@@ -27,3 +27,25 @@ pub fn Breath.new(manner: Manner, person: Person, activity: Activity) -> Breath 
     blood_percent: person.blood_percent(),
   }
 }
+
+// The milliliters of fresh air that reach the sacs in a minute of breaths like this one.
+pub fn Breath.flow_to_sacs(self) -> Int? {
+  if @manner is :steady(rhythm) { @figures.in_sacs * rhythm.rate } else { none }
+}
+
+pub const dash = "–"
+
+// Liters to one decimal, or a dash.
+pub fn in_liters(milliliters: Int?) -> Text {
+  exact = milliliters else return dash
+  tenths = (exact + 50) / 100
+  "{tenths / 10}.{tenths % 10}"
+}
+
+test in_liters {
+  none   => "–"
+  0      => "0.0"
+  2249   => "2.2"
+  2250   => "2.3"
+  79_960 => "80.0"
+}

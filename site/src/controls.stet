@@ -8,7 +8,7 @@ pub view Breathing() {
   live rhythm = session.rhythm
 
   <section>
-    <h2>"Breathing {@rhythm.liters_a_minute().to_fixed(1)} liters a minute"</h2>
+    <h2>"Rhythm set to {@rhythm.liters_a_minute().to_fixed(1)} liters a minute"</h2>
     <div class="choices" role="group" aria-label="Way of breathing">
       for pattern in Pattern.all {
         <button

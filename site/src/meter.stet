@@ -33,8 +33,14 @@ fn Inhale.record(self) -> Breath? {
   Breath { ..try @fullest, manner: if is_partial { :mixed } else { @manner } }
 }
 
-// `pull` is where the diaphragm was at the last step.
-pub type Meter { pull: F64 = 0.0, inhale: Inhale? = none, ended: Breath? = none }
+// `pull` is where the diaphragm was at the last step. `setting` is the rhythm that was set when the
+// last breath was drawn, unless it has changed since.
+pub type Meter {
+  pull: F64 = 0.0,
+  inhale: Inhale? = none,
+  ended: Breath? = none,
+  setting: Rhythm? = none,
+}
 
 pub fn Meter.new() -> Meter { Meter {} }
 
@@ -42,6 +48,7 @@ pub fn Meter.new() -> Meter { Meter {} }
 pub fn Meter.follow(edit self, diaphragm: Diaphragm, rhythm: Rhythm) -> Bool {
   descent = diaphragm.pull - @pull
   @pull = diaphragm.pull
+  if @setting != rhythm { @setting = none }
   is_by_hand = not diaphragm.follows_rhythm()
   manner: Manner = if is_by_hand { :by_hand } else { :steady(rhythm) }
 
@@ -59,10 +66,12 @@ pub fn Meter.follow(edit self, diaphragm: Diaphragm, rhythm: Rhythm) -> Bool {
     if goes_on {
       inhale.highest = min(inhale.highest, diaphragm.pull)
       inhale.deepest = max(inhale.deepest, diaphragm.pull)
+      if diaphragm.is_held() and inhale.is_reported() { @setting = rhythm }
       return false
     }
 
     if inhale.is_reported() { @ended = inhale.record() }
+    if inhale.manner is :steady(_) { @setting = rhythm }
   }
 
   begins = descent > if is_by_hand { stir } else { 0.0 }
@@ -94,6 +103,21 @@ pub fn Meter.shown(self, diaphragm: Diaphragm) -> Breath? {
   } else {
     @last_finished(diaphragm)
   }
+}
+
+// The milliliters of fresh air that this rhythm brings to the sacs in a minute, if that's known.
+pub fn Meter.flow_to_sacs(self, diaphragm: Diaphragm, rhythm: Rhythm) -> Int? {
+  // One rhythm is never given the credit for another's breath, or for a hand's.
+  claim if result is some(flow) and flow != 0 {
+    @shown(diaphragm) is some(last)
+      and last.manner == :steady(rhythm)
+      and flow == last.figures.in_sacs * rhythm.rate
+  }
+
+  last = if @setting == rhythm { @last_finished(diaphragm) } else { none }
+  if diaphragm.is_held() or last?.manner == :by_hand { return none }
+  if rhythm.rate == 0 or rhythm.depth == 0 { return 0 }
+  if last is some(whole) and whole.manner == :steady(rhythm) { whole.flow_to_sacs() } else { none }
 }
 
 // The breath that a hand has drawn far enough to report, if it hasn't ended.

@@ -188,3 +188,37 @@ test "a held breath comes in once the windpipe is let go, even if the hand has w
   let_go(edit lungs, 1s)
   expect is_about(finished(lungs), 597, 159, 438) and finished(lungs)?.pinches == 0
 }
+
+fn flow(lungs: Simulation) -> Int? { lungs.meter.flow_to_sacs(lungs.diaphragm, lungs.rhythm) }
+
+test "the flow is unknown after each change of rhythm, until a whole breath has been taken" {
+  var lungs = breathing(:calm)
+  expect flow(lungs) is none
+  run(edit lungs, 4s)
+  expect shown(lungs) is some(last) and flow(lungs) == last.figures.in_sacs * 16
+
+  lungs.rhythm = each(Rhythm { rate: 0, depth: 500 }, Rhythm { rate: 16, depth: 0 })
+  expect flow(lungs) == 0
+  run(edit lungs, 500ms)
+  lungs.rhythm = Pattern.calm.rhythm
+  expect flow(lungs) is none
+  run(edit lungs, 100ms)
+  lungs.rhythm.rate = 20
+  run(edit lungs, 2s)
+  expect shown(lungs)?.manner == :mixed and flow(lungs) is none
+  run(edit lungs, 3s)
+  expect shown(lungs) is some(next) and flow(lungs) == next.figures.in_sacs * 20
+}
+
+test "a hand's breath has no flow, until a rate of zero is chosen after it" {
+  var lungs = breathing(each(Pattern.calm, Pattern.held))
+  run(edit lungs, 3750ms)
+  pull(edit lungs, [400.0])
+  expect flow(lungs) is none
+  let_go(edit lungs, each(0s, 1s))
+  expect flow(lungs) is none
+  lungs.rhythm = Rhythm { rate: 0, depth: 300 }
+  expect flow(lungs) == 0
+  run(edit lungs, 4s)
+  expect flow(lungs) == 0
+}

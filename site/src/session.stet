@@ -32,6 +32,9 @@ pub live fullness = @world.fullness()
 pub live handle = @world.handle()
 pub live has_pinch = @world.simulation.person.airway.is_pinched.has(true)
 
+pub live breath_figures = @world.simulation.meter.shown(@world.simulation.diaphragm)?.figures
+pub live flow_to_sacs = @world.simulation.meter.flow_to_sacs(@world.simulation.diaphragm, @rhythm)
+
 // The milliliters that have come in, to the nearest ten, while someone holds the diaphragm.
 pub live drawn_by_hand: Int? = if @world.simulation.diaphragm.is_held() {
   max((@world.inhaled / 10.0).round().to_int_clamped(), 0) * 10
