@@ -128,6 +128,9 @@ canvas.gripping { cursor: grabbing; }
 .breath-bar { display: flex; height: 12px; overflow: hidden; background: #18213a; border-radius: 3px; }
 .breath-bar div { background: currentColor; }
 
+.breath-actions { display: flex; align-items: center; justify-content: space-between; }
+.breath-actions label { font-size: 13px; }
+
 .bands { display: flex; align-items: end; gap: 2px; height: clamp(50px, 30vh - 140px, 150px); background: #0e1528; }
 .bands div { flex: 1; border-radius: 2px 2px 0 0; }
 .axis { display: flex; justify-content: space-between; margin-top: -4px; }

@@ -32,6 +32,7 @@ view Page() {
       <controls.Breathing/>
       <controls.Experiments/>
       <breath_panel.Latest/>
+      <breath_panel.Actions/>
       <readouts.Sacs/>
       <readouts.Ledger/>
     </aside>

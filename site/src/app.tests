@@ -70,6 +70,34 @@ test "quick, shallow breaths turn the far tips amber, and their blood violet" {
   expect count_near(tab, 78.0, 84.0, :cyan) >= 15 and count_near(tab, -20.0, 22.0, :ivory) >= 2
 }
 
+test "a shown breath goes in, stops short of the far tips, and goes out again" {
+  set_time_limit(20m)
+  tab = open_lungs()
+  tab.click("Quick, shallow")
+  watch(tab, 780ms)
+  expect not tab.is_checked("Show this breath") and hue_at(tab, 0.0, 20.0) == :cyan
+
+  tab.press_in("Show this breath", "space")
+  watch(tab, 1s)
+  expect hue_at(tab, 0.0, 20.0) == :magenta and count_near(tab, -22.0, 28.0, :magenta) == 0
+
+  // At the fullest moment, the first ring's sac and its close-up are marked, and the second's dim.
+  watch(tab, 500ms)
+  expect hue_at(tab, 0.0, 20.0) == :magenta and count_near(tab, -22.0, 28.0, :magenta) >= 4
+  expect hue_at(tab, 21.4, 22.8) == :magenta and count_near(tab, 78.0, 28.0, :magenta) >= 20
+  expect hue_at(tab, 46.1, 85.8) == :dark and count_near(tab, 78.0, 84.0, :dark) >= 20
+  expect blue_near(tab, -41.0, 82.0) < 60
+
+  // It leaves the tubes, but a sac keeps some.
+  watch(tab, 650ms)
+  expect hue_at(tab, 0.0, 30.0) != :magenta and hue_at(tab, 21.2, 22.7) == :magenta
+
+  tab.click("Pause")
+  tab.click("Show this breath")
+  watch(tab, 50ms)
+  expect hue_at(tab, 21.2, 22.7) == :cyan and count_near(tab, -41.0, 82.0, :cyan) >= 4
+}
+
 test "a tap pinches a lung shut, and only that lung goes stale" {
   set_time_limit(20m)
   tab = open_lungs()

@@ -25,6 +25,20 @@ pub view Latest() {
   </section>
 }
 
+pub view Actions() {
+  <div class="breath-actions">
+    <label>
+      <input
+        type="checkbox"
+        role="switch"
+        checked={session.shows_breath}
+        on.change={session.show_breath(checked)}
+      />
+      "Show this breath"
+    </label>
+  </div>
+}
+
 view Figure(name: Str, count: Size?, unit: Str, ...div) {
   <div ...>
     <dt>{name}</dt>

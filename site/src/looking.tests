@@ -60,7 +60,7 @@ fn color_at(tab: BrowserTab, x: F64, y: F64) -> test_tabs.TestColor {
   tab.color_at(css("canvas"), (x + 60.0) * 5.0, y * 5.0)
 }
 
-pub type Hue = dark | ivory | cyan | amber | red | violet | other
+pub type Hue = dark | ivory | cyan | amber | red | violet | magenta | other
 
 pub fn hue_at(tab: BrowserTab, x: F64, y: F64) -> Hue {
   color = color_at(tab, x, y)
@@ -71,6 +71,7 @@ pub fn hue_at(tab: BrowserTab, x: F64, y: F64) -> Hue {
     return if r >= g > b { :ivory } else { :other }
   }
 
+  if min(r, b) > max(g + 70, 160) { return :magenta }
   if b > r + 50 and g > r + 30 { return :cyan }
   if r > g + 20 and g > b + 40 { return :amber }
   if r > g + 50 and r > b + 30 { return :red }

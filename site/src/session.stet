@@ -22,6 +22,7 @@ var screen: HTMLCanvasElement? = none
 pub var framing = Framing {}
 pub var has_gpu: Bool? = none
 pub var is_paused = false
+pub var shows_breath = false
 var is_key_down = false
 pub var summary = Report(@world)
 pub var counts = ledger.lines(@world.simulation.person)
@@ -47,6 +48,8 @@ pub fn set_rhythm(chosen: Rhythm) { @world.set_rhythm(chosen) }
 pub fn set_activity(chosen: Activity) { @world.set_activity(chosen) }
 
 pub fn toggle_pause() { @is_paused = not @is_paused }
+
+pub fn show_breath(is_on: Bool) { @shows_breath = is_on }
 
 pub fn pull_by_key(is_down: Bool) {
   if @is_key_down and not is_down { @world.let_diaphragm_go() }
@@ -160,7 +163,7 @@ task play {
 
     fit(canvas)
     shown_hand = if @aim.hand.over is :nothing { @pointer } else { @aim.hand }
-    picture.draw(canvas, @world, shown_hand, @framing)
+    picture.draw(canvas, @world, shown_hand, @framing, @shows_breath)
   }
 }
 

@@ -54,10 +54,11 @@ fn Lens.air_at(self, at: Vec2, depth: F32, stage: Stage) -> Rgb {
   (in_sac, in_stalk) = (at / @sac_radius() * 5.5 + @center, at * 10 - vec2(0.5, @sac.intake * 40))
   roaming = molecules(in_sac, @sac.oxygen, @sac.carbon_dioxide, stage.time, blur)
   passing = molecules(in_stalk, @stalk.oxygen, @stalk.carbon_dioxide, stage.time, blur)
-  air
+  dotted = air
     .mix(fresh_glow * 0.6, plume * 0.7)
     .mix(roaming.rgb(), roaming.a * smoothstep(0.02, 0.12, @sac_radius() - at.length()))
     .mix(passing.rgb(), passing.a * is_stalk)
+  stage.marked(dotted, mix(@sac.sac_mark(), @stalk.fresh, is_stalk))
 }
 
 // On their way round, the red cells go from the color of the blood that arrives to the sac's own.

@@ -7,6 +7,7 @@ fn resting_lens() -> Lens {
     swell: 1,
     saturation: 1,
     intake: 1,
+    fresh: 0,
     is_cut_off: false,
   }
 

@@ -7,6 +7,9 @@ pub const carbon_dioxide_color = rgb(1, 0.45, 0.03)
 pub const fresh_glow = rgb(0.16, 0.9, 1.3)
 pub const tissue_color = rgb(0.8, 0.4, 0.42)
 
+// Only a breath's fresh air is this color, and only while it's shown.
+const breath_color = rgb(1.25, 0.15, 1.05)
+
 // Whatever a pupil can move or has put there is this color.
 pub const ivory = rgb(0.95, 0.88, 0.78)
 
@@ -20,6 +23,7 @@ pub data Stage {
   fullness: F32,
   draft: F32,
   blood_travel: F32,
+  shows_breath: Bool = false,
 }
 
 // Where a point of the resting chest is now.
@@ -30,6 +34,16 @@ pub fn Stage.heartbeat(self) -> F32 { @blood_travel * 6.9 }
 
 // How much of a pixel a shape covers, from the pixel's distance outside it.
 pub fn Stage.cover(self, distance: F32) -> F32 { smoothstep(@pixel * 0.7, @pixel * -0.7, distance) }
+
+// While a breath is shown, all else in the lungs is dimmed, so that it stands out from afar.
+pub fn Stage.dimmed(self, color: Rgb) -> Rgb {
+  color * (if @shows_breath { 0.12 } else { 1 })
+}
+
+// Paints air with the breath's color, at a strength from 0.0 to 1.0, if the breath is shown.
+pub fn Stage.marked(self, air: Rgb, strength: F32) -> Rgb {
+  @dimmed(air).mix(breath_color, if @shows_breath { strength } else { 0 })
+}
 
 // Air goes from oxygen's color to carbon dioxide's as it trades one for the other. It passes
 // through green on the way, since a plain blend of the two is gray.

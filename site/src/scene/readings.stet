@@ -1,7 +1,7 @@
 // Turns the whole numbers of the rules into the fractions that the shaders draw.
 import shading { smoothstep }
 import ../anatomy/branching { Anatomy }
-import ../rules/airway { sac_volume }
+import ../rules/airway { room, sac_volume }
 import ../rules/gas { used_air }
 import ../rules/person { Person }
 import ../rules/wall { full_load }
@@ -11,13 +11,15 @@ const resting_nitrogen = F32(used_air(sac_volume).nitrogen)
 
 // `swell` is a sac's volume over its resting volume, and `saturation` is how full of oxygen its
 // blood is. `intake` rises by about 1.0 as a sac draws in its resting volume, and carries the
-// molecules along the tubes. A tube has the average saturation and intake of its sacs.
+// molecules along the tubes. A tube has the average saturation and intake of its sacs. `fresh`
+// is the share of the air that came in with the latest breath.
 pub data Reading {
   oxygen: F32,
   carbon_dioxide: F32,
   swell: F32,
   saturation: F32,
   intake: F32,
+  fresh: F32,
   is_cut_off: Bool,
 }
 
@@ -28,6 +30,12 @@ pub fn Reading.freshening(self, stalk: Reading, draft: F32) -> F32 {
   } else {
     smoothstep(0, 0.15, draft) * smoothstep(0.17, 0.205, stalk.oxygen)
   }
+}
+
+// How strongly a sac is marked with the breath's color. Even a little fresh air has to show, so
+// this jumps at the 1% where a sac counts as reached. It fades as the sac empties.
+pub fn Reading.sac_mark(self) -> F32 {
+  if @fresh < 0.01 { @fresh } else { 0.35 + min(@fresh * @swell * 1.5, 0.65) }
 }
 
 // There's a reading for each cell of the airway.
@@ -43,6 +51,8 @@ pub fn read_cells(person: Person, anatomy: Anatomy) -> List<Reading> {
     readings[shape.parent].saturation += readings[cell].saturation * share
   }
 
+  // The windpipe's top blends into the room, whose air is no part of a breath until it comes in.
+  readings[room].fresh = readings[room + 1].fresh
   readings
 }
 
@@ -56,6 +66,7 @@ pub fn read_cell(person: Person, cell: Size) -> Reading {
     swell: if sac < 0 { 0 } else { volume / sac_volume },
     saturation: if sac < 0 { 0 } else { F32(person.blood.capillaries[sac].oxygen) / full_load },
     intake: if sac < 0 { 0 } else { F32(air.nitrogen) / resting_nitrogen },
+    fresh: F32(person.airway.fresh.in_cell[cell]) / volume,
     is_cut_off: person.airway.is_cut_off[cell],
   }
 }

@@ -49,7 +49,7 @@ pub fn draw_blood(
     sac => Quad.square(stage.place(sac.at), 1.6),
     (pixel, sac) => {
       nearness = smoothstep(0.5, 0.2, (pixel.uv - 0.5).length())
-      (blood_color(cells.items()[sac.cell].saturation) * 0.12).with_alpha(nearness)
+      stage.dimmed(blood_color(cells.items()[sac.cell].saturation) * 0.12).with_alpha(nearness)
     },
   )
 }
@@ -61,7 +61,7 @@ fn Sac.radius(self, reading: Reading) -> F32 {
 fn Sac.color_at(self, at: Vec2, stage: Stage, reading: Reading, stalk: Reading) -> Rgba {
   radius = @radius(reading)
   local = (at - stage.place(@at)) / radius
-  blood = @blood_at(local, stage, reading)
+  blood = stage.dimmed(@blood_at(local, stage, reading))
   air = @air_at(local, stage, reading, stalk)
   color = blood.mix(air, stage.cover((local.length() - wall) * radius))
   (color * (0.7 + @lot * 0.3)).with_alpha(stage.cover((local.length() - 1) * radius))
@@ -87,5 +87,5 @@ fn Sac.air_at(self, local: Vec2, stage: Stage, reading: Reading, stalk: Reading)
   blur = stage.pixel / @radius(reading) * 2.2
   dots =
     molecules(local * 2.6 + @lot * 90, reading.oxygen, reading.carbon_dioxide, stage.time, blur)
-  lit.mix(dots.rgb(), dots.a)
+  stage.marked(lit.mix(dots.rgb(), dots.a), reading.sac_mark() * (0.6 + dome * 0.4))
 }

@@ -47,9 +47,16 @@ pub fn Scene.new(anatomy: Anatomy) -> Scene {
   }
 }
 
-pub fn Scene.draw(self, canvas: HTMLCanvasElement, world: World, hand: Hand, framing: Framing) {
+pub fn Scene.draw(
+  self,
+  canvas: HTMLCanvasElement,
+  world: World,
+  hand: Hand,
+  framing: Framing,
+  shows_breath: Bool,
+) {
   var frame = Frame.new(canvas)
-  stage = world.stage(framing.camera(), frame.height)
+  stage = Stage { ..world.stage(framing.camera(), frame.height), shows_breath }
   cells = gpu.Buffer.of(readings.read_cells(world.simulation.person, world.anatomy))
   motes = world.room.motes.map(mote => Spark(mote.at, 0.2, mote.kind, mote.opacity()))
   depths = tubes.render_depths(edit frame, stage, @branches)

@@ -79,7 +79,10 @@ pub fn draw(
       depth = depths.load(pixel.column(), pixel.row()).r
       air = tube.air_at(spot, depth, stage, cells.items()[tube.cell], cells.items()[tube.parent])
       is_air = stage.cover((0.2 - depth) * spot.radius)
-      wall = air.mix(tube.wall_at(spot, depth), smoothstep(0.5, 2.5, spot.radius / stage.pixel))
+      wall = air.mix(
+        stage.dimmed(tube.wall_at(spot, depth)),
+        smoothstep(0.5, 2.5, spot.radius / stage.pixel),
+      )
       wall.mix(air, is_air).with_alpha(stage.cover(spot.outside) * tube.past_mouth(spot))
     },
   )
@@ -99,7 +102,8 @@ pub fn draw_twigs(
     (pixel, twig) => {
       spot = twig.locate(pixel.position_2d(), stage)
       reading = cells.items()[twig.cell]
-      (air_color(reading.oxygen) * 0.6).with_alpha(stage.cover(spot.outside))
+      stage.marked(air_color(reading.oxygen) * 0.6, reading.fresh * 0.6)
+        .with_alpha(stage.cover(spot.outside))
     },
   )
 }
@@ -153,6 +157,7 @@ fn Tube.air_at(self, spot: Spot, depth: F32, stage: Stage, here: Reading, before
   // The molecules move with the air, though more slowly, or they'd be a blur.
   drifted = vec2(@path + spot.along - here.intake * 70, spot.across)
   dots = molecules(drifted * 0.95, oxygen, carbon_dioxide, stage.time, stage.pixel * 0.6)
-  air.mix(dots.rgb(), dots.a * smoothstep(0.4, 0.7, spot.radius))
+  dotted = air.mix(dots.rgb(), dots.a * smoothstep(0.4, 0.7, spot.radius))
+  stage.marked(dotted, mix(before.fresh, here.fresh, entered))
     * (if here.is_cut_off { 0.3 } else { 1 })
 }
