@@ -84,6 +84,16 @@ canvas.gripping { cursor: grabbing; }
 
 .labels b { color: #f6ecdf; font-weight: 600; }
 
+.labels strong {
+  width: 1.35em;
+  font-size: 1.3em;
+  color: #080c18;
+  text-shadow: none;
+  background: #f6ecdf;
+  border-radius: 50%;
+  box-shadow: 0 0 0 1.5px #080c18;
+}
+
 .panel {
   grid-area: panel;
   display: flex;
@@ -130,6 +140,14 @@ canvas.gripping { cursor: grabbing; }
 
 .breath-actions { display: flex; align-items: center; justify-content: space-between; }
 .breath-actions label { font-size: 13px; }
+
+.kept { --row-background: transparent; }
+.kept :is(th, td) { height: 21px; padding: 0 0 0 4px; font-size: 11.5px; line-height: 1.3; color: #c5cfe8; }
+.kept td { padding-block: 6px; vertical-align: top; }
+.kept td:nth-child(2) { width: 100%; white-space: normal; }
+.kept p { margin: 0; }
+.kept b { color: white; font-weight: 600; }
+.kept .breath-bar { height: 9px; margin-block: 3px; }
 
 .bands { display: flex; align-items: end; gap: 2px; height: clamp(50px, 30vh - 140px, 150px); background: #0e1528; }
 .bands div { flex: 1; border-radius: 2px 2px 0 0; }

@@ -2,6 +2,7 @@
 import browser
 import extra/zoomable/buttons
 import ./breath_panel
+import ./comparison { Comparison }
 import ./controls
 import ./framing { max_zoom }
 import ./hand { Hand }
@@ -32,7 +33,11 @@ view Page() {
       <controls.Breathing/>
       <controls.Experiments/>
       <breath_panel.Latest/>
-      <breath_panel.Actions/>
+      // This takes the focus from a row that's removed.
+      <section tabindex="-1">
+        <breath_panel.Actions/>
+        if not session.kept_breaths.rows.is_empty() { <Comparison/> }
+      </section>
       <readouts.Sacs/>
       <readouts.Ledger/>
     </aside>

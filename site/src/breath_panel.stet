@@ -36,6 +36,11 @@ pub view Actions() {
       />
       "Show this breath"
     </label>
+    <div class="choices">
+      <button class="small" disabled={not session.can_keep} on.click={session.keep_breath()}>
+        "Keep this breath"
+      </button>
+    </div>
   </div>
 }
 

@@ -15,7 +15,7 @@ pub const max_zoom = 8.0
 // The canvas's size is in CSS pixels.
 pub data Framing { width: F64 = 1.0, height: F64 = 1.0, zoom: Zoom = Zoom() }
 
-fn Framing.is_wide(self) -> Bool { @width > @height * 0.92 }
+pub fn Framing.is_wide(self) -> Bool { @width > @height * 0.92 }
 
 pub fn Framing.lens_center(self, index: Size) -> Vec2 {
   if @is_wide() { vec2(78, 28 + F32(index) * 56) } else { vec2(-28 + F32(index) * 56, 140) }

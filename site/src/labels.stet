@@ -3,6 +3,7 @@ import shading { Vec2, vec2 }
 import ./anatomy/chest
 import ./framing { lens_radius }
 import ./session
+import ./world { ring_radius }
 
 pub view Labels() {
   <div class="labels">
@@ -17,6 +18,7 @@ pub view Labels() {
     <Label at={session.framing.lens_center(0) - vec2(0, lens_radius + 4)}>
       "One sac, close up"
     </Label>
+    if not session.framing.is_wide() { <Numbers/> }
     for index, sac in session.summary.watched key index {
       <Label at={session.framing.lens_center(index) + vec2(0, lens_radius + 1.2)}>
         <b>"{sac.distance} cells from the room"</b>
@@ -25,6 +27,16 @@ pub view Labels() {
       </Label>
     }
   </div>
+}
+
+// Each ring has the number of its close-up.
+view Numbers() {
+  for index, ring in session.rings key index {
+    <Label at={ring + vec2(0, ring_radius + 0.5)}><strong>"{index + 1}"</strong></Label>
+    <Label at={session.framing.lens_center(index) - vec2(0.75, 0.85) * lens_radius}>
+      <strong>"{index + 1}"</strong>
+    </Label>
+  }
 }
 
 // It hangs from a place in the figure.

@@ -7,6 +7,7 @@ import ./crosshair { Crosshair }
 import ./diaphragm { Rhythm }
 import ./framing { Framing }
 import ./hand { Hand }
+import ./kept { Kept }
 import ./ledger
 import ./report { Report }
 import ./scene/scene { Scene }
@@ -26,13 +27,17 @@ pub var shows_breath = false
 var is_key_down = false
 pub var summary = Report(@world)
 pub var counts = ledger.lines(@world.simulation.person)
+pub var kept_breaths = Kept()
 
 pub live rhythm = @world.simulation.rhythm
 pub live activity = @world.simulation.activity
 pub live fullness = @world.fullness()
 pub live handle = @world.handle()
+pub live rings = [@world.ring(0), @world.ring(1)]
 pub live has_pinch = @world.simulation.person.airway.is_pinched.has(true)
 
+live last_breath = @world.simulation.meter.last_finished(@world.simulation.diaphragm)
+pub live can_keep = @last_breath is not none and not @kept_breaths.is_full()
 pub live breath_figures = @world.simulation.meter.shown(@world.simulation.diaphragm)?.figures
 pub live flow_to_sacs = @world.simulation.meter.flow_to_sacs(@world.simulation.diaphragm, @rhythm)
 
@@ -50,6 +55,12 @@ pub fn set_activity(chosen: Activity) { @world.set_activity(chosen) }
 pub fn toggle_pause() { @is_paused = not @is_paused }
 
 pub fn show_breath(is_on: Bool) { @shows_breath = is_on }
+
+pub fn keep_breath() {
+  if @last_breath is some(last) { @kept_breaths.add(last) }
+}
+
+pub fn remove_breath(id: Int) { @kept_breaths.remove(id) }
 
 pub fn pull_by_key(is_down: Bool) {
   if @is_key_down and not is_down { @world.let_diaphragm_go() }

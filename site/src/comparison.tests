@@ -1,0 +1,109 @@
+import test_tabs { BrowserTab, css, open_tab, wait }
+import ./looking { open_lungs, point_to, skip }
+
+with test_tabs
+
+// The lines of each row.
+fn rows_on(tab: BrowserTab) -> List<List<Text>> {
+  List.filled_by(tab.count(css(".kept .breath-bar")), at => tab.texts(part_of(at, "p")))
+}
+
+fn part_of(row: Int, selector: Str) -> Text {
+  css(".kept tr:nth-child({row + 1} of :has(.breath-bar)) {selector}")
+}
+
+test "there's nothing to keep before the first breath" {
+  tab = open_tab("/")
+  expect tab.is_disabled("Keep this breath") and rows_on(tab).is_empty()
+}
+
+test "three rhythms can be kept side by side, and their rows stay as they were" {
+  set_time_limit(20m)
+  tab = open_lungs()
+  for pattern in ["Calm", "Quick, shallow", "Slow, deep"] {
+    tab.click(pattern)
+    skip(tab, 20s)
+    tab.click("Keep this breath")
+  }
+
+  [calm, shallow, deep] = rows_on(tab) else panic("there should be three rows")
+  expect calm[..4] == ["16 a minute", "500 mL", "Sitting", "0 pinches"]
+  expect shallow[4..] == [
+    "200 mL: 144 in tubes, 56 in sacs",
+    "1,904 sacs reached",
+    "2.2 liters a minute to the sacs",
+    "351 stale, blood oxygen 95%",
+  ]
+  expect deep == [
+    "8 a minute",
+    "1,000 mL",
+    "Sitting",
+    "0 pinches",
+    "990 mL: 159 in tubes, 831 in sacs",
+    "2,620 sacs reached",
+    "6.6 liters a minute to the sacs",
+    "0 stale, blood oxygen 97%",
+  ]
+
+  // On their one scale, the same 159 mL in the tubes are the same width.
+  widths = [0, 2].map(row => tab.bounding_box(part_of(row, "div.in-tubes")).width)
+  expect widths[0] > 20.0 and (widths[0] - widths[1]).abs() < 0.5
+
+  for button in ["Pause", "Calm", "Running", "Pinch a branch", "Keep this breath", "Play"] {
+    tab.click(button)
+  }
+
+  skip(tab, 5s)
+  expect rows_on(tab) == [calm, shallow, deep, deep]
+
+  tab.press_in("Keep this breath", "enter")
+  tab.press("space")
+  six = rows_on(tab)
+  expect six.size == 6 and tab.is_disabled("Keep this breath")
+  expect six[5].has("Running") and six[5].has("1 pinch")
+  expect not tab.overflows_horizontally(css(".kept > div"))
+
+  tab.press_in("Remove breath 2", "enter")
+  expect rows_on(tab) == six[..1] + six[2..]
+  tab.click("Keep this breath")
+  expect rows_on(tab) == six[..1] + six[2..] + six[5..]
+
+  tab.reload()
+  expect rows_on(tab).is_empty()
+}
+
+test "a hand's breath is kept as one, with no liters a minute, even during a pause" {
+  set_time_limit(20m)
+  tab = open_lungs()
+  (button, volumes) = each(
+    ("Calm", "990 mL: 158 in tubes, 832 in sacs"),
+    ("Pause", "989 mL: 158 in tubes, 831 in sacs"),
+  )
+  tab.click(button)
+  wait(50ms)
+  point_to(tab, 0.0, 88.0)
+  tab.pointer_down()
+  for depth in [60.0, 600.0, 570.0, 1000.0] {
+    point_to(tab, 0.0, 88.0 + depth * 11.0 / 1500.0)
+    skip(tab, 500ms)
+  }
+
+  expect tab.is_disabled("Keep this breath")
+  tab.pointer_up()
+  skip(tab, 500ms)
+  tab.click("Keep this breath")
+  [row] = rows_on(tab) else panic("there should be one row")
+  expect row[0] == "By hand" and row[3] == volumes
+  expect row[5] == "– liters a minute to the sacs"
+}
+
+test "a breath whose depth changed on the way in is kept as mixed" {
+  set_time_limit(20m)
+  tab = open_lungs()
+  skip(tab, 1s)
+  tab.type("Depth", "1500")
+  skip(tab, 2s)
+  tab.click("Keep this breath")
+  expect rows_on(tab)[0][0] == "Mixed" and rows_on(tab)[0].has("– liters a minute to the sacs")
+  expect not tab.overflows_horizontally(css(".kept > div"))
+}
