@@ -65,6 +65,7 @@ canvas.gripping { cursor: grabbing; }
 .oxygen { color: var(--oxygen); }
 .carbon-dioxide { color: var(--carbon-dioxide); }
 .blood { color: var(--blood); }
+.spent-blood { color: #6c3fad; }
 
 .labels p {
   position: absolute;
@@ -152,6 +153,10 @@ canvas.gripping { cursor: grabbing; }
 .bands { display: flex; align-items: end; gap: 2px; height: clamp(50px, 30vh - 140px, 150px); background: #0e1528; }
 .bands div { flex: 1; border-radius: 2px 2px 0 0; }
 .axis { display: flex; justify-content: space-between; margin-top: -4px; }
+
+.key { display: flex; flex-wrap: wrap; gap: 1px 14px; margin: 0; padding: 0; font-size: 12px; color: #c5cfe8; }
+.key li { display: flex; align-items: center; gap: 6px; margin: 0; }
+.key i { flex: none; width: 10px; height: 10px; background: currentColor; border-radius: 50%; }
 
 .ledger { --row-background: transparent; }
 .ledger :is(th, td) { height: 21px; padding: 0 7px; font-size: 12px; white-space: nowrap; }

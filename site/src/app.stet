@@ -39,6 +39,7 @@ view Page() {
         if not session.kept_breaths.rows.is_empty() { <Comparison/> }
       </section>
       <readouts.Sacs/>
+      <readouts.Key/>
       <readouts.Ledger/>
     </aside>
     <div class="figure">

@@ -371,6 +371,11 @@ test "the buttons and the sliders set the same rhythm" {
   expect tab.texts(css("[aria-pressed=true]")) == ["Running"]
 }
 
+test "a key explains the colors, and what stale means" {
+  key = open_tab("/").texts(css(".key li"))
+  expect key.size == 5 and key.has("Carbon dioxide, and stale air: under 10% oxygen")
+}
+
 test "no run of clicks and keys makes the page panic" {
   set_time_limit(20m)
   tab = open_lungs()

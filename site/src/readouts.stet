@@ -1,6 +1,7 @@
 // The panel's figures.
 import extra/data_table
 import ./ledger
+import ./rules/airway { stale_percent }
 import ./scene/paint { air_color }
 import ./session
 
@@ -37,6 +38,18 @@ view Band(percent: F64) {
     style.height="{percent / 0.21}%"
     style.background-color="rgb({color.r} {color.g} {color.b})"
   ></div>
+}
+
+pub view Key() {
+  <ul class="key" aria-label="Key to the colors">
+    <li><i class="oxygen"></i>"Oxygen, and air that's rich in it"</li>
+    <li>
+      <i class="carbon-dioxide"></i>"Carbon dioxide, and stale air: under {stale_percent}% oxygen"
+    </li>
+    <li><i class="blood"></i>"Blood full of oxygen"</li>
+    <li><i class="spent-blood"></i>"Blood low in oxygen"</li>
+    <li><i class="in-sacs"></i>"This breath's fresh air, when it's shown"</li>
+  </ul>
 }
 
 pub view Ledger() {
