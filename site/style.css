@@ -145,7 +145,8 @@ canvas.gripping { cursor: grabbing; }
 .kept { --row-background: transparent; }
 .kept :is(th, td) { height: 21px; padding: 0 0 0 4px; font-size: 11.5px; line-height: 1.3; color: #c5cfe8; }
 .kept td { padding-block: 6px; vertical-align: top; }
-.kept td:nth-child(2) { width: 100%; white-space: normal; }
+.kept td:nth-child(1) { padding-right: 4px; white-space: nowrap; }
+.kept td:nth-child(2) { width: 100%; }
 .kept p { margin: 0; }
 .kept b { color: white; font-weight: 600; }
 .kept .breath-bar { height: 9px; margin-block: 3px; }

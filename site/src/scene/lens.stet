@@ -58,7 +58,9 @@ fn Lens.air_at(self, at: Vec2, depth: F32, stage: Stage) -> Rgb {
     .mix(fresh_glow * 0.6, plume * 0.7)
     .mix(roaming.rgb(), roaming.a * smoothstep(0.02, 0.12, @sac_radius() - at.length()))
     .mix(passing.rgb(), passing.a * is_stalk)
-  stage.marked(dotted, mix(@sac.sac_mark(), @stalk.fresh, is_stalk))
+
+  // At full strength, the mark would hide the molecules.
+  stage.marked(dotted, min(mix(@sac.sac_mark(), @stalk.fresh, is_stalk), 0.55))
 }
 
 // On their way round, the red cells go from the color of the blood that arrives to the sac's own.
