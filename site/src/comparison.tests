@@ -1,5 +1,5 @@
 import test_tabs { BrowserTab, css, open_tab, wait }
-import ./looking { open_lungs, point_to, skip }
+import ./looking { numbers, open_lungs, point_to, skip }
 
 with test_tabs
 
@@ -95,6 +95,25 @@ test "a hand's breath is kept as one, with no liters a minute, even during a pau
   [row] = rows_on(tab) else panic("there should be one row")
   expect row[0] == "By hand" and row[3] == volumes
   expect row[5] == "– liters a minute to the sacs"
+}
+
+test "the keys can draw a breath in two goes during a pause, and keep it" {
+  set_time_limit(20m)
+  tab = open_lungs()
+  tab.press_in("Pause", "enter")
+  tab.focus(css("canvas"))
+
+  // The down arrow draws 450 mL a second.
+  for _ in 0..2 {
+    tab.key_down("down")
+    wait(500ms)
+    tab.key_up("down")
+    wait(100ms)
+  }
+
+  tab.press_in("Keep this breath", "enter")
+  expect rows_on(tab)[0][0] == "By hand"
+  expect 430.0 < numbers(tab, css(".kept b"))[0] <= 450.0
 }
 
 test "a breath whose depth changed on the way in is kept as mixed" {

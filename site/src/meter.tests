@@ -59,6 +59,22 @@ test "calm breaths reach every sac, and quick, shallow ones mostly stay in the t
   expect shown(lungs) is some(last) and (last.figures.sacs_reached - 1900).abs() <= 60
 }
 
+test "what came in is what the room lost, with a branch pinched or a body running" {
+  var lungs = Simulation { ..breathing(:calm), activity: each(Activity.sitting, Activity.running) }
+  lungs.person.set_pinched(41, each(false, true))
+  run(edit lungs, 3500ms)
+
+  var in_room = List<Int>()
+  for _ in 0..42 {
+    run(edit lungs, 50ms)
+    if lungs.meter.inhale is not none { in_room.push(lungs.person.tally().room.volume()) }
+  }
+
+  run(edit lungs, 500ms)
+  lost = (in_room[0] - in_room[in_room.size - 1]) / 1_000_000
+  expect shown(lungs) is some(last) and (last.figures.came_in - lost).abs() <= 2
+}
+
 test "with the windpipe pinched, a breath brings nothing in" {
   set_time_limit(120s)
   var lungs = breathing(:calm)
