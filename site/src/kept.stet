@@ -9,6 +9,10 @@ pub Row is fields.Fields
 
 pub type Kept { pub readonly rows: List<Row> = [], next_id: Int = 1 }
   claim @rows.size <= max_rows
+  // No two rows have the same id, so removing one leaves the others.
+  claim every later, row in @rows {
+    row.id < @next_id and every earlier in 0..later { @rows[earlier].id < row.id }
+  }
 
 pub fn Kept.new() -> Kept { Kept {} }
 
