@@ -4,8 +4,9 @@ A pair of lungs for a biology class, drawn in the browser by WebGPU. An airway b
 
 - **Drag the diaphragm** down, or focus the picture and hold the down arrow, and watch fresh air move in cell by cell.
 - **Change the rhythm.** Calm, shallow and deep breathing all move eight liters a minute. But the tubes hold about 150 mL, so a 200 mL breath turns back before the far tips, and they go stale.
+- **Follow a breath.** The panel says how much of it reached the sacs. Show it in the picture, in magenta, or keep a few to compare.
 - **Tap a tube** to pinch it shut, and tap again to let go.
-- **Drag a ring** to any sac to see gas crossing its wall, or zoom in by the wheel or two fingers.
+- **Drag a ring** to any sac to see gas crossing its wall, or zoom in by the wheel or two fingers. A line joins each ring to its close-up, or on a phone, a number.
 - **Make the body run,** and find a way of breathing that keeps up.
 
 With a keyboard, Tab past the picture to a crosshair. The arrows move it, and push a zoomed picture along at its edges. Enter or Space taps a tube, takes hold of a ring or the diaphragm, or lets go.
@@ -23,7 +24,7 @@ A breath begins when the diaphragm starts down, and is measured where it turns b
 - **The figures** split what came in between the tubes and the sacs, in whole mL that add up. What the blood has taken counts for the sacs. A sac is reached if at least 1% of its air is fresh. They follow a breath that a hand draws or holds, and otherwise are those of the last finished one.
 - **By hand,** a rise of under 50 mL doesn't end a breath, and a pull of under 50 mL isn't reported. A breath that wavers is measured at its deepest, or later if more has come in by then. Once it's let go it counts as finished, so that it can be kept during a pause, but a hand that takes it again before it has risen 50 mL goes on with it.
 - **Fresh air to the sacs** is the sacs' figure times the rate. It's a dash by hand, and after each change of rate or depth until a whole breath has been taken. A rate or depth of zero gives 0.0 at once, until a hand takes a breath.
-- **"Show this breath"** paints the fresh air and dims the old. What's left of it turns old as the next breath begins.
+- **"Show this breath"** paints the fresh air and dims the old. A tube is as bright as its air is fresh, but every sac that's reached is plainly marked, however little it got. What's left turns old as the next breath begins.
 - **"Keep this breath"** adds the last finished breath to a list of up to six, which a reload clears. A row never changes. It says "By hand" if a hand moved or held the breath, and "Mixed" if the rate or depth changed during it, or if a change just before it made it only part of a breath. Neither has liters a minute.
 
 Measuring, showing and keeping breaths moves no gas.
@@ -35,12 +36,16 @@ Gas is counted in whole nanoliters, in site/src/rules. These are **proved**, for
 - **Each gas is counted exactly.** Room, airway, blood and body always add up to what there was at the start, except that the body burns oxygen into carbon dioxide, one for one, and counts what it burns. Nitrogen is counted too, though the page doesn't show it. Each line of the table has the count of the place that it names, and the totals are those of the start. Printing them is only tested.
 - **Gas crosses a sac's wall only toward the side with less of it.** What a sac loses, its own blood gains, and the other way round. That blood is fifteen sixteenths of what was there at the last flow, topped up from what's coming back from the body. "Less" means a lower partial pressure, and at each flow, a difference of a tenth of a percent of an atmosphere moves some gas. Neither gas, taken by itself, crosses past the balance in a sac that has two fifths of its resting air. That every sac keeps that much is only tested. rules/pressure.stet defines those pressures apart from the code, and blood with less of a gas always has the lower one. That hemoglobin's curve and carbon dioxide's slope there are like a real person's is only tested. The blood's whole store of carbon dioxide is smaller than a real one.
 - **No air passes a pinch.** A breath changes nothing in any cell that has a pinch between it and the room. The blood still trades oxygen and carbon dioxide with the sacs there, but it changes no tube and moves no nitrogen. Nor does it change the reading that carries dots to and from such a sac. Averaging that along the tubes is only tested.
+- **A breath's fresh air is counted exactly.** What has left the room is what's in the tubes, plus what's in the sacs or taken by their blood. None is negative, no cell has more fresh air than air, and none passes a pinch. The three figures are each within a milliliter of that count, and add up, and the sacs reached are those with at least 1%. That fresh air moves in proportion to the air, and when a breath begins and is measured, are only tested.
+- **Liters a minute, unless a dash or zero,** are the shown breath's sacs' figure times the rate, and that breath was recorded as a whole one at the present rate and depth. Recording it so is only tested.
+- **Beginning a breath moves no gas.**
+- **Keeping a breath or removing a row leaves the other rows as they were,** in order. There are six at most, and none is too long for the bars' scale.
 - **A pinch stays until it's let go.** A tap changes the pinch of the tube that the pointer is over and no other, "Let all go" leaves none, and neither time nor a drag changes any. Finding the tube under the pointer is only tested.
 - **A close-up's molecules go the way that their gas did,** and one sets out whenever a molecule's worth has crossed that sac's wall. Their exact number, their paths and their colors are only tested.
 - **A busier body needs more oxygen,** and at each flow it burns what the chosen activity needs, or all that it has. That this comes to 240, 540 or 1,260 mL a minute is only tested.
 - **A world that's left running doesn't panic** in its steps, until its count of them overflows in five billion years. Nor does it in pinching, dragging, zooming, or working out the table's counts, the panel's figures and the cells' readings. That leaves out starting up, drawing, the views, crosshair.stet and session.stet, and it doesn't rule out a hang or running out of memory.
 
-The compiler checks that on the page, only a tap and the two buttons can set a pinch, only `World.step` can move gas, and nothing starts again with a new person.
+The compiler checks that on the page, only a tap and the two buttons can set a pinch, only `World.step` can move gas or begin a breath, and nothing starts again with a new person.
 
 These are **checked as it runs**, and would panic: once at the start, that the airway is a tree with sacs, and that there's little enough gas for every sum to fit; and at each pinch or move of the pointer, that its cell or ring exists.
 
@@ -50,13 +55,15 @@ These are **only tested**:
 - Shallow breaths leave the far tips stale, and the same air in deeper breaths doesn't.
 - A drag moves the diaphragm, which stays held while the pointer or the key holds it. Through an open airway, a rhythm moves the liters that the panel says, to about 1%.
 - A tap picks the tube or the pinch that's drawn under it, and the keyboard can do what a mouse can.
+- Breaths begin, end and are labeled as "Following a breath" says, with the figures that the owner's eight cases give. One fixed lesson ends with the same gas table as before breaths were followed, to the nanoliter.
+- The picture and a breath's figures are seen together at 1160 by 600 and at 390 by 844.
 - The warning of too little air stays up from one breath to the next.
 - The figures and the picture show what the rules hold, and no breath is shown at a pinched windpipe. site/src/app.tests reads the page's text and pixels.
 - Volumes and the number of dots stay in bounds through random moves and a minute's choking, and random clicks don't make the page panic.
 
 ## What's simplified
 
-The resting lungs and the blood hold much less than a person's, so that a change shows in seconds. Tubes have no resistance, gas only mixes along them as air moves, and every sac gets the same blood. Nobody gasps or faints. The dots follow the amounts of gas, but aren't themselves counted.
+The resting lungs and the blood hold much less than a person's, so that a change shows in seconds. Tubes have no resistance, gas only mixes along them as air moves, and every sac gets the same blood. The blood takes a sac's fresh air and its old in proportion, though the fresh has more oxygen. Nobody gasps or faints. The dots follow the amounts of gas, but aren't themselves counted.
 
 It has three limits by choice:
 
@@ -66,6 +73,6 @@ It has three limits by choice:
 
 ## The code
 
-In site/src, rules/ has the counting and its claims, anatomy/ grows the airway, and scene/ draws. world.stet puts them together, session.stet holds the page's state, and app.stet is the page.
+In site/src, rules/ has the counting and its claims, anatomy/ grows the airway, and scene/ draws. meter.stet tells one breath from the next, and figures.stet says where one went. world.stet puts them together, session.stet holds the page's state, and app.stet is the page.
 
 The page uses Stet's look, icons, data table and gestures, and the rules and buttons of extra/zoomable. It leaves out the `Zoomable` frame, since the GPU redraws the scene at each scale and a drag may be meant for the diaphragm. It also leaves out widgets/shortcuts, since its keys belong to the picture and the crosshair, and one is held and not pressed, and widgets/tabs, since its buttons choose settings and not panels.
