@@ -5,6 +5,7 @@ A pair of lungs for a biology class, drawn in the browser by WebGPU. An airway b
 - **Drag the diaphragm** down, or focus the picture and hold the down arrow, and watch fresh air move in cell by cell.
 - **Change the rhythm.** Calm, shallow and deep breathing all move eight liters a minute. But the tubes hold about 150 mL, so a 200 mL breath turns back before the far tips, and they go stale.
 - **Follow a breath.** The panel says how much of it reached the sacs. Show it in the picture, in magenta, or keep a few to compare.
+- **Clear the air** to start a trial from clean lungs, and watch which tips go stale first.
 - **Tap a tube** to pinch it shut, and tap again to let go.
 - **Drag a ring** to any sac to see gas crossing its wall, or zoom in by the wheel or two fingers. A line joins each ring to its close-up, or on a phone, a number.
 - **Make the body run,** and find a way of breathing that keeps up.
@@ -28,6 +29,16 @@ A breath begins when the diaphragm starts down, and is measured where it turns b
 - **"Keep this breath"** adds the last finished breath to a list of up to six, which a reload clears. A row never changes. It says "By hand" if a hand moved or held the breath, and "Mixed" if the rate or depth changed during it, or if a change just before it made it only part of a breath. Neither has liters a minute.
 
 Measuring, showing and keeping breaths moves no gas.
+
+## Clearing the air
+
+"Clear the air" swaps the air in the tubes and the sacs for the room's, at once, even during a pause. Each keeps exactly as much air as it had. The blood, the body, the kept rows and all that the pupil has set stay as they are.
+
+- **It stops at a pinch,** since no air may pass one. The tubes and sacs beyond keep the air that they had, so to clear them too, press "Let all go" first.
+- **The old air goes to the room,** and the new comes from it, so the table's totals don't change.
+- **It isn't a breath.** Its air counts as old, and so does all that was painted, even behind a pinch. Nothing is painted again until the next breath begins.
+- **A breath that's still being drawn is dropped,** and the rest of it isn't reported. The last finished breath stays up and can be kept, and that includes one that a hand has just let go.
+- **A hand's next pull begins a new breath,** even if it never let go. A pull that's under way at the clearing is the rest of the dropped breath, until the hand stops, turns back or lets go.
 
 ## The rules
 
