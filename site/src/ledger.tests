@@ -14,7 +14,12 @@ test "a count reads back from its digits" (count: Amount) {
 }
 
 type SampleCell = Int where 1 <= it <= 9
-type Event = breathe(Stretch) | circulate(need: u16) | pinch(cell: SampleCell, is_shut: Bool)
+
+type Event =
+  | breathe(Stretch)
+  | circulate(need: u16)
+  | pinch(cell: SampleCell, is_shut: Bool)
+  | clear
 
 test "nothing that can happen changes the totals" (events: List<Event>) {
   var person = Person(fork())
@@ -24,6 +29,7 @@ test "nothing that can happen changes the totals" (events: List<Event>) {
       :breathe(stretch) => person.breathe(stretch)
       :circulate(need) => person.circulate(need)
       :pinch(cell, is_shut) => person.set_pinched(cell, is_shut)
+      :clear => person.clear_air()
     }
 
     expect lines(person).last() == totals

@@ -1,7 +1,9 @@
 // The air in the room, the tubes and the sacs. They form a tree of cells, with the room at its root
-// and a sac at each tip, and air only ever moves between a cell and its parent.
+// and a sac at each tip, and a breath only ever moves air between a cell and its parent.
 import ./fresh { Fresh }
-import ./gas { Amount, Gas, Mix, Volume, can_pool, fresh_air, milliliter, pour, total, used_air }
+import ./gas {
+  Amount, Gas, Mix, Volume, blend, can_pool, fresh_air, milliliter, pour, total, used_air,
+}
 import ./wall
 
 pub const room = 0
@@ -79,6 +81,21 @@ pub fn Airway.begin_breath(edit self) {
   claim every cell in 1..@air.size { @fresh.in_cell[cell] == 0 }
 
   @fresh = Fresh(@air.size, @air[room].volume())
+}
+
+// Blends each cell that isn't cut off with the room, which is so large that the blend is like the
+// room's air. Then no air counts as fresh, not even the room's, until a breath begins.
+pub fn Airway.clear_air(edit self) {
+  proved require can_pool(@air)
+  claim never panics
+  claim every gas: Gas { total(@air, gas) == total(old @air, gas) }
+  claim identical(self, Airway { ..old self, air: @air, fresh: @fresh })
+
+  for cell in 1..@air.size {
+    if not @is_cut_off[cell] { blend(edit @air, room, cell) }
+  }
+
+  @fresh = Fresh(@air.size, 0)
 }
 
 // Stretches or relaxes every sac that air can reach. It's done a sip at a time, so that no air

@@ -99,3 +99,48 @@ test "the blood takes a sac's fresh air along with its old, and gives back only 
   expect blood[0].oxygen > 3000 and (airway.fresh.taken - blood[0].oxygen / 2).abs() <= 1
   expect airway.fresh.in_cell[near_sac] == before - airway.fresh.taken
 }
+
+test "a clearing gives each cell the room's air as it is now, and as much as the cell had" {
+  var airway = stale_fork()
+  (oxygen, carbon_dioxide) = each((209, 0), (120, 90), (0, 1000))
+  airway.air[room] = Mix {
+    oxygen: room_volume / 1000 * oxygen,
+    carbon_dioxide: room_volume / 1000 * carbon_dioxide,
+    nitrogen: room_volume / 1000 * (1000 - oxygen - carbon_dioxide),
+  }
+
+  airway.breathe(each(0, 777, max_stretch))
+  volumes = airway.air.map(air => air.volume())
+  airway.clear_air()
+  expect airway.air.map(air => air.volume()) == volumes
+  for air in airway.air[1..] {
+    expect (air.oxygen - air.volume() * oxygen / 1000).abs() <= 1
+    expect (air.carbon_dioxide - air.volume() * carbon_dioxide / 1000).abs() <= 1
+  }
+}
+
+test "a clearing stops at a pinch, and reaches the rest once it's let go" {
+  var airway = stale_fork()
+  airway.set_pinched(far_branch, true)
+  airway.clear_air()
+  expect reached(airway) == [1, 2, 3, near_sac] and airway.stale_sacs() == 1
+
+  airway.set_pinched(far_branch, false)
+  airway.clear_air()
+  expect reached(airway).size == 9 and airway.stale_sacs() == 0
+}
+
+test "after a clearing no air is fresh, even behind a pinch, until a breath begins" {
+  var airway = stale_fork()
+  airway.begin_breath()
+  airway.breathe(20 * sip)
+  airway.set_pinched(far_branch, true)
+  airway.clear_air()
+  airway.breathe(30 * sip)
+  expect airway.fresh.in_cell.sum() == 0
+
+  // Each gas is rounded as it moves, so a sip can be a few nanoliters out.
+  airway.begin_breath()
+  airway.breathe(31 * sip)
+  expect (airway.fresh.in_cell[1] - sip).abs() <= 3 and airway.fresh.in_cell[2..].sum() == 0
+}

@@ -110,6 +110,51 @@ pub inline fn pour(edit places: [Mix], from: Size, to: Size, share: F64) {
   places[to].add(part)
 }
 
+// Mixes the gas in two places, and gives each back exactly as much as it had.
+pub fn blend(edit places: [Mix], first: Size, second: Size) {
+  proved require first < second < places.size and can_pool(places)
+  claim never panics
+  claim every gas: Gas { total(places, gas) == total(old places, gas) }
+  claim every at in 0..places.size { places[at].volume() == (old places)[at].volume() }
+  claim every other in 0..places.size {
+    other == first or other == second or places[other] == (old places)[other]
+  }
+
+  var both = copy places[first]
+  both.add(places[second])
+  places[second] = both.remove_exactly(places[second].volume())
+  places[first] = both
+}
+
+// Takes out just this volume, which `remove` could miss by a nanoliter, and returns what it took.
+fn Mix.remove_exactly(edit self, volume: Volume) -> Mix {
+  proved require volume <= @volume()
+  claim result.volume() == volume
+  claim every gas: Gas { @amount(gas) + result.amount(gas) == old @amount(gas) }
+
+  // Each gas is within two nanoliters of its share.
+  spec whole = old @volume()
+  claim every gas: Gas {
+    (result.amount(gas) * whole - old @amount(gas) * volume).abs() <= 2 * whole
+  }
+
+  oxygen = part_of(volume, @oxygen, @volume())
+  carbon_dioxide = part_of(volume - oxygen, @carbon_dioxide, @carbon_dioxide + @nitrogen)
+  part = Mix { oxygen, carbon_dioxide, nitrogen: volume - oxygen - carbon_dioxide }
+
+  @oxygen -= part.oxygen
+  @carbon_dioxide -= part.carbon_dioxide
+  @nitrogen -= part.nitrogen
+  part
+}
+
+// How much of a gas is in this volume of a mix, if there's `amount` of it in the `whole`.
+fn part_of(volume: Volume, amount: Amount, whole: Volume) -> Amount {
+  proved require volume <= whole and amount <= whole
+
+  if whole == 0 { 0 } else { Int(i128(volume) * i128(amount) / i128(whole)) }
+}
+
 // All the gas in these places, added together.
 pub fn pooled(places: [Mix]) -> Mix {
   proved require can_pool(places)

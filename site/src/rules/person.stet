@@ -85,6 +85,31 @@ pub fn Person.begin_breath(edit self) {
   @airway.begin_breath()
 }
 
+// Whether the air is all that has changed, as a clearing may change it: each cell has as much as it
+// had, nothing has passed a pinch, and none of it counts as a breath's.
+pub spec fn Person.is_cleared_from(self, before: Person) -> Bool {
+  (now, then) = (@airway, before.airway)
+  @blood == before.blood
+    and @tissue == before.tissue
+    and @burned == before.burned
+    and @at_start == before.at_start
+    and now.stretch == then.stretch
+    and @has_held_pinches_since(before)
+    and now.fresh.at_start == 0
+    and every cell in 0..now.air.size {
+      now.air[cell].volume() == then.air[cell].volume()
+        and now.fresh.in_cell[cell] == 0
+        and (not now.is_cut_off[cell] or now.air[cell] == then.air[cell])
+    }
+}
+
+pub fn Person.clear_air(edit self) {
+  claim never panics
+  claim @is_cleared_from(old self)
+
+  @airway.clear_air()
+}
+
 pub fn Person.breathe(edit self, stretch: Stretch) {
   claim never panics
   claim @burned == old @burned and @at_start == old @at_start
