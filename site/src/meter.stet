@@ -15,12 +15,14 @@ const whole_share = 0.98
 
 // A breath that hasn't ended. `highest` and `deepest` are the diaphragm's least and greatest pull.
 // `latest` is how the last step left it, and `fullest` is what would be recorded if it ended now.
+// `gave_setting` is whether the meter only has a `setting` because a hand drew this breath.
 type Inhale {
   manner: Manner,
   highest: F64,
   deepest: F64,
   latest: Breath? = none,
   fullest: Breath? = none,
+  gave_setting: Bool = false,
 }
 
 fn Inhale.is_reported(self) -> Bool {
@@ -33,11 +35,25 @@ fn Inhale.record(self) -> Breath? {
   Breath { ..try @fullest, manner: if is_partial { :mixed } else { @manner } }
 }
 
-// `pull` is where the diaphragm was at the last step. `setting` is the rhythm that was set when the
-// last breath was drawn, unless it has changed since.
+// What's still drawing the rest of a breath that was dropped.
+type Dropped = by_rhythm | by_hand
+
+// A hand's pull is over once it stops, but a rhythm that's held goes on with the same breath.
+fn Dropped.goes_on(self, diaphragm: Diaphragm, descent: F64) -> Bool {
+  match self {
+    :by_rhythm => diaphragm.follows_rhythm() and descent >= 0.0
+    :by_hand => diaphragm.is_held() and descent > stir
+  }
+}
+
+// `pull` is where the diaphragm was at the last step, and `descent` is how far that step lowered
+// it. `setting` is the rhythm that was set when the last breath was drawn, unless it has changed
+// since.
 pub type Meter {
   pull: F64 = 0.0,
+  descent: F64 = 0.0,
   inhale: Inhale? = none,
+  dropped: Dropped? = none,
   ended: Breath? = none,
   setting: Rhythm? = none,
 }
@@ -46,9 +62,12 @@ pub fn Meter.new() -> Meter { Meter {} }
 
 // Call this once the diaphragm has moved, and before the air does. Returns true if a breath begins.
 pub fn Meter.follow(edit self, diaphragm: Diaphragm, rhythm: Rhythm) -> Bool {
-  descent = diaphragm.pull - @pull
+  @descent = diaphragm.pull - @pull
   @pull = diaphragm.pull
   if @setting != rhythm { @setting = none }
+  if @dropped is some(rest) and rest.goes_on(diaphragm, @descent) { return false }
+  @dropped = none
+
   is_by_hand = not diaphragm.follows_rhythm()
   manner: Manner = if is_by_hand { :by_hand } else { :steady(rhythm) }
 
@@ -60,13 +79,16 @@ pub fn Meter.follow(edit self, diaphragm: Diaphragm, rhythm: Rhythm) -> Bool {
     goes_on = if inhale.manner is :by_hand {
       is_by_hand and inhale.deepest - diaphragm.pull < least_by_hand
     } else {
-      descent >= 0.0
+      @descent >= 0.0
     }
 
     if goes_on {
       inhale.highest = min(inhale.highest, diaphragm.pull)
       inhale.deepest = max(inhale.deepest, diaphragm.pull)
-      if diaphragm.is_held() and inhale.is_reported() { @setting = rhythm }
+      if diaphragm.is_held() and inhale.is_reported() and @setting is none {
+        (@setting, inhale.gave_setting) = (rhythm, true)
+      }
+
       return false
     }
 
@@ -74,8 +96,8 @@ pub fn Meter.follow(edit self, diaphragm: Diaphragm, rhythm: Rhythm) -> Bool {
     if inhale.manner is :steady(_) { @setting = rhythm }
   }
 
-  begins = descent > if is_by_hand { stir } else { 0.0 }
-  @inhale = if begins { Inhale { manner, highest: @pull - descent, deepest: @pull } } else { none }
+  begins = @descent > if is_by_hand { stir } else { 0.0 }
+  @inhale = if begins { Inhale { manner, highest: @pull - @descent, deepest: @pull } } else { none }
   begins
 }
 
@@ -89,6 +111,26 @@ pub fn Meter.measure(edit self, person: Person, activity: Activity) {
     if @pull >= inhale.deepest or has_grown { inhale.fullest = now }
     inhale.latest = now
   }
+}
+
+// Forgets a breath that's still being drawn, and takes no notice of the rest of it.
+pub fn Meter.drop_breath(edit self, diaphragm: Diaphragm) {
+  claim never panics
+  claim identical(@last_finished(diaphragm), (old self).last_finished(diaphragm))
+  claim identical(@shown(diaphragm), @last_finished(diaphragm))
+
+  inhale = copy @inhale else return
+  @ended = @last_finished(diaphragm)
+  @inhale = none
+  if diaphragm.is_held() and inhale.gave_setting { @setting = none }
+
+  rest: Dropped = if inhale.manner is :by_hand { :by_hand } else { :by_rhythm }
+  if rest.goes_on(diaphragm, @descent) { @dropped = rest }
+}
+
+// Call this when a hand lets go, since during a pause there's no step to show it.
+pub fn Meter.let_go(edit self) {
+  if @dropped == :by_hand { @dropped = none }
 }
 
 // A hand's breath counts as soon as it's let go, since during a pause the diaphragm can't rise.

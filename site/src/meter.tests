@@ -22,7 +22,7 @@ fn pull(edit lungs: Simulation, depths: [F64]) {
 }
 
 fn let_go(edit lungs: Simulation, time: Duration) {
-  lungs.diaphragm.let_go()
+  lungs.let_diaphragm_go()
   run(edit lungs, time)
 }
 
@@ -237,4 +237,127 @@ test "a hand's breath has no flow, until a rate of zero is chosen after it" {
   expect flow(lungs) == 0
   run(edit lungs, 4s)
   expect flow(lungs) == 0
+}
+
+fn is_painted(lungs: Simulation) -> Bool { lungs.person.airway.fresh.in_cell[1..].sum() > 0 }
+
+// Just after a clearing, the blood swells the sacs with carbon dioxide, so up to 20 mL less comes
+// in than usual. This compares a breath with what the room has lost since it held `in_room`.
+fn has_come_in_since(lungs: Simulation, in_room: Int) -> Bool {
+  lost = (in_room - lungs.person.tally().room.volume()) / 1_000_000
+  shown(lungs) is some(last) and (last.figures.came_in - lost).abs() <= 2
+}
+
+fn expect_new_breath_by_hand(edit lungs: Simulation) {
+  in_room = lungs.person.tally().room.volume()
+  pull(edit lungs, [lungs.diaphragm.pull + 300.0])
+  expect has_come_in_since(lungs, in_room) and shown(lungs)?.manner == :by_hand
+}
+
+test "whenever the air is cleared, the last breath stays up until a whole new one is finished" {
+  set_time_limit(10m)
+  var lungs = breathing(:calm)
+  run(edit lungs, each(2s, 3700ms, 3850ms, 4700ms, 5600ms))
+  (before, flow_before) = (shown(lungs), flow(lungs))
+  was_drawing = lungs.meter.inhale is not none
+  for _ in 0..each(1, 2) { lungs.clear_air() }
+
+  // Breaths begin every 225 steps, and turn 113 steps later.
+  next = if was_drawing { 450 } else { 225 }
+  var in_room = 0
+  while lungs.steps < next + 110 {
+    // Old air may still be leaving as the breath begins, so it counts from the room's fullest.
+    if lungs.steps >= next { in_room = max(in_room, lungs.person.tally().room.volume()) }
+    expect shown(lungs) == before and finished(lungs) == before and flow(lungs) == flow_before
+    expect lungs.steps >= next or not is_painted(lungs)
+    lungs.move_air()
+    lungs.move_blood()
+  }
+
+  run(edit lungs, 100ms)
+  expect shown(lungs) != before and has_come_in_since(lungs, in_room)
+  expect shown(lungs)?.manner == :steady(Pattern.calm.rhythm)
+}
+
+test "the rest of a dropped breath isn't reported after a Hold, or under a new rhythm" {
+  var lungs = breathing(:calm)
+  run(edit lungs, 1s)
+  lungs.rhythm = Pattern.held.rhythm
+  run(edit lungs, each(0s, 500ms))
+  lungs.clear_air()
+  run(edit lungs, 1s)
+  lungs.rhythm = Pattern.deep.rhythm
+  run(edit lungs, 5s)
+  expect shown(lungs) is none and not is_painted(lungs)
+  run(edit lungs, 5s)
+  expect is_about(shown(lungs), 990, 159, 831)
+}
+
+test "after a clearing, a hand's next pull is a new breath, though it never let go" {
+  var lungs = breathing(each(Pattern.calm, Pattern.held))
+  pull(edit lungs, [600.0])
+  lungs.clear_air()
+  run(edit lungs, each(0s, 5s))
+  expect shown(lungs) is none and not is_painted(lungs)
+  expect_new_breath_by_hand(edit lungs)
+  expect finished(lungs) is none
+}
+
+test "a hand's dropped breath isn't finished by letting it go" {
+  var lungs = breathing(:held)
+  pull(edit lungs, [600.0])
+  lungs.clear_air()
+  let_go(edit lungs, each(0s, 4s))
+  expect shown(lungs) is none and finished(lungs) is none
+}
+
+test "a pull that's under way at a clearing isn't reported, and the next one is" {
+  var lungs = breathing(:held)
+  lungs.diaphragm.hold(600.0)
+  run(edit lungs, 100ms)
+  lungs.clear_air()
+  run(edit lungs, 500ms)
+  expect shown(lungs) is none and not is_painted(lungs)
+  expect_new_breath_by_hand(edit lungs)
+}
+
+test "letting go during a pause ends the pull that was dropped" {
+  var lungs = breathing(:held)
+  lungs.diaphragm.hold(600.0)
+  run(edit lungs, 100ms)
+  lungs.clear_air()
+  lungs.let_diaphragm_go()
+  expect_new_breath_by_hand(edit lungs)
+}
+
+test "a hand that takes over a rhythm's dropped breath begins its own" {
+  var lungs = breathing(:calm)
+  run(edit lungs, 1s)
+  lungs.clear_air()
+  run(edit lungs, each(0s, 200ms))
+  expect_new_breath_by_hand(edit lungs)
+}
+
+test "a breath that a hand has let go outlasts a clearing, and can't be gone on with" {
+  var lungs = breathing(:held)
+  pull(edit lungs, [600.0])
+  let_go(edit lungs, 0s)
+  before = finished(lungs)
+  lungs.clear_air()
+  expect is_about(before, 594, 159, 435) and shown(lungs) == before and flow(lungs) is none
+  expect_new_breath_by_hand(edit lungs)
+  expect finished(lungs) == before
+}
+
+test "a hand's dropped breath leaves the flow as it was, known or not" {
+  var lungs = breathing(:calm)
+  run(edit lungs, 3500ms)
+  lungs.rhythm.rate = each(16, 17)
+  run(edit lungs, 50ms)
+  lungs.rhythm.rate = 16
+  before = flow(lungs)
+  pull(edit lungs, [400.0])
+  lungs.clear_air()
+  let_go(edit lungs, 1s)
+  expect flow(lungs) == before
 }

@@ -53,6 +53,16 @@ pub fn Simulation.move_air(edit self) {
   @meter.measure(@person, @activity)
 }
 
+pub fn Simulation.clear_air(edit self) {
+  @person.clear_air()
+  @meter.drop_breath(@diaphragm)
+}
+
+pub fn Simulation.let_diaphragm_go(edit self) {
+  @diaphragm.let_go()
+  @meter.let_go()
+}
+
 // The person halfway through the next step. It's for claims, which can't call a function that
 // edits.
 pub fn Simulation.after_air(self) -> Person {

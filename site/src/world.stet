@@ -95,7 +95,27 @@ pub fn World.set_activity(edit self, activity: Activity) {
 
 pub fn World.hold_diaphragm(edit self, pull: F64) { @simulation.diaphragm.hold(pull) }
 
-pub fn World.let_diaphragm_go(edit self) { @simulation.diaphragm.let_go() }
+pub fn World.let_diaphragm_go(edit self) { @simulation.let_diaphragm_go() }
+
+pub fn World.clear_air(edit self) {
+  claim never panics
+  claim @simulation.person.is_cleared_from(old @simulation.person)
+
+  // All that a pupil has set stays as it is, and so does the chest.
+  claim identical(self, World { ..old self, simulation: @simulation })
+  claim identical(@simulation, Simulation {
+    ..old @simulation,
+    person: @simulation.person,
+    meter: @simulation.meter,
+  })
+
+  // The last finished breath can still be kept, and it's the one whose figures are up.
+  spec finished = (old @simulation).meter.last_finished((old @simulation).diaphragm)
+  claim identical(@simulation.meter.last_finished(@simulation.diaphragm), finished)
+  claim identical(@simulation.meter.shown(@simulation.diaphragm), finished)
+
+  @simulation.clear_air()
+}
 
 // The cells that are pinched shut.
 pub fn World.pinched(self) -> List<Size> {

@@ -58,6 +58,7 @@ type Move =
   | let_go
   | pinch(u8)
   | release_all
+  | clear_air
   | watch(is_upper: Bool, x: i8, y: u8)
 
 type Lesson = List<Move> where it.size <= 6
@@ -70,6 +71,7 @@ fn World.make(edit self, move: Move) {
     :let_go => @let_diaphragm_go()
     :pinch(cell) => @toggle_pinch(Int(cell) + 1)
     :release_all => @release_all()
+    :clear_air => @clear_air()
     :watch(is_upper, x, y) => @move_ring(if is_upper { 0 } else { 1 }, vec2(F32(x), F32(y)))
   }
 }
