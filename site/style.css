@@ -122,7 +122,11 @@ canvas.gripping { cursor: grabbing; }
 
 .story { min-height: 4.35em; font-size: 13.5px; line-height: 1.45; color: #c5cfe8; }
 
-.figures { display: flex; justify-content: space-between; margin: 0; }
+/* The first column fits the longest count, so that the button stays still as it changes. */
+.panel .figures { grid-template-columns: 112px auto 1fr; align-items: end; gap: 4px; }
+.figures dl { display: block; margin: 0; }
+.figures dl:last-child { text-align: right; }
+.figures dd { white-space: nowrap; }
 :is(.figures, .breath) dt, .axis { font-size: 12px; color: var(--muted-foreground); }
 :is(.figures, .breath) dd { margin: 0; font-size: 22px; font-weight: 600; line-height: 1.2; }
 :is(.figures, .breath) small { font-size: 12px; font-weight: 400; color: var(--muted-foreground); }

@@ -12,10 +12,13 @@ import ./rules/person { Person }
 import ./session
 import ./world { World }
 
-// Only a tap and the two buttons change a pinch, and only a step of the world moves any gas.
+// Only a tap and the two buttons change a pinch, and only a step of the world or a press of "Clear
+// the air" moves any gas.
 claim never uses Person.set_pinched except [Hand.let_go, session.pinch_any, session.release_all]
 claim never uses Person.breathe except [World.step]
 claim never uses Person.circulate except [World.step]
+claim never uses Person.clear_air except [session.clear_air]
+claim never uses session.clear_air except [readouts.Sacs]
 
 // Nor can anything else change which air counts as fresh.
 claim never uses Person.begin_breath except [World.step]
@@ -32,13 +35,14 @@ view Page() {
       </section>
       <controls.Breathing/>
       <controls.Experiments/>
+      <readouts.Sacs/>
       <breath_panel.Latest/>
       // This takes the focus from a row that's removed.
       <section tabindex="-1">
         <breath_panel.Actions/>
         if not session.kept_breaths.rows.is_empty() { <Comparison/> }
       </section>
-      <readouts.Sacs/>
+      <readouts.Bands/>
       <readouts.Key/>
       <readouts.Ledger/>
     </aside>

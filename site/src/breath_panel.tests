@@ -1,5 +1,5 @@
 import test_tabs { BrowserTab, css, open_tab, wait }
-import ./looking { numbers, open_lungs, point_to, skip }
+import ./looking { is_in_sight, numbers, open_lungs, point_to, skip }
 
 with test_tabs
 
@@ -81,12 +81,6 @@ test "Hold gives no liters a minute at once, and leaves the other figures up" {
   expect figures_on(tab) == expected
   skip(tab, 1m)
   expect figures_on(tab) == expected
-}
-
-// Whether all of an element is in a window of this size.
-fn is_in_sight(tab: BrowserTab, target: Str, width: Int, height: Int) -> Bool {
-  box = tab.bounding_box(target)
-  0.0 <= box.x <= F64(width) - box.width and 0.0 <= box.y <= F64(height) - box.height
 }
 
 test "a small laptop shows the picture, the rhythm's controls and the figures together" {

@@ -111,3 +111,9 @@ pub fn column(tab: BrowserTab, cells: Str) -> List<Int> {
 pub fn numbers(tab: BrowserTab, target: Str) -> List<F64> {
   tab.texts(target).filter_map(text => text.replace(",", "").replace("%", "").cut(' ').0.to_float())
 }
+
+// Whether all of an element is in a window of this size.
+pub fn is_in_sight(tab: BrowserTab, target: Str, width: Int, height: Int) -> Bool {
+  box = tab.bounding_box(target)
+  0.0 <= box.x <= F64(width) - box.width and 0.0 <= box.y <= F64(height) - box.height
+}

@@ -8,21 +8,27 @@ import ./session
 pub view Sacs() {
   summary = session.summary
 
-  <section>
-    <dl class="figures">
-      <div>
-        <dt>"Stale sacs"</dt>
-        <dd class="carbon-dioxide">
-          {summary.stale_sacs.with_commas()}<small>" of {summary.sacs.with_commas()}"</small>
-        </dd>
-      </div>
-      <div>
-        <dt>"Oxygen in the blood"</dt>
-        <dd class="blood">"{summary.blood_percent.to_fixed(0)}%"<small>" full"</small></dd>
-      </div>
+  <section class="figures">
+    <dl>
+      <dt>"Stale sacs"</dt>
+      <dd class="carbon-dioxide">
+        {summary.stale_sacs.with_commas()}<small>" of {summary.sacs.with_commas()}"</small>
+      </dd>
     </dl>
+    <div class="choices">
+      <button class="small" on.click={session.clear_air()}>"Clear the air"</button>
+    </div>
+    <dl>
+      <dt>"Oxygen in the blood"</dt>
+      <dd class="blood">"{summary.blood_percent.to_fixed(0)}%"<small>" full"</small></dd>
+    </dl>
+  </section>
+}
+
+pub view Bands() {
+  <section>
     <div class="bands" role="img" aria-label="Oxygen in the sacs, from the nearest to the farthest">
-      for index, percent in summary.bands key index { <Band percent={percent}/> }
+      for index, percent in session.summary.bands key index { <Band percent={percent}/> }
     </div>
     <p class="axis">
       <span>"Nearest"</span><span>"Oxygen in the sacs"</span><span>"Farthest"</span>

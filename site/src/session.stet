@@ -76,6 +76,11 @@ pub fn pinch_any() {
 
 pub fn release_all() { @world.release_all() }
 
+pub fn clear_air() {
+  @world.clear_air()
+  update_figures()
+}
+
 // The first finger down is the hand. Any other only helps to zoom.
 pub fn press(event: PointerEvent) {
   if event.button != 0 { return }
@@ -151,9 +156,13 @@ task read_figures {
 
   loop {
     await sleep(125ms)
-    @summary = Report(@world, earlier: @summary)
-    @counts = ledger.lines(@world.simulation.person)
+    update_figures()
   }
+}
+
+fn update_figures() {
+  @summary = Report(@world, earlier: @summary)
+  @counts = ledger.lines(@world.simulation.person)
 }
 
 task play {
