@@ -139,3 +139,30 @@ test "the same actions give the same gas table, to the nanoliter" {
       (15_407_942, 39_611_461),
     ]
 }
+
+// During a pause, a pupil can let go, clear and pinch again before the sacs refill. Each time the
+// blood takes their new oxygen, and leaves them smaller.
+test "a sac that's cleared and pinched again and again still comes to a balance with its blood" {
+  set_time_limit(10m)
+  var world = World()
+  world.set_rhythm(Rhythm { rate: 30, depth: 1200 })
+  world.set_activity(:running)
+  branch = world.worth_pinching()[0]
+  for _ in 0..20 {
+    world.release_all()
+    world.clear_air()
+    world.toggle_pinch(branch)
+    for _ in 0..300 { world.step() }
+  }
+
+  sac = world.sacs_by_distance.filter(cell => world.simulation.person.airway.is_cut_off[cell])[0]
+  before = copy world.simulation.person.airway.air[sac]
+  world.step()
+  after = copy world.simulation.person.airway.air[sac]
+  expect before.volume() < sac_volume / 8
+  expect (after.carbon_dioxide - before.carbon_dioxide).abs() < before.carbon_dioxide / 100
+
+  world.release_all()
+  for _ in 0..300 { world.step() }
+  world.run_soundly(1)
+}

@@ -141,6 +141,7 @@ fn Mix.remove_exactly(edit self, volume: Volume) -> Mix {
   oxygen = part_of(volume, @oxygen, @volume())
   carbon_dioxide = part_of(volume - oxygen, @carbon_dioxide, @carbon_dioxide + @nitrogen)
   part = Mix { oxygen, carbon_dioxide, nitrogen: volume - oxygen - carbon_dioxide }
+  proof rounding_twice_stays_close(self, part)
 
   @oxygen -= part.oxygen
   @carbon_dioxide -= part.carbon_dioxide
@@ -151,8 +152,38 @@ fn Mix.remove_exactly(edit self, volume: Volume) -> Mix {
 // How much of a gas is in this volume of a mix, if there's `amount` of it in the `whole`.
 fn part_of(volume: Volume, amount: Amount, whole: Volume) -> Amount {
   proved require volume <= whole and amount <= whole
+  claim is_rounded_down(result, volume * amount, whole)
+  claim result <= amount and 0 <= volume - result <= whole - amount
 
   if whole == 0 { 0 } else { Int(i128(volume) * i128(amount) / i128(whole)) }
+}
+
+spec fn is_rounded_down(part: Int, numerator: Int, denominator: Int) -> Bool {
+  0 <= numerator - part * denominator <= denominator
+}
+
+// The oxygen is a share of the whole mix, and the carbon dioxide is a share of the rest.
+proof fn rounding_twice_stays_close(mix: Mix, part: Mix) {
+  spec whole = mix.volume()
+  spec rest = mix.carbon_dioxide + mix.nitrogen
+  spec left = part.volume() - part.oxygen
+
+  require part.carbon_dioxide <= mix.carbon_dioxide and part.nitrogen <= mix.nitrogen
+  require is_rounded_down(part.oxygen, part.volume() * mix.oxygen, whole)
+  require is_rounded_down(part.carbon_dioxide, left * mix.carbon_dioxide, rest)
+
+  claim every gas: Gas {
+    (part.amount(gas) * whole - mix.amount(gas) * part.volume()).abs() <= 2 * whole
+  }
+
+  spec first = part.volume() * mix.oxygen - part.oxygen * whole
+  spec second = left * mix.carbon_dioxide - part.carbon_dioxide * rest
+  spec error = part.carbon_dioxide * whole - mix.carbon_dioxide * part.volume()
+  prove error * rest == first * mix.carbon_dioxide - second * whole
+  prove 0 <= first * mix.carbon_dioxide <= whole * rest
+  prove 0 <= second * whole <= whole * rest
+  prove -whole <= error <= whole
+  prove part.nitrogen * whole - mix.nitrogen * part.volume() == first - error
 }
 
 // All the gas in these places, added together.

@@ -3,7 +3,7 @@
 // A liter of blood and a liter of air hold gas differently, so their counts can't be compared.
 // "Less" means a lower level, which a textbook calls partial pressure. Air's level is the gas's
 // share of it, in parts per million, and blood's is the level of the air that it would balance.
-import ./gas { Amount, Gas, Mix, milliliter }
+import ./gas { Amount, Gas, Mix, Volume, max_amount, milliliter }
 import ./pressure
 
 // The oxygen in one sac's blood when its hemoglobin is full.
@@ -72,19 +72,23 @@ spec fn is_downhill(air: Mix, blood: Mix, after: Mix) -> Bool {
     and after.nitrogen == blood.nitrogen
 }
 
-// The side that gained a gas doesn't end with more of it than the other.
-spec fn is_short_of_balance(in_air: Int, in_blood: Int, gain: Int) -> Bool {
+// The side that gained a gas doesn't end with more of it than the other. In a sac that has shrunk,
+// a single nanoliter may, since no less can cross.
+spec fn is_short_of_balance(air: Mix, in_air: Int, in_blood: Int, gain: Int) -> Bool {
+  if air.volume() < least_air and gain.abs() == 1 { return true }
   (gain <= 0 or in_blood <= in_air) and (gain >= 0 or in_blood >= in_air)
 }
 
 // Each gas is judged by itself, since one that leaves a sac makes the other a larger share of it.
 spec fn does_not_overshoot(air: Mix, blood: Mix, air_after: Mix, blood_after: Mix) -> Bool {
   is_short_of_balance(
+    air,
     pressure.in_air(air_after.oxygen, Mix { ..air, oxygen: air_after.oxygen }),
     pressure.of_oxygen_in_blood(blood_after.oxygen),
     blood_after.oxygen - blood.oxygen,
   )
     and is_short_of_balance(
+      air,
       pressure.in_air(air_after.carbon_dioxide, Mix {
         ..air,
         carbon_dioxide: air_after.carbon_dioxide,
@@ -106,10 +110,10 @@ spec fn is_a_trade(air: Mix, blood: Mix, air_after: Mix, blood_after: Mix) -> Bo
 pub spec fn allows(air: Mix, blood: Mix, air_after: Mix, blood_after: Mix) -> Bool {
   is_a_trade(air, blood, air_after, blood_after)
     and is_downhill(air, blood, blood_after)
-    and (air.volume() < least_air or does_not_overshoot(air, blood, air_after, blood_after))
+    and does_not_overshoot(air, blood, air_after, blood_after)
 }
 
-// Takes the blood halfway to a balance with the air.
+// Takes the blood halfway to a balance with the air, or less far if the sac has shrunk.
 pub fn exchange(edit air: Mix, edit blood: Mix) {
   proved require can_measure(air) and can_measure(blood)
   claim never panics
@@ -124,11 +128,13 @@ pub fn exchange(edit air: Mix, edit blood: Mix) {
     blood.carbon_dioxide < old blood.carbon_dioxide
   }
 
-  oxygen = crossing(air.oxygen, blood.oxygen, oxygen_held_at(level_in_air(air, :oxygen)))
-  carbon_dioxide =
+  usual_oxygen = crossing(air.oxygen, blood.oxygen, oxygen_held_at(level_in_air(air, :oxygen)))
+  usual_carbon_dioxide =
     crossing(air.carbon_dioxide, blood.carbon_dioxide, level_in_air(air, :carbon_dioxide) / 8)
-  proof air_changes_gently(air.oxygen, air.volume(), oxygen)
-  proof air_changes_gently(air.carbon_dioxide, air.volume(), carbon_dioxide)
+  oxygen = eased(usual_oxygen, air.volume())
+  carbon_dioxide = eased(usual_carbon_dioxide, air.volume())
+  proof air_changes_gently(air.oxygen, air.volume(), oxygen, usual_oxygen)
+  proof air_changes_gently(air.carbon_dioxide, air.volume(), carbon_dioxide, usual_carbon_dioxide)
 
   air.oxygen -= oxygen
   blood.oxygen += oxygen
@@ -143,12 +149,40 @@ fn crossing(in_air: Amount, in_blood: Amount, balance: Size) -> Int {
   min((balance - in_blood) / 2, in_air)
 }
 
-// Each nanoliter that crosses moves the air's level by eight at most, and the blood's by no less.
-proof fn air_changes_gently(amount: Int, volume: Int, lost: Int) {
+// Less crosses in a sac that has shrunk, as one can if it's cleared and pinched again and again.
+fn eased(usual: Int, volume: Volume) -> Int {
+  proved require -max_amount <= usual <= max_amount
+  claim usual == result == 0 or 0 < result <= usual or usual <= result < 0
+  claim if volume >= least_air { result == usual }
+  claim if volume >= least_air or result.abs() > 1 { is_gentle(result, usual, volume) }
+
+  if volume >= least_air or usual == 0 { return usual }
+  less = max(usual.abs() / least_air.ceil_div(max(volume, 1)), 1)
+  if usual > 0 { less } else { -less }
+}
+
+// Whether a sac loses or gains no larger a share of its air than one of `least_air` usually would.
+spec fn is_gentle(lost: Int, usual: Int, volume: Int) -> Bool {
+  lost.abs() * least_air <= usual.abs() * max(volume, 1)
+}
+
+// For each nanoliter that would usually cross, the air's level moves by eight at most, and the
+// blood's by no less.
+proof fn air_changes_gently(amount: Int, volume: Int, lost: Int, usual: Int) {
   require lost <= amount and 0 <= amount <= volume
 
   spec before = amount * 1_000_000 / max(volume, 1)
   spec after = (amount - lost) * 1_000_000 / max(volume - lost, 1)
-  claim if volume >= least_air and lost > 0 { before <= after + 8 * lost }
-  claim if volume >= least_air and lost < 0 { after <= before - 8 * lost }
+  claim if is_gentle(lost, usual, volume) and lost > 0 { before <= after + 8 * usual.abs() }
+  claim if is_gentle(lost, usual, volume) and lost < 0 { after <= before + 8 * usual.abs() }
+
+  if volume > 0 and lost > 0 {
+    prove before * volume <= amount * 1_000_000
+    prove (after + 1) * volume > (amount - lost) * 1_000_000
+  }
+
+  if volume > 0 and lost < 0 {
+    prove after * volume <= (amount - lost) * 1_000_000
+    prove (before + 1) * volume > amount * 1_000_000
+  }
 }

@@ -58,7 +58,7 @@ test "carbon dioxide raises the blood's level about as steeply as a real person'
 type InSac = Int where 0 <= it <= 200_000
 type InBlood = Int where 0 <= it <= 30_000
 
-// A sac keeps its nitrogen even behind a pinch, and that's over two thirds of it. Each gas is
+// Unless it's cleared, a sac keeps its nitrogen behind a pinch: over two thirds of it. Each gas is
 // judged by itself, since one that leaves a sac makes the other a larger share of what's left.
 test "the side that had less never ends with more" (
   in_sac: (InSac, InSac),
@@ -72,4 +72,13 @@ test "the side that had less never ends with more" (
   expect (blood.oxygen - held.0) * (oxygen - oxygen_level(blood)) >= 0
   carbon_dioxide = level_in_air(Mix { ..sac, carbon_dioxide: air.carbon_dioxide }, :carbon_dioxide)
   expect (blood.carbon_dioxide - held.1) * (carbon_dioxide - carbon_dioxide_level(blood)) >= 0
+}
+
+test "less crosses in a sac that has shrunk, and stops short of the balance" {
+  var air = Mix { nitrogen: 25_000 }, blood = Mix { carbon_dioxide: 8001 }
+  exchange(edit air, edit blood)
+
+  // The usual 4,000 would have left the sac with 14%, and the blood with 3%.
+  expect air.carbon_dioxide == 800
+  expect level_in_air(air, :carbon_dioxide) < carbon_dioxide_level(blood)
 }
