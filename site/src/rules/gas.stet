@@ -180,9 +180,10 @@ proof fn rounding_twice_stays_close(mix: Mix, part: Mix) {
   spec second = left * mix.carbon_dioxide - part.carbon_dioxide * rest
   spec error = part.carbon_dioxide * whole - mix.carbon_dioxide * part.volume()
   prove error * rest == first * mix.carbon_dioxide - second * whole
-  prove 0 <= first * mix.carbon_dioxide <= whole * rest
   prove 0 <= second * whole <= whole * rest
   prove -whole <= error <= whole
+
+  // The nitrogen makes up the volume, so it has both of their errors.
   prove part.nitrogen * whole - mix.nitrogen * part.volume() == first - error
 }
 

@@ -175,14 +175,4 @@ proof fn air_changes_gently(amount: Int, volume: Int, lost: Int, usual: Int) {
   spec after = (amount - lost) * 1_000_000 / max(volume - lost, 1)
   claim if is_gentle(lost, usual, volume) and lost > 0 { before <= after + 8 * usual.abs() }
   claim if is_gentle(lost, usual, volume) and lost < 0 { after <= before + 8 * usual.abs() }
-
-  if volume > 0 and lost > 0 {
-    prove before * volume <= amount * 1_000_000
-    prove (after + 1) * volume > (amount - lost) * 1_000_000
-  }
-
-  if volume > 0 and lost < 0 {
-    prove after * volume <= (amount - lost) * 1_000_000
-    prove (before + 1) * volume > amount * 1_000_000
-  }
 }
