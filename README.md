@@ -36,27 +36,30 @@ Measuring, showing and keeping breaths moves no gas.
 
 - **It stops at a pinch,** since no air may pass one. The tubes and sacs beyond keep the air that they had, so to clear them too, press "Let all go" first.
 - **The old air goes to the room,** and the new comes from it, so the table's totals don't change.
+- **It doesn't refill a sac that has shrunk** behind a pinch. So letting go, clearing and pinching again, all in a pause, leaves the sac smaller each time, until air is given time to flow in.
 - **It isn't a breath.** Its air counts as old, and so does all that was painted, even behind a pinch. Nothing is painted again until the next breath begins.
 - **A breath that's still being drawn is dropped,** and the rest of it isn't reported. The last finished breath stays up and can be kept, and that includes one that a hand has just let go.
-- **A hand's next pull begins a new breath,** even if it never let go. A pull that's under way at the clearing is the rest of the dropped breath, until the hand stops, turns back or lets go.
+- **A hand's next pull begins a new breath,** even if it never let go. A pull that's under way at the clearing is the rest of the dropped breath, until the hand stops, turns back or lets go. The crosshair and the down arrow let go when the focus moves to the button, so their breath is finished and not dropped.
 
 ## The rules
 
-Gas is counted in whole nanoliters, in site/src/rules. These are **proved**, for a tree of any shape, and up to `World.step`, which is what the page calls:
+Gas is counted in whole nanoliters, in site/src/rules. These are **proved**, for a tree of any shape, and up to `World.step` and `World.clear_air`, which are what the page calls:
 
 - **Each gas is counted exactly.** Room, airway, blood and body always add up to what there was at the start, except that the body burns oxygen into carbon dioxide, one for one, and counts what it burns. Nitrogen is counted too, though the page doesn't show it. Each line of the table has the count of the place that it names, and the totals are those of the start. Printing them is only tested.
-- **Gas crosses a sac's wall only toward the side with less of it.** What a sac loses, its own blood gains, and the other way round. That blood is fifteen sixteenths of what was there at the last flow, topped up from what's coming back from the body. "Less" means a lower partial pressure, and at each flow, a difference of a tenth of a percent of an atmosphere moves some gas. Neither gas, taken by itself, crosses past the balance in a sac that has two fifths of its resting air. That every sac keeps that much is only tested. rules/pressure.stet defines those pressures apart from the code, and blood with less of a gas always has the lower one. That hemoglobin's curve and carbon dioxide's slope there are like a real person's is only tested. The blood's whole store of carbon dioxide is smaller than a real one.
-- **No air passes a pinch.** A breath changes nothing in any cell that has a pinch between it and the room. The blood still trades oxygen and carbon dioxide with the sacs there, but it changes no tube and moves no nitrogen. Nor does it change the reading that carries dots to and from such a sac. Averaging that along the tubes is only tested.
+- **Gas crosses a sac's wall only toward the side with less of it.** What a sac loses, its own blood gains, and the other way round. That blood is fifteen sixteenths of what was there at the last flow, topped up from what's coming back from the body. "Less" means a lower partial pressure, and at each flow, a difference of a tenth of a percent of an atmosphere moves some gas. Neither gas, taken by itself, crosses past the balance, except for a lone nanoliter in a sac that has under two fifths of its resting air. rules/pressure.stet defines those pressures apart from the code, and blood with less of a gas always has the lower one. That hemoglobin's curve and carbon dioxide's slope there are like a real person's is only tested. The blood's whole store of carbon dioxide is smaller than a real one.
+- **No air passes a pinch.** Neither a breath nor a clearing changes the air in any cell that has a pinch between it and the room. The blood still trades oxygen and carbon dioxide with the sacs there, but it changes no tube and moves no nitrogen. Nor does it change the reading that carries dots to and from such a sac. Averaging that along the tubes is only tested.
 - **A breath's fresh air is counted exactly.** What has left the room is what's in the tubes, plus what's in the sacs or taken by their blood. None is negative, no cell has more fresh air than air, and none passes a pinch. The three figures are each within a milliliter of that count, and add up, and the sacs reached are those with at least 1%. That fresh air moves in proportion to the air, and when a breath begins and is measured, are only tested.
 - **Liters a minute, unless a dash or zero,** are the shown breath's sacs' figure times the rate, and that breath was recorded as a whole one at the present rate and depth. Recording it so is only tested.
 - **Beginning a breath moves no gas.**
+- **A clearing changes no tube's or sac's amount of air, and no gas in the blood or the body.** Nor does it change the diaphragm, the rhythm, the activity, the pinches or the rings. That it does fill each open tube and sac with air like the room's is only tested.
+- **A clearing's air is old.** Straight after one, no air counts as a breath's, and a breath begins with only the room's air counted as fresh. The last finished breath is the same as before, and its figures are the ones that are up. That the rest of a dropped breath goes unreported is only tested.
 - **Keeping a breath or removing a row leaves the other rows as they were,** in order. There are six at most, and none is too long for the bars' scale.
 - **A pinch stays until it's let go.** A tap changes the pinch of the tube that the pointer is over and no other, "Let all go" leaves none, and neither time nor a drag changes any. Finding the tube under the pointer is only tested.
 - **A close-up's molecules go the way that their gas did,** and one sets out whenever a molecule's worth has crossed that sac's wall. Their exact number, their paths and their colors are only tested.
 - **A busier body needs more oxygen,** and at each flow it burns what the chosen activity needs, or all that it has. That this comes to 240, 540 or 1,260 mL a minute is only tested.
-- **A world that's left running doesn't panic** in its steps, until its count of them overflows in five billion years. Nor does it in pinching, dragging, zooming, or working out the table's counts, the panel's figures and the cells' readings. That leaves out starting up, drawing, the views, crosshair.stet and session.stet, and it doesn't rule out a hang or running out of memory.
+- **A world that's left running doesn't panic** in its steps, until its count of them overflows in five billion years. Nor does it in pinching, clearing, dragging, zooming, or working out the table's counts, the panel's figures and the cells' readings. That leaves out starting up, drawing, the views, crosshair.stet and session.stet, and it doesn't rule out a hang or running out of memory.
 
-The compiler checks that on the page, only a tap and the two buttons can set a pinch, only `World.step` can move gas or begin a breath, and nothing starts again with a new person.
+The compiler checks that on the page, only a tap and the two buttons can set a pinch, only `World.step` and "Clear the air" can move gas, only `World.step` can begin a breath, and nothing starts again with a new person.
 
 These are **checked as it runs**, and would panic: once at the start, that the airway is a tree with sacs, and that there's little enough gas for every sum to fit; and at each pinch or move of the pointer, that its cell or ring exists.
 
@@ -67,7 +70,8 @@ These are **only tested**:
 - A drag moves the diaphragm, which stays held while the pointer or the key holds it. Through an open airway, a rhythm moves the liters that the panel says, to about 1%.
 - A tap picks the tube or the pinch that's drawn under it, and the keyboard can do what a mouse can.
 - Breaths begin, end and are labeled as "Following a breath" says, with the figures that the owner's eight cases give. One fixed lesson ends with the same gas table as before breaths were followed, to the nanoliter.
-- The picture and a breath's figures are seen together at 1160 by 600 and at 390 by 844.
+- A clearing gives the figures of the owner's seven cases, shows during a pause, and leaves the kept rows and the zoom alone.
+- The picture and a breath's figures are seen together at 1160 by 600 and at 390 by 844. At 1160 by 600, so are the rhythm's controls, the count of stale sacs and "Clear the air", even with six rows kept.
 - The warning of too little air stays up from one breath to the next.
 - The figures and the picture show what the rules hold, and no breath is shown at a pinched windpipe. site/src/app.tests reads the page's text and pixels.
 - Volumes and the number of dots stay in bounds through random moves and a minute's choking, and random clicks don't make the page panic.
@@ -78,7 +82,7 @@ The resting lungs and the blood hold much less than a person's, so that a change
 
 It has three limits by choice:
 
-- **The room is closed,** so that the count is exact. On a screen that's left on, calm breaths leave tips stale after about five days, and every sac after eight, until the page is reloaded.
+- **The room is closed,** so that the count is exact. On a screen that's left on, calm breaths leave tips stale after about five days, and every sac after eight, until the page is reloaded. A clearing only brings in that same air.
 - **"Hold" leaves the throat open.** It only stills the diaphragm, so a little air seeps in as the blood takes gas away: about 65 mL in a minute from a relaxed chest.
 - **The foot of hemoglobin's curve is a straight line,** where the real one is S-shaped. Blood that's under 40% full shows up to 9 points fuller than real blood would, which only a suffocating body reaches.
 
