@@ -43,23 +43,26 @@ Measuring, showing and keeping breaths moves no gas.
 
 ## The rules
 
-Gas is counted in whole nanoliters, in site/src/rules. These are **proved**, for a tree of any shape, and up to `World.step` and `World.clear_air`, which are what the page calls:
+Gas is counted in whole nanoliters, in site/src/rules. The rules below are **proved** for an airway of any shape, up to the functions that the page calls, such as `World.step` and `World.clear_air`. For all of them, it's only tested that a control calls the right function, and that the page prints and draws the answer correctly.
 
-- **Each gas is counted exactly.** Room, airway, blood and body always add up to what there was at the start, except that the body burns oxygen into carbon dioxide, one for one, and counts what it burns. Nitrogen is counted too, though the page doesn't show it. Each line of the table has the count of the place that it names, and the totals are those of the start. Printing them is only tested.
-- **Gas crosses a sac's wall only toward the side with less of it.** What a sac loses, its own blood gains, and the other way round. That blood is fifteen sixteenths of what was there at the last flow, topped up from what's coming back from the body. "Less" means a lower partial pressure, and at each flow, a difference of a tenth of a percent of an atmosphere moves some gas. Neither gas, taken by itself, crosses past the balance, except for a lone nanoliter in a sac that has under two fifths of its resting air. rules/pressure.stet defines those pressures apart from the code, and blood with less of a gas always has the lower one. That hemoglobin's curve and carbon dioxide's slope there are like a real person's is only tested. The blood's whole store of carbon dioxide is smaller than a real one.
-- **No air passes a pinch.** Neither a breath nor a clearing changes the air in any cell that has a pinch between it and the room. The blood still trades oxygen and carbon dioxide with the sacs there, but it changes no tube and moves no nitrogen. Nor does it change the reading that carries dots to and from such a sac. Averaging that along the tubes is only tested.
-- **A breath's fresh air is counted exactly.** What has left the room is what's in the tubes, plus what's in the sacs or taken by their blood. None is negative, no cell has more fresh air than air, and none passes a pinch. The three figures are each within a milliliter of that count, and add up, and the sacs reached are those with at least 1%. That fresh air moves in proportion to the air, and when a breath begins and is measured, are only tested.
-- **Liters a minute, unless a dash or zero,** are the shown breath's sacs' figure times the rate, and that breath was recorded as a whole one at the present rate and depth. Recording it so is only tested.
+- **Each gas is counted exactly.** Room, airway, blood and body always add up to what there was at the start, except that the body burns oxygen into carbon dioxide, one for one, and counts what it burns. Nitrogen is counted too, though the page doesn't show it. Each line of the table has the count of the place that it names, and the totals are those of the start.
+- **Gas crosses a sac's wall only toward the side with less of it.** "Less" means a lower partial pressure, as rules/pressure.stet defines it. That those pressures are like a real person's is only tested.
+  - What a sac loses, its own blood gains, and the other way round. Each time the blood moves on, a sac keeps fifteen sixteenths of its blood, and gets more only from what's coming back from the body.
+  - A difference of a tenth of a percent of an atmosphere moves some gas each time.
+  - Neither gas, taken by itself, crosses past the balance, except by one nanoliter in a sac that has shrunk to under two fifths of its resting size.
+- **No air passes a pinch.** Neither a breath nor a clearing changes the air in any tube or sac behind one. The blood still trades oxygen and carbon dioxide with the sacs there, but it changes no tube and moves no nitrogen. That the dots in those tubes stop flowing is only tested.
+- **A breath's fresh air is counted exactly.** What's counted as having come in is what's in the tubes, plus what's in the sacs or taken by their blood. None is negative, no cell has more fresh air than air, and none passes a pinch. The three figures add up, and each is within a milliliter of its count. The sacs reached are those with at least 1%. It's only tested that the count follows the air that really moved, and that a breath begins and is measured at the right moments.
+- **"Fresh air to the sacs" is the shown breath's figure for the sacs, times the rate,** and comes only from a breath that's labeled as a whole one at the present rate and depth. The labeling, and when it's a dash or zero instead, are only tested.
 - **Beginning a breath moves no gas.**
 - **A clearing changes no tube's or sac's amount of air, and no gas in the blood or the body.** Nor does it change the diaphragm, the rhythm, the activity, the pinches or the rings. That it does fill each open tube and sac with air like the room's is only tested.
 - **A clearing's air is old.** Straight after one, no air counts as a breath's, and a breath begins with only the room's air counted as fresh. The last finished breath is the same as before, and its figures are the ones that are up. That the rest of a dropped breath goes unreported is only tested.
 - **Keeping a breath or removing a row leaves the other rows as they were,** in order. There are six at most, and none is too long for the bars' scale.
-- **A pinch stays until it's let go.** A tap changes the pinch of the tube that the pointer is over and no other, "Let all go" leaves none, and neither time nor a drag changes any. Finding the tube under the pointer is only tested.
-- **A close-up's molecules go the way that their gas did,** and one sets out whenever a molecule's worth has crossed that sac's wall. Their exact number, their paths and their colors are only tested.
-- **A busier body needs more oxygen,** and at each flow it burns what the chosen activity needs, or all that it has. That this comes to 240, 540 or 1,260 mL a minute is only tested.
-- **A world that's left running doesn't panic** in its steps, until its count of them overflows in five billion years. Nor does it in pinching, clearing, dragging, zooming, or working out the table's counts, the panel's figures and the cells' readings. That leaves out starting up, drawing, the views, crosshair.stet and session.stet, and it doesn't rule out a hang or running out of memory.
+- **A pinch stays until it's let go.** A tap changes one tube's pinch at most, "Let all go" leaves none, and neither time nor a drag changes any. Telling a tap from a drag, and which tube it's on, is only tested.
+- **A close-up's molecules go the way that their gas did,** and one sets out whenever a molecule's worth has crossed that sac's wall. Their exact number is only tested.
+- **A busier body needs more oxygen.** Each time the blood moves on, the body burns what its activity needs, or all that it has. That this comes to 240, 540 or 1,260 mL a minute is only tested.
+- **The world doesn't panic** as it runs, for five billion years. Nor does it in pinching, clearing, dragging or zooming, or in counting the table's gas, the stale sacs and a breath's milliliters. That leaves out starting up, drawing, the panel itself, liters a minute, kept rows, and the code that takes in the pointer and the keys. It doesn't rule out a hang or running out of memory.
 
-The compiler checks that on the page, only a tap and the two buttons can set a pinch, only `World.step` and "Clear the air" can move gas, only `World.step` can begin a breath, and nothing starts again with a new person.
+The compiler also checks who can change what. On the page, only a tap, "Pinch a branch" and "Let all go" can change a pinch. Only a step of time and "Clear the air" can move gas, only a step of time can begin a breath, and nothing starts again with a new person.
 
 These are **checked as it runs**, and would panic: once at the start, that the airway is a tree with sacs, and that there's little enough gas for every sum to fit; and at each pinch or move of the pointer, that its cell or ring exists.
 
@@ -67,8 +70,9 @@ These are **only tested**:
 
 - Air does move through open tubes, and comes in a cell at a time. Blood does go round, is shared evenly among the sacs, and leaves the body in balance with it.
 - Shallow breaths leave the far tips stale, and the same air in deeper breaths doesn't.
-- A drag moves the diaphragm, which stays held while the pointer or the key holds it. Through an open airway, a rhythm moves the liters that the panel says, to about 1%.
-- A tap picks the tube or the pinch that's drawn under it, and the keyboard can do what a mouse can.
+- A drag moves the diaphragm, which stays held while the pointer or the key holds it. A rhythm pulls it by the liters that the panel says, to about 1%. The air that comes in can differ by more, as the blood takes gas or gives it, most of all just after a clearing.
+- A tap picks the tube or the pinch that's drawn under it. The tests leave out tubes that feed under 8 sacs or lie beside a ring, and there it doesn't hold: see REVIEWS.md.
+- The keyboard can do what a mouse can, except hold the diaphragm while a button is pressed.
 - Breaths begin, end and are labeled as "Following a breath" says, with the figures that the owner's eight cases give. One fixed lesson ends with the same gas table as before breaths were followed, to the nanoliter.
 - A clearing gives the figures of the owner's seven cases, shows during a pause, and leaves the kept rows and the zoom alone.
 - The picture and a breath's figures are seen together at 1160 by 600 and at 390 by 844. At 1160 by 600, so are the rhythm's controls, the count of stale sacs and "Clear the air", even with six rows kept.
@@ -78,7 +82,7 @@ These are **only tested**:
 
 ## What's simplified
 
-The resting lungs and the blood hold much less than a person's, so that a change shows in seconds. Tubes have no resistance, gas only mixes along them as air moves, and every sac gets the same blood. The blood takes a sac's fresh air and its old in proportion, though the fresh has more oxygen. Nobody gasps or faints. The dots follow the amounts of gas, but aren't themselves counted.
+The resting lungs and the blood hold much less than a person's, so that a change shows in seconds. The blood's store of carbon dioxide is smaller than a real one too. Tubes have no resistance, gas only mixes along them as air moves, and every sac gets the same blood. The blood takes a sac's fresh air and its old in proportion, though the fresh has more oxygen. Nobody gasps or faints. The dots follow the amounts of gas, but aren't themselves counted.
 
 It has three limits by choice:
 
