@@ -1,4 +1,7 @@
-import shading { vec2 }
+import shading { direction, random, vec2 }
+import extra/zoomable/zoom { Zoom }
+import ./framing { Framing }
+import ./scene/tubes { Tube }
 
 fn run(edit world: World, steps: Int) {
   for _ in 0..steps { world.step() }
@@ -140,6 +143,105 @@ test "a pointer that's on a tube picks one that's under it" {
     for along in [0.1, 0.5, 0.9] {
       at = shape.from.mix(shape.to, F32(along))
       expect tube_at(world, at) is :tube(cell) and covers(shapes[cell], at)
+    }
+  }
+}
+
+// What follows is the rule for a tap, written plainly. It measures tubes as their shader does.
+
+const laptop = Framing { width: 800.0, height: 600.0 }
+
+const screens = [
+  laptop,
+  Framing { ..laptop, zoom: Zoom(8.0) },
+  Framing { width: 390.0, height: 557.0 },
+]
+
+// The diaphragm is left to spring back, which it doesn't until the next step.
+fn world_pulled_to(milliliters: F64) -> World {
+  var world = World()
+  world.hold_diaphragm(milliliters)
+  run(edit world, 40)
+  world.let_diaphragm_go()
+  world
+}
+
+fn tubes_in_front(world: World) -> List<Tube> {
+  tubes.lay(world.anatomy).filter(tube => world.anatomy.shapes[tube.cell].feeds >= 4)
+}
+
+type Part = ring | tube(cell: Size)
+
+// A part of the picture, and how many pixels outside it a point is.
+data Sighting { part: Part, pixels: F32 }
+
+// There's a list for each kind of part, in the order that they take a tap.
+fn sightings(world: World, framing: Framing, drawn: [Tube], at: Vec2) -> List<List<Sighting>> {
+  stage = world.stage(framing.camera(), framing.height.to_int_clamped(1, 9999))
+  rings = [0, 1].map(index => Sighting {
+    part: :ring,
+    pixels: ((at - world.ring(index)).length() - 2.28) / stage.pixel,
+  })
+
+  // The windpipe has faded away a unit and a half above the mouth.
+  branches = drawn.map(tube => Sighting {
+    part: :tube(tube.cell),
+    pixels: max(tube.locate(at, stage).outside, chest.mouth.y - 1.5 - at.y) / stage.pixel,
+  })
+
+  [rings, branches]
+}
+
+// The parts that a tap may go to. There's more than one only if they tie.
+fn due_parts(seen: [List<Sighting>]) -> List<Part> {
+  under = seen.first_where(kind => kind.any(sighting => sighting.pixels < 0))
+  rivals = under else seen.flat_map(kind => kind.filter(sighting => sighting.pixels <= 10))
+  least = rivals.map(sighting => sighting.pixels).min() else return []
+  rivals.filter(sighting => sighting.pixels < least + 0.01).map(sighting => sighting.part)
+}
+
+// Taps a place, checks which pinches changed, and puts them back.
+fn check_tap(edit world: World, framing: Framing, drawn: [Tube], at: Vec2) {
+  seen = sightings(world, framing, drawn, at)
+  before = world.pinched()
+  var hand = Hand()
+  hand.press(edit world, at)
+  is_on_diaphragm = world.simulation.diaphragm.is_held()
+  hand.let_go(edit world, is_tap: true)
+  after = world.pinched()
+  changed = before.filter(cell => not after.has(cell)) + after.filter(cell => not before.has(cell))
+
+  due = due_parts(seen)
+  if is_on_diaphragm {
+    expect changed == [] and seen.all(kind => kind.all(sighting => sighting.pixels >= 0))
+  } else if changed is [cell] {
+    expect due.has(:tube(cell))
+    world.toggle_pinch(cell)
+  } else {
+    expect changed == [] and (due == [] or due.has(:ring))
+  }
+}
+
+// A place that's up to some distance from another, and always the same for a seed.
+fn near(center: Vec2, distance: F32, seed: Int) -> Vec2 {
+  center + direction(random(2 * seed) * 6.283) * (random(2 * seed + 1) * distance)
+}
+
+test "a tap on or near any tube goes to what's drawn there, at any zoom and however full the chest" {
+  set_time_limit(10m)
+  framing = screens[each(0..screens.size)]
+  var world = world_pulled_to(each(0.0, 1500.0))
+  drawn = tubes_in_front(world)
+  for seed, tube in drawn {
+    middle = chest.stretched(tube.from.mix(tube.to, 0.5), world.fullness())
+    for at in [middle, near(middle, tube.to_radius + 2, seed)] {
+      check_tap(edit world, framing, drawn, at)
+    }
+  }
+
+  for seed in 0..200 {
+    for center in [world.ring(0), world.ring(1), chest.mouth] {
+      check_tap(edit world, framing, drawn, near(center, 8, seed))
     }
   }
 }
