@@ -18,6 +18,16 @@ To run it:
     stet prove          # proves the rules
     stet test           # runs the tests, of which those that draw need Chromium
 
+## Taps and drags
+
+One rule holds for a mouse, a finger and the crosshair, at any zoom and however full the chest.
+
+- **A tap goes to what's drawn under it.** A pinch's fingers come first, then a ring with its inside, and then a tube. Where tubes overlap, it's the one that the point is deepest inside.
+- **A tube can be pinched if it feeds 4 sacs or more.** The finer ones are drawn behind the sacs, and a tap on one is like a tap on a sac.
+- **A tap on none of those goes to the nearest within 10 pixels** on the screen, or else does nothing. A tap that goes to a ring moves it to the sac that was tapped.
+- **A drag that begins within 10 pixels of a ring moves the ring,** even from a tube.
+- **The diaphragm** is taken on or just under its muscle, or near its handle. That comes before a near miss, except within a ring's radius of a ring.
+
 ## Following a breath
 
 A breath begins when the diaphragm starts down, and is measured where it turns back up. Its fresh air is what has come from the room since it began, less any pushed back out. All other air is old, however rich in oxygen.
@@ -71,7 +81,7 @@ These are **only tested**:
 - Air does move through open tubes, and comes in a cell at a time. Blood does go round, is shared evenly among the sacs, and leaves the body in balance with it.
 - Shallow breaths leave the far tips stale, and the same air in deeper breaths doesn't.
 - A drag moves the diaphragm, which stays held while the pointer or the key holds it. A rhythm pulls it by the liters that the panel says, to about 1%. The air that comes in can differ by more, as the blood takes gas or gives it, most of all just after a clearing.
-- A tap picks the tube or the pinch that's drawn under it. The tests leave out tubes that feed under 8 sacs or lie beside a ring, and there it doesn't hold: see REVIEWS.md.
+- Taps and drags go where "Taps and drags" says.
 - The keyboard can do what a mouse can, except hold the diaphragm while a button is pressed.
 - Breaths begin, end and are labeled as "Following a breath" says, with the figures that the owner's eight cases give. One fixed lesson ends with the same gas table as before breaths were followed, to the nanoliter.
 - A clearing gives the figures of the owner's seven cases, shows during a pause, and leaves the kept rows and the zoom alone.

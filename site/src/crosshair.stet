@@ -33,7 +33,7 @@ pub fn Crosshair.move(edit self, edit world: World, edit framing: Framing, dx: F
   (@x, @y) = (from_x + dx - framing.width / 2.0, from_y + dy - framing.height / 2.0)
   (x, y) = @point(framing)
   framing.follow(Motion { x, y, dx: x - from_x - dx, dy: y - from_y - dy })
-  @hand.move(edit world, @place(framing))
+  @hand.move(edit world, framing, @place(framing))
 }
 
 // Lets go of what it holds. Otherwise it takes hold of what's under it, or taps a tube.
@@ -43,7 +43,7 @@ pub fn Crosshair.press(edit self, edit world: World, framing: Framing) {
     return
   }
 
-  @hand.press(edit world, @place(framing))
+  @hand.press(edit world, framing, @place(framing))
   if not @hand.is_gripping() { @hand.let_go(edit world, is_tap: true) }
 }
 

@@ -29,6 +29,9 @@ pub fn Framing.camera(self) -> Camera2d {
   Camera2d { top_left: middle - zoomed / 2, size: zoomed }
 }
 
+// The size of a pixel, in the figure's units.
+pub fn Framing.pixel(self) -> F32 { @camera().size.y / F32(@height) }
+
 pub fn Framing.follow(edit self, motion: gestures.Motion) {
   @zoom.follow(motion, Extent(@width, @width), Extent(@height, @height), max_zoom)
 }

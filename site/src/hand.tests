@@ -1,7 +1,8 @@
 import shading { direction, random, vec2 }
 import extra/zoomable/zoom { Zoom }
-import ./framing { Framing }
 import ./scene/tubes { Tube }
+
+const laptop = Framing { width: 800.0, height: 600.0 }
 
 fn run(edit world: World, steps: Int) {
   for _ in 0..steps { world.step() }
@@ -9,8 +10,8 @@ fn run(edit world: World, steps: Int) {
 
 test "dragging the diaphragm a fifth of its travel draws in a fifth of the deepest breath" {
   var world = World(), hand = Hand()
-  hand.press(edit world, vec2(-20, 81))
-  hand.move(edit world, vec2(-25, 83.2))
+  hand.press(edit world, laptop, vec2(-20, 81))
+  hand.move(edit world, laptop, vec2(-25, 83.2))
   run(edit world, 30)
   expect (world.inhaled - 300.0).abs() < 1.0
 
@@ -23,20 +24,20 @@ test "taking hold of the handle partway through a breath keeps that breath" {
   var world = World(), hand = Hand()
   run(edit world, 60)
   before = world.inhaled
-  hand.press(edit world, copy world.handle())
+  hand.press(edit world, laptop, copy world.handle())
   run(edit world, 30)
   expect before > 200.0 and (world.inhaled - before).abs() < 1.0
 }
 
 test "a press in the room takes hold of nothing" {
   var world = World(), hand = Hand()
-  hand.press(edit world, vec2(-55, 5))
+  hand.press(edit world, laptop, vec2(-55, 5))
   expect not hand.is_gripping() and world.simulation.diaphragm.follows_rhythm()
 }
 
 fn tap(edit world: World, at: Vec2) {
   var hand = Hand()
-  hand.press(edit world, at)
+  hand.press(edit world, laptop, at)
   hand.let_go(edit world, is_tap: true)
 }
 
@@ -95,15 +96,15 @@ test "with the windpipe pinched, a pull draws no air" {
 
 test "a drag across a tube pinches nothing" {
   var world = World(), hand = Hand()
-  hand.press(edit world, vec2(0, 20))
+  hand.press(edit world, laptop, vec2(0, 20))
   hand.let_go(edit world)
   expect world.pinched().is_empty()
 }
 
 test "a close-up's ring can be dragged to a sac in the other lung" {
   var world = World(), hand = Hand()
-  hand.press(edit world, copy world.ring(1))
-  hand.move(edit world, vec2(-40, 60))
+  hand.press(edit world, laptop, copy world.ring(1))
+  hand.move(edit world, laptop, vec2(-40, 60))
   expect (world.ring(1) - vec2(-40, 60)).length() < 1.5 and world.ring(0).x > 0
 }
 
@@ -115,41 +116,24 @@ test "every part of a pinch that's drawn can be tapped, in a full chest or an em
 
   for cell in 1..world.anatomy.first_sac by 7 {
     shape = copy world.anatomy.shapes[cell]
-    if shape.feeds < thinnest { continue }
+    if shape.feeds < 4 { continue }
     middle = chest.stretched(shape.middle(), world.fullness())
     world.toggle_pinch(cell)
     world.move_ring(0, middle)
 
-    grid = List.filled_by(900, k => vec2(F32(k % 30), F32(k / 30)) * 0.5 - 7.25)
+    spacing = shape.finger_radius() / 4.2
+    grid = List.filled_by(900, k => (vec2(F32(k % 30), F32(k / 30)) - 14.5) * spacing)
     drawn = grid.filter(offset => shape.outside_fingers(offset) < -0.01)
     expect drawn.size > 20
-    for offset in drawn { expect target_at(world, middle + offset) == :tube(cell) }
+    for offset in drawn {
+      expect target_at(world, laptop, middle + offset) == :tube(cell)
+    }
+
     world.release_all()
   }
 }
 
-// Whether one of many discs along a cell covers a point.
-fn covers(shape: Shape, at: Vec2) -> Bool {
-  List
-    .filled_by(51, k => shape.from.mix(shape.to, F32(k) / 50))
-    .any(center => (at - center).length() < shape.radius())
-}
-
-test "a pointer that's on a tube picks one that's under it" {
-  set_time_limit(120s)
-  world = World()
-  shapes = world.anatomy.shapes
-  for shape in shapes.filter(tube => tube.feeds >= thinnest) {
-    for along in [0.1, 0.5, 0.9] {
-      at = shape.from.mix(shape.to, F32(along))
-      expect tube_at(world, at) is :tube(cell) and covers(shapes[cell], at)
-    }
-  }
-}
-
 // What follows is the rule for a tap, written plainly. It measures tubes as their shader does.
-
-const laptop = Framing { width: 800.0, height: 600.0 }
 
 const screens = [
   laptop,
@@ -205,7 +189,7 @@ fn check_tap(edit world: World, framing: Framing, drawn: [Tube], at: Vec2) {
   seen = sightings(world, framing, drawn, at)
   before = world.pinched()
   var hand = Hand()
-  hand.press(edit world, at)
+  hand.press(edit world, framing, at)
   is_on_diaphragm = world.simulation.diaphragm.is_held()
   hand.let_go(edit world, is_tap: true)
   after = world.pinched()
@@ -233,8 +217,10 @@ test "a tap on or near any tube goes to what's drawn there, at any zoom and howe
   var world = world_pulled_to(each(0.0, 1500.0))
   drawn = tubes_in_front(world)
   for seed, tube in drawn {
-    middle = chest.stretched(tube.from.mix(tube.to, 0.5), world.fullness())
-    for at in [middle, near(middle, tube.to_radius + 2, seed)] {
+    (from, to) =
+      (chest.stretched(tube.from, world.fullness()), chest.stretched(tube.to, world.fullness()))
+    on_tube = [0.1, 0.5, 0.9].map(along => from.mix(to, F32(along)))
+    for at in on_tube + [near(on_tube[1], tube.to_radius + 2, seed)] {
       check_tap(edit world, framing, drawn, at)
     }
   }
@@ -243,5 +229,42 @@ test "a tap on or near any tube goes to what's drawn there, at any zoom and howe
     for center in [world.ring(0), world.ring(1), chest.mouth] {
       check_tap(edit world, framing, drawn, near(center, 8, seed))
     }
+  }
+}
+
+test "the diaphragm can be taken anywhere on its muscle or near its handle, but close by a ring" {
+  set_time_limit(10m)
+  framing = screens[each(0..screens.size)]
+  var world = world_pulled_to(each(0.0, 1500.0))
+  muscle = List.filled_by(1000, seed => {
+    x = random(2 * seed) * 99 - 49.5
+    below = 0.01 + random(2 * seed + 1) * 6.98
+    chest.stretched(vec2(x, chest.diaphragm_y(x) + below), world.fullness())
+  })
+
+  for at in muscle + List.filled_by(100, seed => near(world.handle(), 7.99, seed)) {
+    if (at - world.ring(1)).length() < 4 { continue }
+    var hand = Hand()
+    hand.press(edit world, framing, at)
+    expect world.simulation.diaphragm.is_held()
+    hand.let_go(edit world)
+  }
+}
+
+test "a drag moves a ring if it begins within 10 pixels of it, and changes no pinch" {
+  set_time_limit(10m)
+  framing = screens[each(0..screens.size)]
+  var world = world_pulled_to(each(0.0, 1500.0))
+  (home, away) = (world.ring(0), vec2(-30, 60))
+  for seed in 0..300 {
+    at = near(home, 2.28 + 15 * framing.pixel(), seed)
+    is_beside = sightings(world, framing, [], at).any(kind => kind.any(seen => seen.pixels <= 10))
+    var hand = Hand()
+    hand.press(edit world, framing, at)
+    hand.start_drag()
+    hand.move(edit world, framing, away)
+    hand.let_go(edit world)
+    expect (world.ring(0).x < 0) == is_beside and world.pinched() == []
+    world.move_ring(0, home)
   }
 }

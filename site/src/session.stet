@@ -87,15 +87,19 @@ pub fn press(event: PointerEvent) {
   @fingers.press(event)
   if @fingers.count() > 1 { return }
   @first_finger = event.id
-  @pointer.press(edit @world, @framing.place_at(event.x, event.y))
+  @pointer.press(edit @world, @framing, @framing.place_at(event.x, event.y))
 }
 
 fn is_hand(event: PointerEvent) -> Bool { @fingers.count() == 0 or event.id == @first_finger }
 
 pub fn move(event: PointerEvent) {
-  if @fingers.move(event) is some(motion) and not @pointer.is_gripping() { @framing.follow(motion) }
+  if @fingers.move(event) is some(motion) {
+    if motion.pointer_count == 1 { @pointer.start_drag() }
+    if not @pointer.is_gripping() { @framing.follow(motion) }
+  }
+
   if is_hand(event) {
-    @pointer.move(edit @world, @framing.place_at(event.x, event.y))
+    @pointer.move(edit @world, @framing, @framing.place_at(event.x, event.y))
   }
 }
 

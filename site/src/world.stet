@@ -11,6 +11,7 @@ import ./scene/paint { Stage }
 import ./simulation { Activity, Simulation, step_seconds }
 
 pub const ring_radius: F32 = 2
+pub const ring_half_width: F32 = 0.28
 
 // `inhaled` is the milliliters that the sacs hold beyond their resting volume, and `draft` is how
 // fast air is coming in from the room, in liters a second.

@@ -13,6 +13,9 @@ pub data Shape { from: Vec2, to: Vec2, parent: u32, distance: u32, feeds: u32 }
 
 pub fn Shape.radius(self) -> F32 { tube_radius(F32(@feeds)) }
 
+// The finest tubes go behind the sacs, which they would otherwise hide, and can't be pinched.
+pub fn Shape.is_in_front(self) -> Bool { @feeds >= 4 }
+
 pub fn Shape.middle(self) -> Vec2 { @from.mix(@to, 0.5) }
 
 // A pinch is two fingers, which lie across the cell and meet in its middle.
@@ -56,6 +59,12 @@ pub spec fn Anatomy.depicts(self, tree: Tree) -> Bool {
 }
 
 pub spec fn Anatomy.is_sac(self, cell: Int) -> Bool { @first_sac <= cell < @shapes.size }
+
+// A cell starts as wide as its parent, or nearly, and narrows to its own radius.
+pub fn Anatomy.start_radius(self, cell: Size) -> F32 {
+  radius = @shapes[cell].radius()
+  @shapes[@shapes[cell].parent].radius().clamp(radius, radius * 1.3)
+}
 
 pub fn Anatomy.tree(self) -> Tree {
   claim @depicts(result)

@@ -6,6 +6,9 @@ pub const mouth = vec2(0, 11)
 pub const windpipe_end = vec2(0, 37)
 pub const heart = vec2(2.5, 67)
 
+// The windpipe has faded away this far above the mouth.
+pub const mouth_fade: F32 = 1.5
+
 const lung_top: F32 = 19
 const dome_top: F32 = 78
 

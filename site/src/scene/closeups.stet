@@ -5,7 +5,7 @@ import graphics { RenderPass }
 import shading { Quad, Rgba, Vec2, abs, black, smoothstep }
 import ../framing { Framing, lens_radius }
 import ../rules/blood { vessel_count }
-import ../world { World, ring_radius }
+import ../world { World, ring_half_width, ring_radius }
 import ./lens { Lens }
 import ./paint { Stage, ivory }
 import ./readings { read_cell }
@@ -47,7 +47,7 @@ pub fn draw(edit pass: RenderPass, stage: Stage, world: World, framing: Framing)
 
 fn Leader.color_at(self, at: Vec2, stage: Stage) -> Rgba {
   (local, heading) = (at - @ring, (@lens - @ring).normalize_or_zero())
-  off_ring = abs(local.length() - ring_radius) - 0.28
+  off_ring = abs(local.length() - ring_radius) - ring_half_width
   off_line = max(abs(local.cross(heading)) - stage.pixel / 2, ring_radius - local.dot(heading))
   ink = max(stage.cover(off_ring), stage.cover(off_line) * @line_opacity)
   cover = max(ink, smoothstep(0.9, 0, off_ring) * 0.9)

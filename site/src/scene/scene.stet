@@ -36,9 +36,8 @@ pub fn Scene.new(anatomy: Anatomy) -> Scene {
     sac => Sac(anatomy.shapes[first + sac], first + sac),
   )
 
-  // The finest tubes go behind the sacs, which they would otherwise hide.
   laid = tubes.lay(anatomy)
-  twig_count = laid.partition_point(tube => tube.to_radius < 0.18)
+  twig_count = laid.partition_point(tube => not anatomy.shapes[tube.cell].is_in_front())
   Scene {
     twigs: gpu.Buffer.of(laid[..twig_count]),
     branches: gpu.Buffer.of(laid[twig_count..]),

@@ -5,6 +5,7 @@ import shading {
   Quad, Rgb, Rgba, Vec2, black, gray, mix, saturate, sin, smoothstep, transparent, vec2,
 }
 import ../anatomy/branching { Anatomy }
+import ../anatomy/chest
 import ./paint { Stage, air_color, molecules, tissue_color }
 import ./readings { Reading }
 
@@ -34,7 +35,7 @@ pub fn lay(anatomy: Anatomy) -> List<Tube> {
     tubes.push(Tube {
       from: shape.from,
       to: shape.from + span.normalize_or_zero() * length,
-      from_radius: anatomy.shapes[shape.parent].radius().clamp(radius, radius * 1.3),
+      from_radius: anatomy.start_radius(cell),
       to_radius: radius,
       path,
       cell: u32(cell),
@@ -140,7 +141,7 @@ pub fn Tube.locate(self, at: Vec2, stage: Stage) -> Spot {
 }
 
 // The windpipe's first cell has no cap, but fades away into the room.
-fn Tube.past_mouth(self, spot: Spot) -> F32 { smoothstep(-1.5, 1, @path + spot.along) }
+fn Tube.past_mouth(self, spot: Spot) -> F32 { smoothstep(-chest.mouth_fade, 1, @path + spot.along) }
 
 // Rings of cartilage hold the wide tubes open.
 fn Tube.wall_at(self, spot: Spot, depth: F32) -> Rgb {

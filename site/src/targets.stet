@@ -1,0 +1,106 @@
+// What's drawn at a place, for a tap or a drag to go to. Places and gaps are in the figure's units,
+// and a gap is negative inside a thing.
+import shading { Vec2, mix, saturate }
+import ./anatomy/chest
+import ./framing { Framing }
+import ./rules/airway { room }
+import ./world { World, ring_half_width, ring_radius }
+
+// A pointer can miss by this many pixels on the screen.
+const reach_in_pixels: F32 = 10
+
+// Over the diaphragm, a ring can only be missed by this much, however small the screen is.
+const ring_reach_on_diaphragm: F32 = 2 - ring_half_width
+
+pub type Target = nothing | diaphragm | ring(index: Size) | tube(cell: Size)
+
+pub fn Target.is_in(self, world: World) -> Bool {
+  match self {
+    :ring(index) => index < world.probes.size
+    :tube(cell) => room < cell < world.anatomy.shapes.size
+    else => true
+  }
+}
+
+// The nearest thing of some kind, if any is within reach.
+data Nearest { target: Target = :nothing, gap: F32 }
+
+fn Nearest.consider(edit self, target: Target, gap: F32) {
+  if gap < @gap { self = Nearest { target, gap } }
+}
+
+fn reach(framing: Framing) -> F32 { reach_in_pixels * framing.pixel() }
+
+pub fn target_at(world: World, framing: Framing, at: Vec2) -> Target {
+  claim never panics
+  claim result.is_in(world)
+
+  if pinch_at(world, at) is some(cell) { return :tube(cell) }
+  ring = nearest_ring(world, framing, at)
+  if ring.gap < 0 { return ring.target }
+
+  is_by_ring = ring.target is not :nothing and ring.gap < ring_reach_on_diaphragm
+  if is_on_diaphragm(world, at) and not is_by_ring { return :diaphragm }
+
+  // A pinch comes before the tubes beside it, so that it's easy to let go.
+  for cell in world.pinched() {
+    if tube_gap(world, cell, at) < 2 { return :tube(cell) }
+  }
+
+  tube = nearest_tube(world, framing, at)
+  if tube.gap < ring.gap { tube.target } else { ring.target }
+}
+
+// The ring that a drag from here would move, though a tap might go to a tube.
+pub fn ring_beside(world: World, framing: Framing, at: Vec2) -> Target {
+  claim never panics
+  claim result.is_in(world)
+
+  nearest_ring(world, framing, at).target
+}
+
+// The pinch whose fingers or cell are at a point. It covers the rings, and earlier pinches.
+fn pinch_at(world: World, at: Vec2) -> Size? {
+  for cell in reverse world.pinched() {
+    shape = world.anatomy.shapes[cell]
+    middle = chest.stretched(shape.middle(), world.fullness())
+    if shape.outside_fingers(at - middle) < 0 or tube_gap(world, cell, at) < 0 { return cell }
+  }
+
+  none
+}
+
+fn nearest_ring(world: World, framing: Framing, at: Vec2) -> Nearest {
+  var nearest = Nearest { gap: reach(framing) }
+  for index in 0..world.probes.size {
+    nearest.consider(:ring(index), (at - world.ring(index)).length() - ring_radius - ring_half_width)
+  }
+
+  nearest
+}
+
+// Where tubes overlap, this is the one that the place is deepest inside.
+fn nearest_tube(world: World, framing: Framing, at: Vec2) -> Nearest {
+  var nearest = Nearest { gap: reach(framing) }
+  for cell, shape in world.anatomy.shapes {
+    if shape.is_in_front() { nearest.consider(:tube(cell), tube_gap(world, cell, at)) }
+  }
+
+  nearest
+}
+
+// A breath moves a cell's ends, but doesn't widen it.
+fn tube_gap(world: World, cell: Size, at: Vec2) -> F32 {
+  (shape, fullness) = (world.anatomy.shapes[cell], world.fullness())
+  (from, to) = (chest.stretched(shape.from, fullness), chest.stretched(shape.to, fullness))
+  progress = saturate((at - from).dot(to - from) / (to - from).length_squared())
+  radius = mix(world.anatomy.start_radius(cell), shape.radius(), progress)
+  max((at - from.mix(to, progress)).length() - radius, chest.mouth.y - chest.mouth_fade - at.y)
+}
+
+fn is_on_diaphragm(world: World, at: Vec2) -> Bool {
+  resting = chest.at_rest(at, world.fullness())
+  below = resting.y - chest.diaphragm_y(resting.x)
+  is_on_muscle = resting.x.abs() < 50 and 0 < below < 7
+  is_on_muscle or (at - world.handle()).length() < 8
+}
