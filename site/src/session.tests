@@ -84,3 +84,30 @@ test "a click just off the windpipe shuts it" {
   click(tab, 320.0, 100.0)
   expect stale_after_playing(tab) == 2620.0
 }
+
+test "a click on the trunk beside a pinched branch shuts both" {
+  set_time_limit(20m)
+  tab = open_paused()
+  click(tab, 224.0, 222.0)
+  click(tab, 237.0, 238.0)
+  expect stale_after_playing(tab) == 1183.0
+  expect (numbers(tab, css(".breath dd"))[0] - 272.0).abs() <= 3.0
+}
+
+test "a click on a pinch's finger lets it go, though there's another tube under it" {
+  set_time_limit(20m)
+  tab = open_paused()
+  click(tab, 237.0, 238.0)
+  expect not is_all_open(tab)
+  click(tab, 224.0, 222.0)
+  expect is_all_open(tab)
+}
+
+test "a click on the windpipe just below its pinch lets it go" {
+  set_time_limit(20m)
+  tab = open_paused()
+  click(tab, 300.0, 100.0)
+  expect not is_all_open(tab)
+  click(tab, 300.0, 122.0)
+  expect is_all_open(tab)
+}
