@@ -154,7 +154,7 @@ fn tubes_in_front(world: World) -> List<Tube> {
   tubes.lay(world.anatomy).filter(tube => world.anatomy.shapes[tube.cell].feeds >= 4)
 }
 
-type Part = ring | tube(cell: Size)
+type Part = fingers(cell: Size) | ring | tube(cell: Size)
 
 // A part of the picture, and how many pixels outside it a point is.
 data Sighting { part: Part, pixels: F32 }
@@ -162,6 +162,12 @@ data Sighting { part: Part, pixels: F32 }
 // There's a list for each kind of part, in the order that they take a tap.
 fn sightings(world: World, framing: Framing, drawn: [Tube], at: Vec2) -> List<List<Sighting>> {
   stage = world.stage(framing.camera(), framing.height.to_int_clamped(1, 9999))
+  fingers = world.pinched().map(cell => {
+    shape = world.anatomy.shapes[cell]
+    outside = shape.outside_fingers(at - stage.place(shape.middle()))
+    Sighting { part: :fingers(cell), pixels: outside / stage.pixel }
+  })
+
   rings = [0, 1].map(index => Sighting {
     part: :ring,
     pixels: ((at - world.ring(index)).length() - 2.28) / stage.pixel,
@@ -173,15 +179,42 @@ fn sightings(world: World, framing: Framing, drawn: [Tube], at: Vec2) -> List<Li
     pixels: max(tube.locate(at, stage).outside, chest.mouth.y - 1.5 - at.y) / stage.pixel,
   })
 
-  [rings, branches]
+  [fingers, rings, branches]
 }
 
 // The parts that a tap may go to. There's more than one only if they tie.
 fn due_parts(seen: [List<Sighting>]) -> List<Part> {
+  if seen[0].last_where(fingers => fingers.pixels < 0) is some(top) { return [top.part] }
   under = seen.first_where(kind => kind.any(sighting => sighting.pixels < 0))
   rivals = under else seen.flat_map(kind => kind.filter(sighting => sighting.pixels <= 10))
   least = rivals.map(sighting => sighting.pixels).min() else return []
   rivals.filter(sighting => sighting.pixels < least + 0.01).map(sighting => sighting.part)
+}
+
+// The cell that comes just after the last fork.
+fn tube_start(world: World, cell: Size) -> Size {
+  shapes = world.anatomy.shapes
+  if shapes[shapes[cell].parent].feeds == shapes[cell].feeds {
+    tube_start(world, shapes[cell].parent)
+  } else {
+    cell
+  }
+}
+
+// The cell whose pinch changes if a tap goes to this part.
+fn due_cell(world: World, part: Part, fingers: [Sighting]) -> Size? {
+  match part {
+    :fingers(cell) => cell
+    :ring => none
+    :tube(cell) => {
+      beside = fingers.filter(
+        seen => seen.pixels <= 10
+          and seen.part is :fingers(pinch)
+          and tube_start(world, pinch) == tube_start(world, cell)
+      )
+      if beside.min_by(seen => seen.pixels)?.part is some(:fingers(pinch)) { pinch } else { cell }
+    }
+  }
 }
 
 // Taps a place, checks which pinches changed, and puts them back.
@@ -199,8 +232,8 @@ fn check_tap(edit world: World, framing: Framing, drawn: [Tube], at: Vec2) {
   if is_on_diaphragm {
     expect changed == [] and seen.all(kind => kind.all(sighting => sighting.pixels >= 0))
   } else if changed is [cell] {
-    expect due.has(:tube(cell))
     world.toggle_pinch(cell)
+    expect due.map(part => due_cell(world, part, seen[0])).has(cell)
   } else {
     expect changed == [] and (due == [] or due.has(:ring))
   }
@@ -229,6 +262,32 @@ test "a tap on or near any tube goes to what's drawn there, at any zoom and howe
     for center in [world.ring(0), world.ring(1), chest.mouth] {
       check_tap(edit world, framing, drawn, near(center, 8, seed))
     }
+  }
+}
+
+test "a tap near some pinches goes to what's drawn there, or lets go of one on its own tube" {
+  set_time_limit(10m)
+  framing = screens[each(0..screens.size)]
+  var world = world_pulled_to(each(0.0, 1500.0))
+  drawn = tubes_in_front(world)
+
+  // The widest tubes come last. Every other time, there's a ring and a second pinch close by.
+  for index in reverse 0..drawn.size {
+    if index < drawn.size - 30 and index % 19 != 0 { continue }
+    (cell, shape) = (drawn[index].cell, copy world.anatomy.shapes[drawn[index].cell])
+    middle = chest.stretched(shape.middle(), world.fullness())
+    world.toggle_pinch(cell)
+    if index % 2 == 0 and shape.parent > 0 {
+      world.toggle_pinch(shape.parent)
+      world.move_ring(0, middle)
+    }
+
+    for seed in index * 20..index * 20 + 20 {
+      distance = shape.finger_radius() * 3 + 12 * framing.pixel()
+      check_tap(edit world, framing, drawn, near(middle, distance, seed))
+    }
+
+    world.release_all()
   }
 }
 

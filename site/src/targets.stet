@@ -35,6 +35,19 @@ pub fn target_at(world: World, framing: Framing, at: Vec2) -> Target {
   claim never panics
   claim result.is_in(world)
 
+  // Unless it's on that one's fingers, a tap on a ring changes no pinch, and a tap on a tube changes
+  // none on a different tube.
+  claim if result is :tube(cell) and not is_on_fingers(world, cell, at) {
+    every index in 0..world.probes.size { not is_on_ring(world, index, at) }
+  }
+  claim if result is :tube(cell) and not is_on_fingers(world, cell, at) {
+    if any under in 0..world.anatomy.shapes.size { is_on_tube(world, under, at) } {
+      any under in 0..world.anatomy.shapes.size {
+        is_on_tube(world, under, at) and world.anatomy.is_one_tube(cell, under)
+      }
+    }
+  }
+
   if pinch_at(world, at) is some(cell) { return :tube(cell) }
   ring = nearest_ring(world, framing, at)
   if ring.gap < 0 { return ring.target }
@@ -51,6 +64,16 @@ pub fn target_at(world: World, framing: Framing, at: Vec2) -> Target {
   if tube.gap < ring.gap { tube.target } else { ring.target }
 }
 
+spec fn is_on_fingers(world: World, cell: Size, at: Vec2) -> Bool {
+  world.pinches()[cell] and fingers_gap(world, cell, at) < 0
+}
+
+spec fn is_on_ring(world: World, index: Size, at: Vec2) -> Bool { ring_gap(world, index, at) < 0 }
+
+spec fn is_on_tube(world: World, cell: Size, at: Vec2) -> Bool {
+  world.anatomy.shapes[cell].is_in_front() and tube_gap(world, cell, at) < 0
+}
+
 // The ring that a drag from here would move, though a tap might go to a tube.
 pub fn ring_beside(world: World, framing: Framing, at: Vec2) -> Target {
   claim never panics
@@ -62,9 +85,7 @@ pub fn ring_beside(world: World, framing: Framing, at: Vec2) -> Target {
 // The pinch whose fingers or cell are at a point. It covers the rings, and earlier pinches.
 fn pinch_at(world: World, at: Vec2) -> Size? {
   for cell in reverse world.pinched() {
-    shape = world.anatomy.shapes[cell]
-    middle = chest.stretched(shape.middle(), world.fullness())
-    if shape.outside_fingers(at - middle) < 0 or tube_gap(world, cell, at) < 0 { return cell }
+    if fingers_gap(world, cell, at) < 0 or tube_gap(world, cell, at) < 0 { return cell }
   }
 
   none
@@ -73,7 +94,7 @@ fn pinch_at(world: World, at: Vec2) -> Size? {
 fn nearest_ring(world: World, framing: Framing, at: Vec2) -> Nearest {
   var nearest = Nearest { gap: reach(framing) }
   for index in 0..world.probes.size {
-    nearest.consider(:ring(index), (at - world.ring(index)).length() - ring_radius - ring_half_width)
+    nearest.consider(:ring(index), ring_gap(world, index, at))
   }
 
   nearest
@@ -87,6 +108,15 @@ fn nearest_tube(world: World, framing: Framing, at: Vec2) -> Nearest {
   }
 
   nearest
+}
+
+fn fingers_gap(world: World, cell: Size, at: Vec2) -> F32 {
+  shape = world.anatomy.shapes[cell]
+  shape.outside_fingers(at - chest.stretched(shape.middle(), world.fullness()))
+}
+
+fn ring_gap(world: World, index: Size, at: Vec2) -> F32 {
+  (at - world.ring(index)).length() - ring_radius - ring_half_width
 }
 
 // A breath moves a cell's ends, but doesn't widen it.

@@ -66,6 +66,12 @@ pub fn Anatomy.start_radius(self, cell: Size) -> F32 {
   @shapes[@shapes[cell].parent].radius().clamp(radius, radius * 1.3)
 }
 
+// A tube runs from one fork to the next. Its cells are in a row, and the first that follows them is
+// a branch, which feeds fewer sacs. This is for tubes in front of the sacs.
+pub fn Anatomy.is_one_tube(self, cell: Size, other: Size) -> Bool {
+  @shapes[min(cell, other)..=max(cell, other)].all(shape => shape.feeds == @shapes[cell].feeds)
+}
+
 pub fn Anatomy.tree(self) -> Tree {
   claim @depicts(result)
 

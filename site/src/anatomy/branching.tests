@@ -28,3 +28,21 @@ test "the farthest sac is over twice as far from the room as the nearest" {
   distances = anatomy.shapes[anatomy.first_sac..].map(sac => sac.distance).sorted()
   expect distances[distances.size - 1] > 2 * distances[0]
 }
+
+test "two cells are one tube just if there's no fork between them" {
+  anatomy = Anatomy()
+  var starts: List<Size> = [room]
+  for cell in 1..anatomy.first_sac {
+    shape = anatomy.shapes[cell]
+    is_only_child = shape.parent != room and anatomy.shapes[shape.parent].feeds == shape.feeds
+    starts.push(if is_only_child { starts[shape.parent] } else { cell })
+  }
+
+  in_front =
+    List.filled_by(starts.size, cell => cell).filter(cell => anatomy.shapes[cell].is_in_front())
+  for cell in in_front {
+    for other in in_front {
+      expect anatomy.is_one_tube(cell, other) == (starts[cell] == starts[other])
+    }
+  }
+}
