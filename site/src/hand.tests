@@ -71,11 +71,16 @@ test "a tap on one of a pinch's fingers lets it go" {
   expect world.pinched() == []
 }
 
-test "a pinch that covers a ring can be let go" {
+test "a pinch that covers a ring can be let go by its fingers, and not by the rest of the ring" {
   var world = World()
   tap(edit world, vec2(-12, 47))
   world.move_ring(0, vec2(-12, 47))
-  tap(edit world, vec2(-12, 47))
+  (on_tube, on_finger) = (vec2(-12, 47), vec2(-11.1, 47.7))
+  expect [on_tube, on_finger].all(at => (at - world.ring(0)).length() < 2.28)
+
+  tap(edit world, on_tube)
+  expect world.pinched().size == 1
+  tap(edit world, on_finger)
   expect world.pinched() == []
 }
 

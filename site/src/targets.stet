@@ -48,20 +48,49 @@ pub fn target_at(world: World, framing: Framing, at: Vec2) -> Target {
     }
   }
 
-  if pinch_at(world, at) is some(cell) { return :tube(cell) }
-  ring = nearest_ring(world, framing, at)
-  if ring.gap < 0 { return ring.target }
-
-  is_by_ring = ring.target is not :nothing and ring.gap < ring_reach_on_diaphragm
-  if is_on_diaphragm(world, at) and not is_by_ring { return :diaphragm }
-
-  // A pinch comes before the tubes beside it, so that it's easy to let go.
-  for cell in world.pinched() {
-    if tube_gap(world, cell, at) < 2 { return :tube(cell) }
+  // A pinch is drawn over the earlier ones.
+  for cell in reverse world.pinched() {
+    if fingers_gap(world, cell, at) < 0 { return :tube(cell) }
   }
 
-  tube = nearest_tube(world, framing, at)
-  if tube.gap < ring.gap { tube.target } else { ring.target }
+  var nearest = nearest_ring(world, framing, at)
+  if nearest.gap < 0 { return nearest.target }
+
+  is_by_ring = nearest.target is not :nothing and nearest.gap < ring_reach_on_diaphragm
+  if is_on_diaphragm(world, at) and not is_by_ring { return :diaphragm }
+
+  spec ring = nearest
+  prove if ring.gap >= 0 {
+    every index in 0..world.probes.size { not is_on_ring(world, index, at) }
+  }
+
+  for cell in world.pinched() {
+    invariant identical(nearest, ring) or 0 <= nearest.gap < ring.gap
+    invariant nearest.target.is_in(world)
+    nearest.consider(:tube(cell), fingers_gap(world, cell, at))
+  }
+
+  nearest.consider_tubes(world, at)
+  prove if nearest.target is :tube(_) { ring.gap >= 0 }
+  if nearest.target is :tube(cell) { pinch_beside(world, framing, cell, at) } else { nearest.target }
+}
+
+// A tap that goes to a cell lets go of a pinch on the same tube instead, if one is within reach.
+fn pinch_beside(world: World, framing: Framing, cell: Size, at: Vec2) -> Target {
+  require Target.tube(cell).is_in(world)
+  claim never panics
+  claim result.is_in(world) and result is :tube(picked) and world.anatomy.is_one_tube(picked, cell)
+
+  var nearest = Nearest { target: :tube(cell), gap: reach(framing) }
+  for pinch in world.pinched() {
+    invariant nearest.target.is_in(world)
+    invariant nearest.target is :tube(picked) and world.anatomy.is_one_tube(picked, cell)
+    if world.anatomy.is_one_tube(pinch, cell) {
+      nearest.consider(:tube(pinch), fingers_gap(world, pinch, at))
+    }
+  }
+
+  nearest.target
 }
 
 spec fn is_on_fingers(world: World, cell: Size, at: Vec2) -> Bool {
@@ -82,16 +111,11 @@ pub fn ring_beside(world: World, framing: Framing, at: Vec2) -> Target {
   nearest_ring(world, framing, at).target
 }
 
-// The pinch whose fingers or cell are at a point. It covers the rings, and earlier pinches.
-fn pinch_at(world: World, at: Vec2) -> Size? {
-  for cell in reverse world.pinched() {
-    if fingers_gap(world, cell, at) < 0 or tube_gap(world, cell, at) < 0 { return cell }
-  }
-
-  none
-}
-
 fn nearest_ring(world: World, framing: Framing, at: Vec2) -> Nearest {
+  claim never panics
+  claim result.target.is_in(world) and result.target is :nothing | :ring(_)
+  claim every index in 0..world.probes.size { not (ring_gap(world, index, at) < result.gap) }
+
   var nearest = Nearest { gap: reach(framing) }
   for index in 0..world.probes.size {
     nearest.consider(:ring(index), ring_gap(world, index, at))
@@ -100,27 +124,46 @@ fn nearest_ring(world: World, framing: Framing, at: Vec2) -> Nearest {
   nearest
 }
 
-// Where tubes overlap, this is the one that the place is deepest inside.
-fn nearest_tube(world: World, framing: Framing, at: Vec2) -> Nearest {
-  var nearest = Nearest { gap: reach(framing) }
-  for cell, shape in world.anatomy.shapes {
-    if shape.is_in_front() { nearest.consider(:tube(cell), tube_gap(world, cell, at)) }
+// Where tubes overlap, the nearest is the one that the place is deepest inside.
+fn Nearest.consider_tubes(edit self, world: World, at: Vec2) {
+  claim never panics
+  claim every cell, shape in world.anatomy.shapes {
+    if shape.is_in_front() { not (tube_gap(world, cell, at) < @gap) }
   }
+  claim identical(self, old self) or (@gap < old @gap and @is_tube(world, at))
 
-  nearest
+  for cell, shape in world.anatomy.shapes {
+    if shape.is_in_front() { @consider(:tube(cell), tube_gap(world, cell, at)) }
+  }
+}
+
+spec fn Nearest.is_tube(self, world: World, at: Vec2) -> Bool {
+  @target.is_in(world)
+    and @target is :tube(cell)
+    and world.anatomy.shapes[cell].is_in_front()
+    and @gap == tube_gap(world, cell, at)
 }
 
 fn fingers_gap(world: World, cell: Size, at: Vec2) -> F32 {
+  require cell < world.anatomy.shapes.size
+  claim never panics
+
   shape = world.anatomy.shapes[cell]
   shape.outside_fingers(at - chest.stretched(shape.middle(), world.fullness()))
 }
 
 fn ring_gap(world: World, index: Size, at: Vec2) -> F32 {
+  require index < world.probes.size
+  claim never panics
+
   (at - world.ring(index)).length() - ring_radius - ring_half_width
 }
 
 // A breath moves a cell's ends, but doesn't widen it.
 fn tube_gap(world: World, cell: Size, at: Vec2) -> F32 {
+  require room < cell < world.anatomy.shapes.size
+  claim never panics
+
   (shape, fullness) = (world.anatomy.shapes[cell], world.fullness())
   (from, to) = (chest.stretched(shape.from, fullness), chest.stretched(shape.to, fullness))
   progress = saturate((at - from).dot(to - from) / (to - from).length_squared())

@@ -69,6 +69,9 @@ pub fn Anatomy.start_radius(self, cell: Size) -> F32 {
 // A tube runs from one fork to the next. Its cells are in a row, and the first that follows them is
 // a branch, which feeds fewer sacs. This is for tubes in front of the sacs.
 pub fn Anatomy.is_one_tube(self, cell: Size, other: Size) -> Bool {
+  require cell < @shapes.size and other < @shapes.size
+  claim never panics
+
   @shapes[min(cell, other)..=max(cell, other)].all(shape => shape.feeds == @shapes[cell].feeds)
 }
 
