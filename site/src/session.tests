@@ -70,10 +70,12 @@ test "a drag from a tube beside a ring moves the ring, and pinches nothing" {
   expect count_near(tab, -30.0, 60.0, :ivory) >= 2
 }
 
-test "a tap on a sac that's far from any tube pinches nothing" {
+test "a sac that's far from any tube has no faint fingers, and a tap on it pinches nothing" {
   set_time_limit(20m)
   tab = open_paused()
   zoom_fully(tab, 490.0, 389.0)
+  tab.point_at(css("canvas"), 490.0, 389.0)
+  expect faint_fingers_near(tab, 490.0, 389.0) is none
   click(tab, 490.0, 389.0)
   expect is_all_open(tab)
 }
@@ -110,4 +112,73 @@ test "a click on the windpipe just below its pinch lets it go" {
   expect not is_all_open(tab)
   click(tab, 300.0, 122.0)
   expect is_all_open(tab)
+}
+
+fn grid_around(x: F64, y: F64) -> List<(F64, F64)> {
+  List.filled_by(225, k => (x + F64(k % 15 - 7) * 4.0, y + F64(k / 15 - 7) * 4.0))
+}
+
+// How red a paused picture is at some points. Fingers are redder than all that's near them.
+fn reds(tab: BrowserTab, points: [(F64, F64)]) -> List<Int> {
+  watch(tab, 50ms)
+  points.map(((x, y)) => tab.color_at(css("canvas"), x, y).r)
+}
+
+// The middle of the faint fingers, if they show near the mouse. It then leaves, and comes back.
+fn faint_fingers_near(tab: BrowserTab, x: F64, y: F64) -> (F64, F64)? {
+  grid = grid_around(x, y)
+  pointed = reds(tab, grid)
+  tab.hover(css("h1"))
+  plain = reds(tab, grid)
+  tab.point_at(css("canvas"), x, y)
+
+  var lit = List<(F64, F64)>()
+  for index, point in grid {
+    if pointed[index] > plain[index] + 10 { lit.push(point) }
+  }
+
+  if lit.is_empty() { return none }
+  (lit.sum(point => point.0) / F64(lit.size), lit.sum(point => point.1) / F64(lit.size))
+}
+
+test "the faint fingers move to whichever tube a breath brings under a still mouse" {
+  set_time_limit(20m)
+  tab = open_lungs()
+  wait(50ms)
+  tab.point_at(css("canvas"), 394.0, 287.0)
+
+  // These are the branch of 58 sacs at 0.3 seconds, the trunk of 702 at 1.9, and the branch at 3.7.
+  for (time, x, y) in [(250ms, 394.0, 287.5), (1600ms, 399.0, 284.0), (1800ms, 394.0, 287.0)] {
+    wait(time)
+    tab.press_in("Pause", "enter")
+    expect faint_fingers_near(tab, 394.0, 287.0) is some((across, down))
+      and (across - x).hypot(down - y) < 2.5
+    tab.press_in("Play", "enter")
+  }
+}
+
+test "a click shuts the tube that a breath has brought under it" {
+  set_time_limit(20m)
+  (time, reached) = each((1850ms, 1918.0), (3650ms, 2562.0))
+  tab = open_lungs()
+  wait(50ms)
+  tab.point_at(css("canvas"), 394.0, 287.0)
+  wait(time)
+  tab.pointer_down()
+  tab.pointer_up()
+  skip(tab, 8s)
+  expect sacs_reached(tab) == reached
+}
+
+test "a slow, shaky click shuts the tube that it went down on" {
+  set_time_limit(20m)
+  tab = open_lungs()
+  wait(300ms)
+  tab.point_at(css("canvas"), 394.0, 287.0)
+  tab.pointer_down()
+  wait(1600ms)
+  tab.point_at(css("canvas"), 395.0, 287.0)
+  tab.pointer_up()
+  skip(tab, 8s)
+  expect sacs_reached(tab) == 2562.0
 }
