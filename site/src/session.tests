@@ -1,6 +1,6 @@
 // Where taps and drags land on the page. Points are in pixels from the picture's top left.
 import test_tabs { BrowserTab, css, wait }
-import ./looking { count_near, numbers, open_lungs, skip, watch }
+import ./looking { count_near, numbers, open_lungs, skip, steer, watch }
 
 with test_tabs
 
@@ -118,7 +118,7 @@ fn grid_around(x: F64, y: F64) -> List<(F64, F64)> {
   List.filled_by(225, k => (x + F64(k % 15 - 7) * 4.0, y + F64(k / 15 - 7) * 4.0))
 }
 
-// How red a paused picture is at some points. Fingers are redder than all that's near them.
+// How red the picture is at some points. Fingers are redder than all that's near them.
 fn reds(tab: BrowserTab, points: [(F64, F64)]) -> List<Int> {
   watch(tab, 50ms)
   points.map(((x, y)) => tab.color_at(css("canvas"), x, y).r)
@@ -181,4 +181,57 @@ test "a slow, shaky click shuts the tube that it went down on" {
   tab.pointer_up()
   skip(tab, 8s)
   expect sacs_reached(tab) == 2562.0
+}
+
+type Pointing = absent | still | restless
+
+// What's drawn around the mouse or the crosshair, after each way that the picture can move.
+fn pictures_after_moves(by_keys: Bool, pointing: Pointing) -> List<List<Int>> {
+  tab = open_lungs()
+  wait(50ms)
+  if pointing != :absent and by_keys {
+    tab.focus(css(".crosshair"))
+    steer(tab, -8, -10)
+  }
+
+  if pointing != :absent and not by_keys { tab.point_at(css("canvas"), 360.0, 250.0) }
+  var pictures = List<List<Int>>(), y = 250.0
+  for move in 0..3 {
+    if move == 0 { wait(1500ms) }
+    if move == 1 { tab.scroll_by(css("canvas"), 0.0, -100.0) }
+    if move == 2 { tab.resize(1160, 560) }
+    if move == 2 and by_keys { y -= 20.0 }
+    wait(35ms)
+    if pointing == :restless and by_keys {
+      for key in ["left", "right"] { tab.press(key) }
+    }
+
+    if pointing == :restless and not by_keys {
+      for x in [350.0, 360.0] { tab.point_at(css("canvas"), x, y) }
+    }
+
+    pictures.push(reds(tab, grid_around(360.0, y)))
+  }
+
+  tab.close()
+  pictures
+}
+
+test "a pointer that kept still shows the same faint fingers as one that has just arrived" {
+  set_time_limit(20m)
+  by_keys = each(false, true)
+  (still, absent) = (pictures_after_moves(by_keys, :still), pictures_after_moves(by_keys, :absent))
+  for move, picture in pictures_after_moves(by_keys, :restless) {
+    expect picture == still[move] and picture != absent[move]
+  }
+}
+
+test "with the crosshair on one tube, the faint fingers go to the mouse once it's moved" {
+  set_time_limit(20m)
+  tab = open_paused()
+  tab.focus(css(".crosshair"))
+  steer(tab, -20, -40)
+  tab.point_at(css("canvas"), 394.0, 287.0)
+  expect faint_fingers_near(tab, 394.0, 287.0) is some((x, y))
+    and (x - 394.0).hypot(y - 287.0) < 2.5
 }
