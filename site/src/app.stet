@@ -63,8 +63,8 @@ view Canvas() {
     role="img"
     aria-label="Two lungs, whose airway branches out to thousands of sacs. Drag the diaphragm down, or hold the down arrow, to breathe in."
     tabindex="0"
-    class.can-grip={session.pointer.over is :diaphragm | :ring(_)}
-    class.can-pinch={session.pointer.over is :tube(_)}
+    class.can-grip={session.under_pointer is :diaphragm | :ring(_)}
+    class.can-pinch={session.under_pointer is :tube(_)}
     class.gripping={session.pointer.is_gripping()}
     on.mount={session.show_on(element)}
     on.pointerdown={session.press(event)}
@@ -92,6 +92,7 @@ view Aim() {
     tabindex="0"
     style.transform="translate({x}px, {y}px)"
     on.keydown={session.aim_by_key(event)}
+    on.focus={session.start_aiming()}
     on.blur={session.stop_aiming()}
   ></div>
   <p id="crosshair-keys">

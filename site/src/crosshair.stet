@@ -3,6 +3,7 @@ import shading { Vec2 }
 import extra/gestures { Motion }
 import ./framing { Framing }
 import ./hand { Hand }
+import ./targets { Target }
 import ./world { World }
 
 // It stays this many pixels inside the canvas.
@@ -25,6 +26,10 @@ fn Crosshair.place(self, framing: Framing) -> Vec2 {
   framing.place_at(x, y)
 }
 
+pub fn Crosshair.over(self, world: World, framing: Framing) -> Target {
+  @hand.over(world, framing, @place(framing))
+}
+
 // At an edge of the canvas, it moves a zoomed picture the other way.
 pub fn Crosshair.move(edit self, edit world: World, edit framing: Framing, dx: F64, dy: F64) {
   claim world.simulation.person == old world.simulation.person
@@ -33,7 +38,7 @@ pub fn Crosshair.move(edit self, edit world: World, edit framing: Framing, dx: F
   (@x, @y) = (from_x + dx - framing.width / 2.0, from_y + dy - framing.height / 2.0)
   (x, y) = @point(framing)
   framing.follow(Motion { x, y, dx: x - from_x - dx, dy: y - from_y - dy })
-  @hand.move(edit world, framing, @place(framing))
+  @hand.move(edit world, @place(framing))
 }
 
 // Lets go of what it holds. Otherwise it takes hold of what's under it, or taps a tube.

@@ -11,17 +11,23 @@ import ./world { World }
 // once it turns out to be a drag.
 type Grip = nothing | diaphragm(relaxed_y: F32, y: F32) | ring(index: Size) | beside(index: Size)
 
-pub type Hand { pub readonly over: Target = :nothing, grip: Grip = :nothing }
+// `pressed` is what it went down on, for as long as it's down.
+pub type Hand { pub readonly pressed: Target? = none, grip: Grip = :nothing }
 
 pub fn Hand.new() -> Hand { Hand {} }
 
-// Whether what it points at and holds is in this world.
+// Whether what it pressed and holds is in this world.
 fn Hand.is_in(self, world: World) -> Bool {
   if @grip is :ring(index) | :beside(index) and index >= world.probes.size { return false }
-  @over.is_in(world)
+  (@pressed else :nothing).is_in(world)
 }
 
 pub fn Hand.is_gripping(self) -> Bool { @grip is :diaphragm(_, _) | :ring(_) }
+
+// What a tap at this place goes to. It's never kept, since the chest and the picture move.
+pub fn Hand.over(self, world: World, framing: Framing, at: Vec2) -> Target {
+  @pressed else target_at(world, framing, at)
+}
 
 pub fn Hand.press(edit self, edit world: World, framing: Framing, at: Vec2) {
   require @is_in(world)
@@ -29,27 +35,33 @@ pub fn Hand.press(edit self, edit world: World, framing: Framing, at: Vec2) {
   claim @is_in(world)
   claim world.simulation.person == old world.simulation.person
 
-  @over = target_at(world, framing, at)
+  // It goes down on just what the faint fingers were showing.
+  claim if old @pressed is none { @pressed == (old self).over(old world, framing, at) }
+
+  target = target_at(world, framing, at)
+  @pressed = target
   if ring_beside(world, framing, at) is :ring(index) { @grip = :beside(index) }
-  if @over is :diaphragm { @grip = :diaphragm(at.y - world.handle_drop(), at.y) }
-  if @over is :ring(index) { @grip = :ring(index) }
-  @move(edit world, framing, at)
+  if target is :diaphragm { @grip = :diaphragm(at.y - world.handle_drop(), at.y) }
+  if target is :ring(index) { @grip = :ring(index) }
+  @move(edit world, at)
 }
 
-// Call this once a press can't be a tap.
-pub fn Hand.start_drag(edit self) {
-  if @grip is :beside(index) { @grip = :ring(index) }
+// Call this once a press can't be a tap. Two fingers zoom, even beside a ring.
+pub fn Hand.start_drag(edit self, fingers: Size = 1) {
+  if @pressed is some(:tube(_)) { @pressed = Target.nothing }
+  if @grip is :beside(index) {
+    @grip = if fingers == 1 { :ring(index) } else { :nothing }
+  }
 }
 
-pub fn Hand.move(edit self, edit world: World, framing: Framing, at: Vec2) {
+pub fn Hand.move(edit self, edit world: World, at: Vec2) {
   require @is_in(world)
   claim never panics
-  claim @is_in(world)
+  claim @is_in(world) and @pressed == old @pressed
   claim world.simulation.person == old world.simulation.person
 
   match @grip {
-    :nothing => @over = target_at(world, framing, at)
-    :beside(_) => {}
+    :nothing | :beside(_) => {}
     :ring(index) => world.move_ring(index, at)
     :diaphragm(relaxed_y, _) => @grip = :diaphragm(relaxed_y, at.y)
   }
@@ -72,13 +84,13 @@ pub fn Hand.let_go(edit self, edit world: World, is_tap: Bool = false) {
   require @is_in(world)
   claim never panics
   claim @is_in(world)
-  claim if is_tap and (old @over) is :tube(cell) {
+  claim if is_tap and (old @pressed) is some(:tube(cell)) {
     world.pinches() == (old world).pinches().with_item_at(cell, not (old world).pinches()[cell])
   } else {
     world.simulation.person == old world.simulation.person
   }
 
-  if is_tap and @over is :tube(cell) { world.toggle_pinch(cell) }
+  if is_tap and @pressed is some(:tube(cell)) { world.toggle_pinch(cell) }
   if @grip is :diaphragm(_, _) { world.let_diaphragm_go() }
   self = Hand()
 }

@@ -11,7 +11,7 @@ fn run(edit world: World, steps: Int) {
 test "dragging the diaphragm a fifth of its travel draws in a fifth of the deepest breath" {
   var world = World(), hand = Hand()
   hand.press(edit world, laptop, vec2(-20, 81))
-  hand.move(edit world, laptop, vec2(-25, 83.2))
+  hand.move(edit world, vec2(-25, 83.2))
   run(edit world, 30)
   expect (world.inhaled - 300.0).abs() < 1.0
 
@@ -109,7 +109,7 @@ test "a drag across a tube pinches nothing" {
 test "a close-up's ring can be dragged to a sac in the other lung" {
   var world = World(), hand = Hand()
   hand.press(edit world, laptop, copy world.ring(1))
-  hand.move(edit world, laptop, vec2(-40, 60))
+  hand.move(edit world, vec2(-40, 60))
   expect (world.ring(1) - vec2(-40, 60)).length() < 1.5 and world.ring(0).x > 0
 }
 
@@ -326,7 +326,7 @@ test "a drag moves a ring if it begins within 10 pixels of it, and changes no pi
     var hand = Hand()
     hand.press(edit world, framing, at)
     hand.start_drag()
-    hand.move(edit world, framing, away)
+    hand.move(edit world, away)
     hand.let_go(edit world)
     expect (world.ring(0).x < 0) == is_beside and world.pinched() == []
     world.move_ring(0, home)

@@ -12,11 +12,16 @@ import ./ledger
 import ./report { Report }
 import ./scene/scene { Scene }
 import ./simulation { Activity, step_seconds }
+import ./targets { Target }
 import ./world { World }
 
 var world = World()
 pub var pointer = Hand()
 pub var aim = Crosshair()
+var is_aiming = false
+
+// The pointer's point of the canvas. It's none if the crosshair has been used since it moved.
+var pointer_at: (F64, F64)? = none
 var fingers = gestures.Pointers()
 var first_finger = 0
 var screen: HTMLCanvasElement? = none
@@ -35,6 +40,19 @@ pub live fullness = @world.fullness()
 pub live handle = @world.handle()
 pub live rings = [@world.ring(0), @world.ring(1)]
 pub live has_pinch = @world.simulation.person.airway.is_pinched.has(true)
+
+pub live under_pointer: Target = if @pointer_at is some((x, y)) {
+  @pointer.over(@world, @framing, @framing.place_at(x, y))
+} else {
+  :nothing
+}
+
+// The picture shows where a tap would go, for whichever of the two was used last.
+live shown_target = if @is_aiming and @pointer_at is none {
+  @aim.over(@world, @framing)
+} else {
+  @under_pointer
+}
 
 live last_breath = @world.simulation.meter.last_finished(@world.simulation.diaphragm)
 pub live can_keep = @last_breath is not none and not @kept_breaths.is_full()
@@ -87,6 +105,7 @@ pub fn press(event: PointerEvent) {
   @fingers.press(event)
   if @fingers.count() > 1 { return }
   @first_finger = event.id
+  @pointer_at = (event.x, event.y)
   @pointer.press(edit @world, @framing, @framing.place_at(event.x, event.y))
 }
 
@@ -94,12 +113,13 @@ fn is_hand(event: PointerEvent) -> Bool { @fingers.count() == 0 or event.id == @
 
 pub fn move(event: PointerEvent) {
   if @fingers.move(event) is some(motion) {
-    if motion.pointer_count == 1 { @pointer.start_drag() }
+    @pointer.start_drag(fingers: motion.pointer_count)
     if not @pointer.is_gripping() { @framing.follow(motion) }
   }
 
   if is_hand(event) {
-    @pointer.move(edit @world, @framing, @framing.place_at(event.x, event.y))
+    @pointer_at = (event.x, event.y)
+    @pointer.move(edit @world, @framing.place_at(event.x, event.y))
   }
 }
 
@@ -110,7 +130,10 @@ pub fn lift(event: PointerEvent) {
 
 pub fn cancel(event: PointerEvent) {
   @fingers.cancel(event)
-  if is_hand(event) { @pointer.let_go(edit @world) }
+  if is_hand(event) {
+    @pointer.let_go(edit @world)
+    @pointer_at = none
+  }
 }
 
 pub fn aim_by_key(event: KeyEvent) {
@@ -126,9 +149,15 @@ pub fn aim_by_key(event: KeyEvent) {
   }
 
   event.prevent_default()
+  start_aiming()
 }
 
-pub fn stop_aiming() { @aim.let_go(edit @world) }
+pub fn start_aiming() { (@is_aiming, @pointer_at) = (true, none) }
+
+pub fn stop_aiming() {
+  @aim.let_go(edit @world)
+  @is_aiming = false
+}
 
 pub fn turn_wheel(event: PointerEvent) {
   @framing.follow(gestures.wheel(event, always_zooms: true))
@@ -186,8 +215,7 @@ task play {
     }
 
     fit(canvas)
-    shown_hand = if @aim.hand.over is :nothing { @pointer } else { @aim.hand }
-    picture.draw(canvas, @world, shown_hand, @framing, @shows_breath)
+    picture.draw(canvas, @world, @shown_target, @framing, @shows_breath)
   }
 }
 

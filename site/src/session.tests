@@ -235,3 +235,19 @@ test "with the crosshair on one tube, the faint fingers go to the mouse once it'
   expect faint_fingers_near(tab, 394.0, 287.0) is some((x, y))
     and (x - 394.0).hypot(y - 287.0) < 2.5
 }
+
+test "a finger leaves no faint fingers behind, and two zoom even if one is beside a ring" {
+  set_time_limit(20m)
+  tab = open_paused()
+  zoom_fully(tab, 525.0, 410.0)
+  expect is_all_open(tab) and distances(tab) == [27.0, 82.0]
+
+  tab.click("Show all")
+  grid = grid_around(394.0, 287.0)
+  before = reds(tab, grid)
+  for is_open in [false, true] {
+    tab.finger_down(css("canvas"), 394.0, 287.0)
+    tab.finger_up()
+    expect is_all_open(tab) == is_open and (reds(tab, grid) == before) == is_open
+  }
+}

@@ -35,11 +35,12 @@ pub fn target_at(world: World, framing: Framing, at: Vec2) -> Target {
   claim never panics
   claim result.is_in(world)
 
-  // Unless it's on that one's fingers, a tap on a ring changes no pinch, and a tap on a tube changes
-  // none on a different tube.
+  // Unless it's on that one's fingers, a tap on a ring changes no pinch, and a tap on a tube
+  // changes none on a different tube.
   claim if result is :tube(cell) and not is_on_fingers(world, cell, at) {
     every index in 0..world.probes.size { not is_on_ring(world, index, at) }
   }
+
   claim if result is :tube(cell) and not is_on_fingers(world, cell, at) {
     if any under in 0..world.anatomy.shapes.size { is_on_tube(world, under, at) } {
       any under in 0..world.anatomy.shapes.size {
@@ -67,12 +68,17 @@ pub fn target_at(world: World, framing: Framing, at: Vec2) -> Target {
   for cell in world.pinched() {
     invariant identical(nearest, ring) or 0 <= nearest.gap < ring.gap
     invariant nearest.target.is_in(world)
+
     nearest.consider(:tube(cell), fingers_gap(world, cell, at))
   }
 
   nearest.consider_tubes(world, at)
   prove if nearest.target is :tube(_) { ring.gap >= 0 }
-  if nearest.target is :tube(cell) { pinch_beside(world, framing, cell, at) } else { nearest.target }
+  if nearest.target is :tube(cell) {
+    pinch_beside(world, framing, cell, at)
+  } else {
+    nearest.target
+  }
 }
 
 // A tap that goes to a cell lets go of a pinch on the same tube instead, if one is within reach.
@@ -85,6 +91,7 @@ fn pinch_beside(world: World, framing: Framing, cell: Size, at: Vec2) -> Target 
   for pinch in world.pinched() {
     invariant nearest.target.is_in(world)
     invariant nearest.target is :tube(picked) and world.anatomy.is_one_tube(picked, cell)
+
     if world.anatomy.is_one_tube(pinch, cell) {
       nearest.consider(:tube(pinch), fingers_gap(world, pinch, at))
     }
@@ -117,9 +124,7 @@ fn nearest_ring(world: World, framing: Framing, at: Vec2) -> Nearest {
   claim every index in 0..world.probes.size { not (ring_gap(world, index, at) < result.gap) }
 
   var nearest = Nearest { gap: reach(framing) }
-  for index in 0..world.probes.size {
-    nearest.consider(:ring(index), ring_gap(world, index, at))
-  }
+  for index in 0..world.probes.size { nearest.consider(:ring(index), ring_gap(world, index, at)) }
 
   nearest
 }
@@ -130,6 +135,7 @@ fn Nearest.consider_tubes(edit self, world: World, at: Vec2) {
   claim every cell, shape in world.anatomy.shapes {
     if shape.is_in_front() { not (tube_gap(world, cell, at) < @gap) }
   }
+
   claim identical(self, old self) or (@gap < old @gap and @is_tube(world, at))
 
   for cell, shape in world.anatomy.shapes {

@@ -3,7 +3,7 @@ import gpu
 import graphics { RenderPass }
 import shading { Quad, Rgba, Vec2, black, saturate, smoothstep, sqrt }
 import ../anatomy/branching { Shape }
-import ../hand { Hand }
+import ../targets { Target }
 import ../world { World }
 import ./paint { Stage, ivory }
 
@@ -11,9 +11,9 @@ import ./paint { Stage, ivory }
 // pinch.
 data Pinch { shape: Shape, closed: F32 }
 
-pub fn draw(edit pass: RenderPass, stage: Stage, world: World, hand: Hand) {
+pub fn draw(edit pass: RenderPass, stage: Stage, world: World, target: Target) {
   var shown = world.pinched().map(cell => Pinch { shape: world.anatomy.shapes[cell], closed: 1 })
-  if hand.over is :tube(cell) and not world.simulation.person.airway.is_pinched[cell] {
+  if target is :tube(cell) and not world.simulation.person.airway.is_pinched[cell] {
     shown.push(Pinch { shape: world.anatomy.shapes[cell], closed: 0 })
   }
 

@@ -5,8 +5,8 @@ import graphics { Frame, RenderPass, Texture }
 import shading { transparent }
 import ../anatomy/branching { Anatomy }
 import ../framing { Framing }
-import ../hand { Hand }
 import ../rules/blood { Blood }
+import ../targets { Target }
 import ../world { World }
 import ./closeups
 import ./glow
@@ -50,7 +50,7 @@ pub fn Scene.draw(
   self,
   canvas: HTMLCanvasElement,
   world: World,
-  hand: Hand,
+  target: Target,
   framing: Framing,
   shows_breath: Bool,
 ) {
@@ -65,8 +65,8 @@ pub fn Scene.draw(
     @draw_lungs(edit pass, stage, cells, depths)
     sparks.draw(edit pass, stage, motes)
     closeups.draw(edit pass, stage, world, framing)
-    pinches.draw(edit pass, stage, world, hand)
-    handle.draw(edit pass, stage, Handle { at: world.handle(), is_lit: hand.over is :diaphragm })
+    pinches.draw(edit pass, stage, world, target)
+    handle.draw(edit pass, stage, Handle { at: world.handle(), is_lit: target is :diaphragm })
   })
 
   glow.finish(frame, picture)
