@@ -251,3 +251,35 @@ test "a finger leaves no faint fingers behind, and two zoom even if one is besid
     expect is_all_open(tab) == is_open and (reds(tab, grid) == before) == is_open
   }
 }
+
+// The middle of a ring's number, and its radius. On a phone, the picture starts at the window's
+// corner.
+fn number_of(tab: BrowserTab, ring: Size) -> (F64, F64, F64) {
+  box = tab.bounding_boxes(css(".labels strong"))[2 * ring]
+  (box.x + box.width / 2.0, box.y + box.height / 2.0, box.width / 2.0)
+}
+
+fn touch(tab: BrowserTab, x: F64, y: F64, to_x: F64, to_y: F64) {
+  tab.finger_down(css("canvas"), x, y)
+  tab.finger_move(css("canvas"), to_x, to_y)
+  tab.finger_up()
+}
+
+test "on a phone, a tap on a ring's number changes nothing, and a drag moves the ring" {
+  set_time_limit(20m)
+  tab = open_paused()
+  tab.resize(390, 844)
+  wait(50ms)
+  for ring in 0..2 {
+    (x, y, _) = number_of(tab, ring)
+    before = distances(tab)
+    touch(tab, x, y, x, y)
+    expect is_all_open(tab) and distances(tab) == before and before[ring] == [27.0, 82.0][ring]
+
+    // The number stays under the finger, as nearly as the sacs allow.
+    touch(tab, x, y, 100.0, 200.0)
+    (moved_x, moved_y, _) = number_of(tab, ring)
+    expect (moved_x - 100.0).hypot(moved_y - 200.0) < 4.0
+    expect is_all_open(tab) and distances(tab)[ring] == 39.0
+  }
+}
