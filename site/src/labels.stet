@@ -3,7 +3,7 @@ import shading { Vec2, vec2 }
 import ./anatomy/chest
 import ./framing { lens_radius }
 import ./session
-import ./world { ring_radius }
+import ./world { number_drop }
 
 pub view Labels() {
   <div class="labels">
@@ -32,7 +32,7 @@ pub view Labels() {
 // Each ring has the number of its close-up.
 view Numbers() {
   for index, ring in session.rings key index {
-    <Label at={ring + vec2(0, ring_radius + 0.5)}><strong>"{index + 1}"</strong></Label>
+    <Label at={ring + number_drop}><strong>"{index + 1}"</strong></Label>
     <Label at={session.framing.lens_center(index) - vec2(0.75, 0.85) * lens_radius}>
       <strong>"{index + 1}"</strong>
     </Label>

@@ -283,3 +283,24 @@ test "on a phone, a tap on a ring's number changes nothing, and a drag moves the
     expect is_all_open(tab) and distances(tab)[ring] == 39.0
   }
 }
+
+test "all of a number that shows takes a shaky tap or a drag, in any window and at any zoom" {
+  set_time_limit(20m)
+  (width, height, zooms) = each((320, 568, 0), (390, 844, 2), (800, 1500, 0))
+  tab = open_paused()
+  tab.resize(width, height)
+  for _ in 0..zooms { tab.click("Zoom in") }
+  wait(50ms)
+
+  for turn in 0..8 {
+    (x, y, radius) = number_of(tab, 0)
+    (across, down) = (F64(turn).cos() * radius, F64(turn).sin() * radius)
+    touch(tab, x + across, y + down, x + across + 3.0, y + down)
+    expect is_all_open(tab) and number_of(tab, 0) == (x, y, radius)
+
+    shift = if turn % 2 == 0 { 25.0 } else { -25.0 }
+    touch(tab, x + across, y + down, x + across, y + down + shift)
+    wait(50ms)
+    expect is_all_open(tab) and (number_of(tab, 0).1 - y - shift).abs() < 10.0
+  }
+}

@@ -1,10 +1,10 @@
 // What's drawn at a place, for a tap or a drag to go to. Places and gaps are in the figure's units,
 // and a gap is negative inside a thing.
-import shading { Vec2, mix, saturate }
+import shading { Vec2, mix, saturate, vec2 }
 import ./anatomy/chest
 import ./framing { Framing }
 import ./rules/airway { room }
-import ./world { World, ring_half_width, ring_radius }
+import ./world { World, number_drop, ring_half_width, ring_radius }
 
 // A pointer can miss by this many pixels on the screen.
 const reach_in_pixels: F32 = 10
@@ -35,10 +35,10 @@ pub fn target_at(world: World, framing: Framing, at: Vec2) -> Target {
   claim never panics
   claim result.is_in(world)
 
-  // Unless it's on that one's fingers, a tap on a ring changes no pinch, and a tap on a tube
-  // changes none on a different tube.
+  // Unless it's on that one's fingers, a tap on a ring or its number changes no pinch, and a tap on
+  // a tube changes none on a different tube.
   claim if result is :tube(cell) and not is_on_fingers(world, cell, at) {
-    every index in 0..world.probes.size { not is_on_ring(world, index, at) }
+    every index in 0..world.probes.size { not is_on_ring(world, framing, index, at) }
   }
 
   claim if result is :tube(cell) and not is_on_fingers(world, cell, at) {
@@ -62,7 +62,7 @@ pub fn target_at(world: World, framing: Framing, at: Vec2) -> Target {
 
   spec ring = nearest
   prove if ring.gap >= 0 {
-    every index in 0..world.probes.size { not is_on_ring(world, index, at) }
+    every index in 0..world.probes.size { not is_on_ring(world, framing, index, at) }
   }
 
   for cell in world.pinched() {
@@ -104,7 +104,10 @@ spec fn is_on_fingers(world: World, cell: Size, at: Vec2) -> Bool {
   world.pinches()[cell] and fingers_gap(world, cell, at) < 0
 }
 
-spec fn is_on_ring(world: World, index: Size, at: Vec2) -> Bool { ring_gap(world, index, at) < 0 }
+spec fn is_on_ring(world: World, framing: Framing, index: Size, at: Vec2) -> Bool {
+  ring_gap(world, index, at) < 0
+    or (not framing.is_wide() and number_gap(world, framing, index, at) < 0)
+}
 
 spec fn is_on_tube(world: World, cell: Size, at: Vec2) -> Bool {
   world.anatomy.shapes[cell].is_in_front() and tube_gap(world, cell, at) < 0
@@ -163,6 +166,16 @@ fn ring_gap(world: World, index: Size, at: Vec2) -> F32 {
   claim never panics
 
   (at - world.ring(index)).length() - ring_radius - ring_half_width
+}
+
+// A number's dark rim is a pixel and a half wide.
+fn number_gap(world: World, framing: Framing, index: Size, at: Vec2) -> F32 {
+  require index < world.probes.size
+  claim never panics
+
+  radius = framing.number_width() / 2 * framing.pixel()
+  middle = world.ring(index) + number_drop + vec2(0, radius)
+  (at - middle).length() - radius - 1.5 * framing.pixel()
 }
 
 // A breath moves a cell's ends, but doesn't widen it.
