@@ -22,11 +22,11 @@ To run it:
 
 One rule holds for a mouse, a finger and the crosshair, at any zoom and however full the chest.
 
-- **A tap goes to what's drawn under it as it goes down.** A pinch's fingers come first, then a ring with its inside, and then a tube. Where tubes overlap, it's the one that the point is deepest inside.
+- **A tap goes to what's drawn under it as it goes down.** A pinch's fingers come first, then a ring with its inside and its number, and then a tube. Where tubes overlap, it's the one that the point is deepest inside.
 - **A tube can be pinched if it feeds 4 sacs or more.** The finer ones are drawn behind the sacs, and a tap on one is like a tap on a sac.
 - **A tap on none of those goes to the nearest within 10 pixels** on the screen, or else does nothing. A tap that goes to a ring moves it to the sac that was tapped.
 - **A tap on a pinch's own tube lets it go,** within 10 pixels of its fingers or on its very cell. A tube runs from one fork to the next.
-- **A drag that begins within 10 pixels of a ring moves the ring,** even from a tube.
+- **A drag that begins within 10 pixels of a ring moves the ring,** even from a tube. So does dragging its number, though tapping that changes nothing. A number fades while a pinch's fingers are under it.
 - **The diaphragm** is taken on or just under its muscle, or near its handle. That comes before a near miss, except within a ring's radius of a ring.
 - **Faint fingers show where a click would pinch,** and keep up as the chest or the picture moves. They follow the mouse or the crosshair, whichever was used last.
 

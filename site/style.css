@@ -85,6 +85,7 @@ canvas.gripping { cursor: grabbing; }
 
 .labels b { color: #f6ecdf; font-weight: 600; }
 
+/* src/framing.stet has a number's size too, so that a tap can find it. */
 .labels strong {
   width: 1.35em;
   font-size: 1.3em;
@@ -94,6 +95,9 @@ canvas.gripping { cursor: grabbing; }
   border-radius: 50%;
   box-shadow: 0 0 0 1.5px #080c18;
 }
+
+/* A pinch's fingers take a tap before a number does, so they have to show through it. */
+.labels strong.covered { opacity: 0.4; }
 
 .panel {
   grid-area: panel;

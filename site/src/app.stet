@@ -63,7 +63,7 @@ view Canvas() {
     role="img"
     aria-label="Two lungs, whose airway branches out to thousands of sacs. Drag the diaphragm down, or hold the down arrow, to breathe in."
     tabindex="0"
-    class.can-grip={session.under_pointer is :diaphragm | :ring(_)}
+    class.can-grip={session.under_pointer is :diaphragm | :ring(_) | :number(_)}
     class.can-pinch={session.under_pointer is :tube(_)}
     class.gripping={session.pointer.is_gripping()}
     on.mount={session.show_on(element)}

@@ -49,6 +49,7 @@ pub fn Crosshair.press(edit self, edit world: World, framing: Framing) {
   }
 
   @hand.press(edit world, framing, @place(framing))
+  if @hand.pressed is some(:number(_)) { @hand.start_drag() }
   if not @hand.is_gripping() { @hand.let_go(edit world, is_tap: true) }
 }
 

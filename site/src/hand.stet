@@ -7,9 +7,14 @@ import ./targets { Target, ring_beside, target_at }
 import ./world { World }
 
 // `relaxed_y` is where the pointer would be if the diaphragm were relaxed, so that taking hold of
-// it doesn't make it jump, and `y` is where it is. A press that's `beside` a ring only takes hold
-// once it turns out to be a drag.
-type Grip = nothing | diaphragm(relaxed_y: F32, y: F32) | ring(index: Size) | beside(index: Size)
+// it doesn't make it jump, and `y` is where it is. A press that's `beside` a ring or on its number
+// only takes hold once it turns out to be a drag. `offset` runs from the pointer to the ring, so
+// that a number stays under the finger that drags it.
+type Grip =
+  | nothing
+  | diaphragm(relaxed_y: F32, y: F32)
+  | ring(index: Size, offset: Vec2)
+  | beside(index: Size, offset: Vec2)
 
 // `pressed` is what it went down on, for as long as it's down.
 pub type Hand { pub readonly pressed: Target? = none, grip: Grip = :nothing }
@@ -18,11 +23,11 @@ pub fn Hand.new() -> Hand { Hand {} }
 
 // Whether what it pressed and holds is in this world.
 fn Hand.is_in(self, world: World) -> Bool {
-  if @grip is :ring(index) | :beside(index) and index >= world.probes.size { return false }
+  if @grip is :ring(index, _) | :beside(index, _) and index >= world.probes.size { return false }
   (@pressed else :nothing).is_in(world)
 }
 
-pub fn Hand.is_gripping(self) -> Bool { @grip is :diaphragm(_, _) | :ring(_) }
+pub fn Hand.is_gripping(self) -> Bool { @grip is :diaphragm(_, _) | :ring(_, _) }
 
 // What a tap at this place goes to. It's never kept, since the chest and the picture move.
 pub fn Hand.over(self, world: World, framing: Framing, at: Vec2) -> Target {
@@ -40,17 +45,22 @@ pub fn Hand.press(edit self, edit world: World, framing: Framing, at: Vec2) {
 
   target = target_at(world, framing, at)
   @pressed = target
-  if ring_beside(world, framing, at) is :ring(index) { @grip = :beside(index) }
+  match ring_beside(world, framing, at) {
+    :ring(index) => @grip = :beside(index, Vec2.zero())
+    :number(index) => @grip = :beside(index, world.ring(index) - at)
+    else => {}
+  }
+
   if target is :diaphragm { @grip = :diaphragm(at.y - world.handle_drop(), at.y) }
-  if target is :ring(index) { @grip = :ring(index) }
+  if target is :ring(index) { @grip = :ring(index, Vec2.zero()) }
   @move(edit world, at)
 }
 
 // Call this once a press can't be a tap. Two fingers zoom, even beside a ring.
 pub fn Hand.start_drag(edit self, fingers: Size = 1) {
   if @pressed is some(:tube(_)) { @pressed = Target.nothing }
-  if @grip is :beside(index) {
-    @grip = if fingers == 1 { :ring(index) } else { :nothing }
+  if @grip is :beside(index, offset) {
+    @grip = if fingers == 1 { :ring(index, offset) } else { :nothing }
   }
 }
 
@@ -61,8 +71,8 @@ pub fn Hand.move(edit self, edit world: World, at: Vec2) {
   claim world.simulation.person == old world.simulation.person
 
   match @grip {
-    :nothing | :beside(_) => {}
-    :ring(index) => world.move_ring(index, at)
+    :nothing | :beside(_, _) => {}
+    :ring(index, offset) => world.move_ring(index, at + offset)
     :diaphragm(relaxed_y, _) => @grip = :diaphragm(relaxed_y, at.y)
   }
 

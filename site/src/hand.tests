@@ -173,9 +173,15 @@ fn sightings(world: World, framing: Framing, drawn: [Tube], at: Vec2) -> List<Li
     Sighting { part: :fingers(cell), pixels: outside / stage.pixel }
   })
 
-  rings = [0, 1].map(index => Sighting {
-    part: :ring,
-    pixels: ((at - world.ring(index)).length() - 2.28) / stage.pixel,
+  // On a phone, a number is 17.55 pixels wide inside its rim.
+  rings = [0, 1].map(index => {
+    off_ring = ((at - world.ring(index)).length() - 2.28) / stage.pixel
+    from_top = (at - world.ring(index) - vec2(0, 2.5)) / stage.pixel
+    off_number = (from_top - vec2(0, 8.775)).length() - 10.275
+    Sighting {
+      part: :ring,
+      pixels: if framing.is_wide() { off_ring } else { min(off_ring, off_number) },
+    }
   })
 
   // The windpipe has faded away a unit and a half above the mouth.
@@ -296,7 +302,7 @@ test "a tap near some pinches goes to what's drawn there, or lets go of one on i
   }
 }
 
-test "the diaphragm can be taken anywhere on its muscle or near its handle, but close by a ring" {
+test "the diaphragm can be taken on its muscle or near its handle, but by a ring or on a number" {
   set_time_limit(10m)
   framing = screens[each(0..screens.size)]
   var world = world_pulled_to(each(0.0, 1500.0))
@@ -307,7 +313,8 @@ test "the diaphragm can be taken anywhere on its muscle or near its handle, but 
   })
 
   for at in muscle + List.filled_by(100, seed => near(world.handle(), 7.99, seed)) {
-    if (at - world.ring(1)).length() < 4 { continue }
+    is_covered = sightings(world, framing, [], at).any(kind => kind.any(seen => seen.pixels < 0))
+    if is_covered or (at - world.ring(1)).length() < 4 { continue }
     var hand = Hand()
     hand.press(edit world, framing, at)
     expect world.simulation.diaphragm.is_held()
@@ -320,8 +327,8 @@ test "a drag moves a ring if it begins within 10 pixels of it, and changes no pi
   framing = screens[each(0..screens.size)]
   var world = world_pulled_to(each(0.0, 1500.0))
   (home, away) = (world.ring(0), vec2(-30, 60))
-  for seed in 0..300 {
-    at = near(home, 2.28 + 15 * framing.pixel(), seed)
+  for seed in 0..1000 {
+    at = near(home, 2.28 + 35 * framing.pixel(), seed)
     is_beside = sightings(world, framing, [], at).any(kind => kind.any(seen => seen.pixels <= 10))
     var hand = Hand()
     hand.press(edit world, framing, at)
@@ -331,4 +338,14 @@ test "a drag moves a ring if it begins within 10 pixels of it, and changes no pi
     expect (world.ring(0).x < 0) == is_beside and world.pinched() == []
     world.move_ring(0, home)
   }
+}
+
+test "of two numbers in one place, a drag takes the one on top" {
+  var world = World(), hand = Hand()
+  home = copy world.ring(0)
+  world.move_ring(1, home)
+  hand.press(edit world, screens[2], home + vec2(0, 5))
+  hand.start_drag()
+  hand.move(edit world, vec2(-30, 60))
+  expect world.ring(0) == home and world.ring(1).x < 0
 }

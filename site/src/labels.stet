@@ -32,7 +32,9 @@ pub view Labels() {
 // Each ring has the number of its close-up.
 view Numbers() {
   for index, ring in session.rings key index {
-    <Label at={ring + number_drop}><strong>"{index + 1}"</strong></Label>
+    <Label at={ring + number_drop}>
+      <strong class.covered={session.covered_numbers[index]}>"{index + 1}"</strong>
+    </Label>
     <Label at={session.framing.lens_center(index) - vec2(0.75, 0.85) * lens_radius}>
       <strong>"{index + 1}"</strong>
     </Label>

@@ -12,7 +12,7 @@ import ./ledger
 import ./report { Report }
 import ./scene/scene { Scene }
 import ./simulation { Activity, step_seconds }
-import ./targets { Target }
+import ./targets { Target, is_number_covered }
 import ./world { World }
 
 var world = World()
@@ -39,6 +39,7 @@ pub live activity = @world.simulation.activity
 pub live fullness = @world.fullness()
 pub live handle = @world.handle()
 pub live rings = [@world.ring(0), @world.ring(1)]
+pub live covered_numbers = [0, 1].map(index => is_number_covered(@world, @framing, index))
 pub live has_pinch = @world.simulation.person.airway.is_pinched.has(true)
 
 pub live under_pointer: Target = if @pointer_at is some((x, y)) {

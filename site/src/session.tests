@@ -304,3 +304,18 @@ test "all of a number that shows takes a shaky tap or a drag, in any window and 
     expect is_all_open(tab) and (number_of(tab, 0).1 - y - shift).abs() < 10.0
   }
 }
+
+test "a pinch's fingers show through a number, and take a tap before it" {
+  set_time_limit(20m)
+  tab = open_paused()
+  tab.resize(390, 844)
+  wait(50ms)
+  click(tab, 228.0, 147.0)
+  expect not is_all_open(tab) and tab.count(css(".covered")) == 0
+
+  (x, y, _) = number_of(tab, 0)
+  touch(tab, x, y, 230.0, 142.0)
+  expect not is_all_open(tab) and tab.texts(css(".covered")) == ["1"]
+  click(tab, 231.0, 143.0)
+  expect is_all_open(tab) and tab.count(css(".covered")) == 0
+}

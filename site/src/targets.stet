@@ -12,11 +12,11 @@ const reach_in_pixels: F32 = 10
 // Over the diaphragm, a ring can only be missed by this much, however small the screen is.
 const ring_reach_on_diaphragm: F32 = 2 - ring_half_width
 
-pub type Target = nothing | diaphragm | ring(index: Size) | tube(cell: Size)
+pub type Target = nothing | diaphragm | ring(index: Size) | number(index: Size) | tube(cell: Size)
 
 pub fn Target.is_in(self, world: World) -> Bool {
   match self {
-    :ring(index) => index < world.probes.size
+    :ring(index) | :number(index) => index < world.probes.size
     :tube(cell) => room < cell < world.anatomy.shapes.size
     else => true
   }
@@ -57,14 +57,10 @@ pub fn target_at(world: World, framing: Framing, at: Vec2) -> Target {
   var nearest = nearest_ring(world, framing, at)
   if nearest.gap < 0 { return nearest.target }
 
-  is_by_ring = nearest.target is not :nothing and nearest.gap < ring_reach_on_diaphragm
+  is_by_ring = nearest.target is :ring(_) and nearest.gap < ring_reach_on_diaphragm
   if is_on_diaphragm(world, at) and not is_by_ring { return :diaphragm }
 
   spec ring = nearest
-  prove if ring.gap >= 0 {
-    every index in 0..world.probes.size { not is_on_ring(world, framing, index, at) }
-  }
-
   for cell in world.pinched() {
     invariant identical(nearest, ring) or 0 <= nearest.gap < ring.gap
     invariant nearest.target.is_in(world)
@@ -113,7 +109,7 @@ spec fn is_on_tube(world: World, cell: Size, at: Vec2) -> Bool {
   world.anatomy.shapes[cell].is_in_front() and tube_gap(world, cell, at) < 0
 }
 
-// The ring that a drag from here would move, though a tap might go to a tube.
+// The ring or number that a drag from here would take, though a tap might go to a tube.
 pub fn ring_beside(world: World, framing: Framing, at: Vec2) -> Target {
   claim never panics
   claim result.is_in(world)
@@ -123,11 +119,26 @@ pub fn ring_beside(world: World, framing: Framing, at: Vec2) -> Target {
 
 fn nearest_ring(world: World, framing: Framing, at: Vec2) -> Nearest {
   claim never panics
-  claim result.target.is_in(world) and result.target is :nothing | :ring(_)
-  claim every index in 0..world.probes.size { not (ring_gap(world, index, at) < result.gap) }
+  claim result.target.is_in(world) and result.target is :nothing | :ring(_) | :number(_)
+  claim if result.gap >= 0 {
+    every index in 0..world.probes.size { not is_on_ring(world, framing, index, at) }
+  }
 
   var nearest = Nearest { gap: reach(framing) }
   for index in 0..world.probes.size { nearest.consider(:ring(index), ring_gap(world, index, at)) }
+  if framing.is_wide() { return nearest }
+
+  // A number is drawn over the rings, and over the earlier number.
+  for index in reverse 0..world.probes.size {
+    invariant every other in 0..world.probes.size { not (ring_gap(world, other, at) < nearest.gap) }
+    invariant every later in index + 1..world.probes.size {
+      not (number_gap(world, framing, later, at) < 0)
+    }
+
+    gap = number_gap(world, framing, index, at)
+    if gap < 0 { return Nearest { target: :number(index), gap } }
+    nearest.consider(:number(index), gap)
+  }
 
   nearest
 }
@@ -168,14 +179,24 @@ fn ring_gap(world: World, index: Size, at: Vec2) -> F32 {
   (at - world.ring(index)).length() - ring_radius - ring_half_width
 }
 
-// A number's dark rim is a pixel and a half wide.
+// Whether any pinch's fingers reach a ring's number.
+pub fn is_number_covered(world: World, framing: Framing, index: Size) -> Bool {
+  (middle, radius) = number_disc(world, framing, index)
+  world.pinched().any(cell => fingers_gap(world, cell, middle) < radius)
+}
+
+// A number's middle and its radius, which takes in a dark rim of a pixel and a half.
+fn number_disc(world: World, framing: Framing, index: Size) -> (Vec2, F32) {
+  radius = framing.number_width() / 2 * framing.pixel()
+  (world.ring(index) + number_drop + vec2(0, radius), radius + 1.5 * framing.pixel())
+}
+
 fn number_gap(world: World, framing: Framing, index: Size, at: Vec2) -> F32 {
   require index < world.probes.size
   claim never panics
 
-  radius = framing.number_width() / 2 * framing.pixel()
-  middle = world.ring(index) + number_drop + vec2(0, radius)
-  (at - middle).length() - radius - 1.5 * framing.pixel()
+  (middle, radius) = number_disc(world, framing, index)
+  (at - middle).length() - radius
 }
 
 // A breath moves a cell's ends, but doesn't widen it.
