@@ -1,0 +1,49 @@
+import test_tabs { BoundingBox, BrowserTab, css, wait }
+import ./framing { Framing }
+import ./looking { open_lungs, skip }
+
+with test_tabs
+
+fn resized(tab: BrowserTab, width: Int, height: Int) -> Framing {
+  tab.resize(width, height)
+  wait(35ms)
+  canvas = tab.bounding_box(css("canvas"))
+  Framing { width: canvas.width.round(), height: canvas.height.round() }
+}
+
+// Whether the three lines under each close-up are inside the picture, and clear of the other's and
+// of both close-ups.
+fn are_captions_clear(tab: BrowserTab, framing: Framing) -> Bool {
+  canvas = tab.bounding_box(css("canvas"))
+  captions = tab.bounding_boxes(css(".labels p:has(.carbon-dioxide)"))
+  lenses = [0, 1].map(index => {
+    corner = framing.point_of(framing.lens_center(index) - lens_radius).to_f64()
+    width = F64(2 * lens_radius / framing.pixel())
+    BoundingBox { x: canvas.x + corner.x, y: canvas.y + corner.y, width, height: width }
+  })
+
+  is_inside = (captions + lenses).all(
+    box => 0.0 <= box.x - canvas.x <= canvas.width - box.width
+      and 0.0 <= box.y - canvas.y <= canvas.height - box.height
+  )
+  is_off_lenses = captions.all(caption => lenses.all(lens => not caption.overlaps(lens)))
+  is_inside and is_off_lenses and not captions[0].overlaps(captions[1])
+}
+
+test "a small phone shows all of each close-up's lines, and has room for the deepest pull" {
+  set_time_limit(20m)
+  tab = open_lungs()
+  tab.click("Hold")
+  for (width, height) in [(320, 568), (360, 640), (375, 667), (390, 664), (667, 375), (740, 360)] {
+    framing = resized(tab, width, height)
+    expect are_captions_clear(tab, framing)
+
+    handle = framing.point_of(vec2(0, 88)).to_f64()
+    tab.finger_down(css("canvas"), handle.x, handle.y)
+    tab.finger_move(css("canvas"), handle.x, framing.height - 1.0)
+    skip(tab, 800ms)
+    expect tab.is_visible("1,500 mL")
+    tab.finger_up()
+    skip(tab, 1s)
+  }
+}
