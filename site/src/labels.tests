@@ -47,3 +47,24 @@ test "a small phone shows all of each close-up's lines, and has room for the dee
     skip(tab, 1s)
   }
 }
+
+test "each close-up's lines can be read in any window of 320 by 568, 667 by 375, or more" {
+  set_time_limit(20m)
+  tab = open_lungs()
+  tab.click("Pause")
+
+  // Many of these are just to one side of a change in the layout.
+  var unreadable = List<(Int, Int)>()
+  for width in [
+    320, 345, 346, 390, 480, 568, 569, 620, 666, 667, 705, 706, 780, 810, 900, 901, 1400,
+  ] {
+    for height in [375, 400, 480, 567, 568, 667, 740, 815, 820, 902, 1400] {
+      if width < 667 and height < 568 { continue }
+      if not are_captions_clear(tab, resized(tab, width, height)) {
+        unreadable.push((width, height))
+      }
+    }
+  }
+
+  expect unreadable == []
+}
