@@ -88,6 +88,7 @@ These are **only tested**:
 - Breaths begin, end and are labeled as "Following a breath" says, with the figures that the owner's eight cases give. One fixed lesson ends with the same gas table as before breaths were followed, to the nanoliter.
 - A clearing gives the figures of the owner's seven cases, shows during a pause, and leaves the kept rows and the zoom alone.
 - The picture and a breath's figures are seen together at 1160 by 600 and at 390 by 844. At 1160 by 600, so are the rhythm's controls, the count of stale sacs and "Clear the air", even with six rows kept.
+- The three lines under each close-up can be read whole, without zooming, in any window of at least 320 by 568 or 667 by 375.
 - The warning of too little air stays up from one breath to the next.
 - The figures and the picture show what the rules hold, and no breath is shown at a pinched windpipe. site/src/app.tests reads the page's text and pixels.
 - Volumes and the number of dots stay in bounds through random moves and a minute's choking, and random clicks don't make the page panic.

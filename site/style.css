@@ -175,7 +175,8 @@ canvas.gripping { cursor: grabbing; }
 .ledger .decimals { font-size: 10px; opacity: 0.7; }
 .ledger small { font-size: 11.5px; line-height: 1.35; color: var(--muted-foreground); }
 
-@media (max-width: 900px) and (orientation: portrait) {
+/* In a nearly square window, the panel would leave too little width for the close-ups' words. */
+@media (max-width: 900px) and (orientation: portrait), (width < 667px) and (min-height: 568px) {
   main { grid-template: "figure" 66dvh "panel" 34dvh / minmax(0, 1fr); }
   .panel > :first-child, .breath { order: -1; }
   .panel { gap: 12px; padding-top: 12px; border-right: 0; border-top: 1px solid #1c2540; }

@@ -5,9 +5,14 @@ import extra/zoomable/zoom { Extent, Zoom }
 
 must not panic
 
-// There's room for close-ups beside the chest on a wide canvas, and under it on a tall one.
-const wide_figure = Camera2d { top_left: vec2(-60, 0), size: vec2(160, 120) }
-const tall_figure = Camera2d { top_left: vec2(-58, 0), size: vec2(116, 174) }
+// There's room for close-ups beside the chest on a wide canvas, and under it on a tall one. The
+// words under them stop shrinking at 10 pixels, so a small canvas has to leave them more room.
+table Layout | top_left: Vec2 | size: Vec2     | first_lens: Vec2 | to_next_lens: Vec2 {
+  wide       | vec2(-60, 0)   | vec2(160, 120) | vec2(78, 28)     | vec2(0, 56)
+  small_wide | vec2(-60, 0)   | vec2(168, 130) | vec2(78, 28)     | vec2(0, 61)
+  tall       | vec2(-58, 0)   | vec2(116, 174) | vec2(-28, 140)   | vec2(56, 0)
+  small_tall | vec2(-58, 0)   | vec2(116, 182) | vec2(-30, 140)   | vec2(60, 0)
+}
 
 pub const lens_radius: F32 = 19
 pub const max_zoom = 8.0
@@ -17,8 +22,22 @@ pub data Framing { width: F64 = 1.0, height: F64 = 1.0, zoom: Zoom = Zoom() }
 
 pub fn Framing.is_wide(self) -> Bool { @width > @height * 0.92 }
 
+// The usual layouts have room for the words down to this many pixels to a unit.
+fn Framing.layout(self) -> Layout {
+  if @is_wide() {
+    if @fits(:wide, 2.8) { :wide } else { :small_wide }
+  } else {
+    if @fits(:tall, 3.1) { :tall } else { :small_tall }
+  }
+}
+
+fn Framing.fits(self, layout: Layout, pixels_to_a_unit: F32) -> Bool {
+  needed = layout.size * pixels_to_a_unit
+  needed.x <= F32(@width) and needed.y <= F32(@height)
+}
+
 pub fn Framing.lens_center(self, index: Size) -> Vec2 {
-  if @is_wide() { vec2(78, 28 + F32(index) * 56) } else { vec2(-28 + F32(index) * 56, 140) }
+  @layout().first_lens + @layout().to_next_lens * F32(index)
 }
 
 // The width in pixels of the disc that a ring's number is on, as style.css has it.
@@ -28,7 +47,7 @@ pub fn Framing.number_width(self) -> F32 {
 }
 
 pub fn Framing.camera(self) -> Camera2d {
-  figure = if @is_wide() { wide_figure } else { tall_figure }
+  figure = @layout()
   size = @size() * max(figure.size.x / F32(@width), figure.size.y / F32(@height))
   middle = figure.top_left + figure.size / 2 + (vec2(F32(@zoom.x), F32(@zoom.y)) - 0.5) * size
   zoomed = size / F32(@zoom.scale)
