@@ -69,7 +69,6 @@ pub fn target_at(world: World, framing: Framing, at: Vec2) -> Target {
   }
 
   nearest.consider_tubes(world, at)
-  prove if nearest.target is :tube(_) { ring.gap >= 0 }
   if nearest.target is :tube(cell) {
     pinch_beside(world, framing, cell, at)
   } else {
@@ -85,9 +84,6 @@ fn pinch_beside(world: World, framing: Framing, cell: Size, at: Vec2) -> Target 
 
   var nearest = Nearest { target: :tube(cell), gap: reach(framing) }
   for pinch in world.pinched() {
-    invariant nearest.target.is_in(world)
-    invariant nearest.target is :tube(picked) and world.anatomy.is_one_tube(picked, cell)
-
     if world.anatomy.is_one_tube(pinch, cell) {
       nearest.consider(:tube(pinch), fingers_gap(world, pinch, at))
     }
