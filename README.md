@@ -6,7 +6,7 @@ A pair of lungs for a biology class, drawn in the browser by WebGPU. An airway b
 - **Change the rhythm.** Calm, shallow and deep breathing all move eight liters a minute. But the tubes hold about 150 mL, so a 200 mL breath turns back before the far tips, and they go stale.
 - **Follow a breath.** The panel says how much of it reached the sacs. Show it in the picture, in magenta, or keep a few to compare.
 - **Clear the air** to start a trial from clean lungs, and watch which tips go stale first.
-- **Tap a tube** to pinch it shut, and tap again to let go.
+- **Tap a tube** to pinch it shut, and tap the pinch to let go.
 - **Drag a ring** to any sac to see gas crossing its wall, or zoom in by the wheel or two fingers. A line joins each ring to its close-up, or on a phone, a number.
 - **Make the body run,** and find a way of breathing that keeps up.
 
@@ -23,11 +23,11 @@ To run it:
 One rule holds for a mouse, a finger and the crosshair, at any zoom and however full the chest.
 
 - **A tap goes to what's drawn under it as it goes down.** A pinch's fingers come first, then a ring with its inside and its number, and then a tube. Where tubes overlap, it's the one that the point is deepest inside.
-- **A tube can be pinched if it feeds 4 sacs or more.** The finer ones are drawn behind the sacs, and a tap on one is like a tap on a sac.
+- **A tube can be pinched if it feeds 4 sacs or more.** The finer ones are drawn behind the sacs, and a tap on one is like a tap on a sac. About 20 small tubes lie wholly under wider ones, so a tap there goes to the wider.
 - **A tap on none of those goes to the nearest within 10 pixels** on the screen, or else does nothing. A tap that goes to a ring moves it to the sac that was tapped.
 - **A tap on a pinch's own tube lets it go,** within 10 pixels of its fingers or on its very cell. A tube runs from one fork to the next.
-- **A drag that begins within 10 pixels of a ring moves the ring,** even from a tube. So does dragging its number, though tapping that changes nothing. A number fades while a pinch's fingers are under it.
-- **The diaphragm** is taken on or just under its muscle, or near its handle. That comes before a near miss, except within a ring's radius of a ring.
+- **A drag that begins within 10 pixels of a ring moves the ring,** even from a tube. So does dragging its number, though tapping that changes nothing. A number fades while a pinch's fingers are under it. The crosshair can't tell a drag from a tap, so on a tube it pinches.
+- **The diaphragm** is taken on or just under its muscle, or near its handle. That comes before a near miss, unless it's very close to a ring.
 - **Faint fingers show where a click would pinch,** and keep up as the chest or the picture moves. They follow the mouse or the crosshair, whichever was used last.
 
 ## Following a breath
@@ -53,6 +53,16 @@ Measuring, showing and keeping breaths moves no gas.
 - **A breath that's still being drawn is dropped,** and the rest of it isn't reported. The last finished breath stays up and can be kept, and that includes one that a hand has just let go.
 - **A hand's next pull begins a new breath,** even if it never let go. A pull that's under way at the clearing is the rest of the dropped breath, until the hand stops, turns back or lets go. The crosshair and the down arrow let go when the focus moves to the button, so their breath is finished and not dropped.
 
+## What could surprise a teacher
+
+- **A clearing stops at a pinch,** and the page doesn't say so. To rerun a pinch trial from clean lungs, let go, clear, and pinch again.
+- **The first breaths after a clearing read oddly,** since the blood swells or shrinks the new air. A runner's 200 mL breaths can read from 188 to 225 mL.
+- **A breath that a clearing dropped outlasts "Hold".** The next rhythm's first breath may count as the rest of it, and go unpainted and unreported.
+- **The words above the controls outlast a clearing during a pause,** so "would be gasping" can stay up beside no stale sacs.
+- **Air that was trapped has to leave first.** Let go of a pinch on a full chest, and a shallow breath or two can read 0 mL.
+- **A second finger does nothing while the first holds the diaphragm,** and the keyboard lets the diaphragm go on its way to a button. So letting a pinch go, or clearing, during a held breath takes a pointer and the keyboard together.
+- **Green isn't in the key.** It's air that's about to go stale, with 10 to 11% oxygen.
+
 ## The rules
 
 Gas is counted in whole nanoliters, in site/src/rules. The rules below are **proved** for an airway of any shape, up to the functions that the page calls, such as `World.step` and `World.clear_air`. For all of them, it's only tested that a control calls the right function, and that the page prints and draws the answer correctly.
@@ -69,7 +79,9 @@ Gas is counted in whole nanoliters, in site/src/rules. The rules below are **pro
 - **A clearing changes no tube's or sac's amount of air, and no gas in the blood or the body.** Nor does it change the diaphragm, the rhythm, the activity, the pinches or the rings. That it does fill each open tube and sac with air like the room's is only tested.
 - **A clearing's air is old.** Straight after one, no air counts as a breath's, and a breath begins with only the room's air counted as fresh. The last finished breath is the same as before, and its figures are the ones that are up. That the rest of a dropped breath goes unreported is only tested.
 - **Keeping a breath or removing a row leaves the other rows as they were,** in order. There are six at most, and none is too long for the bars' scale.
-- **A pinch stays until it's let go.** A tap changes one tube's pinch at most, "Let all go" leaves none, and neither time nor a drag changes any. Telling a tap from a drag, and which tube it's on, is only tested.
+- **A pinch stays until it's let go.** A tap changes one tube's pinch at most, "Let all go" leaves none, and neither time nor a drag changes any. Telling a tap from a drag is only tested.
+- **A tap doesn't change the wrong pinch.** Unless it's on that pinch's fingers, a tap on a ring or its number changes no pinch, and a tap on a tube of 4 sacs or more changes none on a different tube. That goes by the outlines in targets.stet. It's only tested that they're what is drawn, that a tube ends at its forks, and that a tap does pinch the right one.
+- **A press goes to what the faint fingers would show at that place and moment.** That they're drawn there, and keep up with a still pointer, is only tested.
 - **A close-up's molecules go the way that their gas did,** and one sets out whenever a molecule's worth has crossed that sac's wall. Their exact number is only tested.
 - **A busier body needs more oxygen.** Each time the blood moves on, the body burns what its activity needs, or all that it has. That this comes to 240, 540 or 1,260 mL a minute is only tested.
 - **The world doesn't panic** as it runs, for five billion years. Nor does it in pinching, clearing, dragging or zooming, or in counting the table's gas, the stale sacs and a breath's milliliters. That leaves out starting up, drawing, the panel itself, liters a minute, kept rows, and the code that takes in the pointer and the keys. It doesn't rule out a hang or running out of memory.
@@ -83,7 +95,7 @@ These are **only tested**:
 - Air does move through open tubes, and comes in a cell at a time. Blood does go round, is shared evenly among the sacs, and leaves the body in balance with it.
 - Shallow breaths leave the far tips stale, and the same air in deeper breaths doesn't.
 - A drag moves the diaphragm, which stays held while the pointer or the key holds it. A rhythm pulls it by the liters that the panel says, to about 1%. The air that comes in can differ by more, as the blood takes gas or gives it, most of all just after a clearing.
-- Taps and drags go where "Taps and drags" says.
+- Taps and drags go where "Taps and drags" says, and give the figures of the owner's cases. site/src/hand.tests holds taps on and around every tube to a plain version of that rule, on three screens and in an empty chest and a full one.
 - The keyboard can do what a mouse can, except hold the diaphragm while a button is pressed.
 - Breaths begin, end and are labeled as "Following a breath" says, with the figures that the owner's eight cases give. One fixed lesson ends with the same gas table as before breaths were followed, to the nanoliter.
 - A clearing gives the figures of the owner's seven cases, shows during a pause, and leaves the kept rows and the zoom alone.
@@ -105,6 +117,6 @@ It has three limits by choice:
 
 ## The code
 
-In site/src, rules/ has the counting and its claims, anatomy/ grows the airway, and scene/ draws. meter.stet tells one breath from the next, and figures.stet says where one went. world.stet puts them together, session.stet holds the page's state, and app.stet is the page.
+In site/src, rules/ has the counting and its claims, anatomy/ grows the airway, and scene/ draws. meter.stet tells one breath from the next, and figures.stet says where one went. world.stet puts them together, targets.stet says what a tap is on, session.stet holds the page's state, and app.stet is the page.
 
 The page uses Stet's look, icons, data table and gestures, and the rules and buttons of extra/zoomable. It leaves out the `Zoomable` frame, since the GPU redraws the scene at each scale and a drag may be meant for the diaphragm. It also leaves out widgets/shortcuts, since its keys belong to the picture and the crosshair, and one is held and not pressed, and widgets/tabs, since its buttons choose settings and not panels.

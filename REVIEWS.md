@@ -1,5 +1,7 @@
 # Reviews
 
+The three bugs below are fixed, and so are questions 7 and 8. The owner settled the other questions by leaving the program as it is.
+
 ## 2027-01-08, of 1f0dff6
 
 One bug, in where a tap lands. I found none in the counting, the pinches' seal or "Clear the air".

@@ -58,6 +58,8 @@ pub fn Hand.press(edit self, edit world: World, framing: Framing, at: Vec2) {
 
 // Call this once a press can't be a tap. Two fingers zoom, even beside a ring.
 pub fn Hand.start_drag(edit self, fingers: Size = 1) {
+  claim never panics
+
   if @pressed is some(:tube(_)) { @pressed = Target.nothing }
   if @grip is :beside(index, offset) {
     @grip = if fingers == 1 { :ring(index, offset) } else { :nothing }
