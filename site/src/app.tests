@@ -1,8 +1,8 @@
 import test_tabs { css, open_tab, wait }
-import ./looking {
-  Pupil, blue_near, column, count_near, count_under, hue_at, numbers, open_lungs, point_to, skip,
-  steer, watch,
+import ./helpers/acting {
+  Pupil, click, open_lungs, place, point_to, skip, start_drag, steer, watch,
 }
+import ./helpers/looking { blue_near, column, count_near, count_under, hue_at, numbers }
 
 with test_tabs
 
@@ -43,9 +43,7 @@ test "dragging the handle lowers the diaphragm, and the sacs follow it down" {
   watch(tab, 50ms)
   expect hue_at(tab, 0.0, 86.5) == :ivory and tab.is_visible("Pull down")
 
-  point_to(tab, 0.0, 88.0)
-  tab.pointer_down()
-  point_to(tab, 0.0, 110.0)
+  start_drag(tab, place(0.0, 88.0), place(0.0, 110.0))
   watch(tab, 1s)
   expect hue_at(tab, 0.0, 97.5) == :ivory and hue_at(tab, -22.0, 92.5) == :red
   expect count_near(tab, -22.0, 85.0, :cyan) >= 4 and tab.is_visible("1,500 mL")
@@ -63,9 +61,7 @@ test "quick, shallow breaths turn the far tips amber, and their blood violet" {
 
   // The lower close-up is of a far sac, until its ring is dragged to a near one.
   expect count_near(tab, 78.0, 28.0, :cyan) >= 15 and count_near(tab, 78.0, 84.0, :amber) >= 15
-  point_to(tab, 46.0, 84.0)
-  tab.pointer_down()
-  point_to(tab, -20.0, 22.0)
+  start_drag(tab, place(46.0, 84.0), place(-20.0, 22.0))
   watch(tab, 50ms)
   expect count_near(tab, 78.0, 84.0, :cyan) >= 15 and count_near(tab, -20.0, 22.0, :ivory) >= 2
 }
@@ -102,9 +98,7 @@ test "a tap pinches a lung shut, and only that lung goes stale" {
   set_time_limit(20m)
   tab = open_lungs()
   wait(50ms)
-  point_to(tab, -7.0, 43.5)
-  tab.pointer_down()
-  tab.pointer_up()
+  click(tab, place(-7.0, 43.5))
   skip(tab, 37s)
   watch(tab, 400ms)
   expect count_near(tab, -7.0, 43.5, :ivory) >= 4 and count_near(tab, 7.0, 43.5, :ivory) == 0
@@ -265,9 +259,7 @@ test "a touch of the down arrow doesn't take the diaphragm out of the pointer's 
   set_time_limit(20m)
   tab = open_lungs()
   wait(50ms)
-  point_to(tab, 0.0, 88.0)
-  tab.pointer_down()
-  point_to(tab, 0.0, 93.5)
+  start_drag(tab, place(0.0, 88.0), place(0.0, 93.5))
   skip(tab, 600ms)
   expect tab.texts(css(".labels b"))[0] == "750 mL"
 
@@ -282,7 +274,7 @@ test "the diaphragm is held for just as long as the pointer or the key holds it"
   set_time_limit(20m)
   tab = open_lungs()
   wait(50ms)
-  point_to(tab, 0.0, 88.0)
+  point_to(tab, place(0.0, 88.0))
 
   // Each takes hold and lets go, both while the other holds and while it doesn't.
   var by_pointer = false, by_key = false

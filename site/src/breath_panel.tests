@@ -1,5 +1,6 @@
 import test_tabs { BrowserTab, css, open_tab, wait }
-import ./looking { is_in_sight, numbers, open_lungs, point_to, skip }
+import ./helpers/acting { click, open_lungs, place, skip, start_drag }
+import ./helpers/looking { is_in_sight, numbers }
 
 with test_tabs
 
@@ -12,12 +13,6 @@ fn expect_about(tab: BrowserTab, expected: [F64]) {
   for at, number in found {
     expect (number - expected[at]).abs() <= [10.0, 10.0, 10.0, 60.0, 0.2][at]
   }
-}
-
-fn tap(tab: BrowserTab, x: F64, y: F64) {
-  point_to(tab, x, y)
-  tab.pointer_down()
-  tab.pointer_up()
 }
 
 test "before the first breath, the figures are dashes" {
@@ -45,12 +40,12 @@ test "a pinched lung gets none of a breath, and a pinched windpipe lets none in"
   set_time_limit(20m)
   tab = open_lungs()
   wait(50ms)
-  tap(tab, -2.0, 39.5)
+  click(tab, place(-2.0, 39.5))
   skip(tab, 15s)
   expect_about(tab, [243.0, 91.0, 152.0, 1273.0, 2.4])
   expect figures_on(tab)[3] == "1,273 of 2,620"
 
-  tap(tab, 0.0, 20.0)
+  click(tab, place(0.0, 20.0))
   skip(tab, 10s)
   expect figures_on(tab) == ["0 mL", "0 mL", "0 mL", "0 of 2,620", "0.0 liters a minute"]
 }
@@ -60,10 +55,8 @@ test "the figures follow a held breath as its pinch is let go" {
   tab = open_lungs()
   tab.click("Hold")
   wait(50ms)
-  tap(tab, 0.0, 20.0)
-  point_to(tab, 0.0, 88.0)
-  tab.pointer_down()
-  point_to(tab, 0.0, 92.4)
+  click(tab, place(0.0, 20.0))
+  start_drag(tab, place(0.0, 88.0), place(0.0, 92.4))
   skip(tab, 1s)
   expect figures_on(tab) == ["0 mL", "0 mL", "0 mL", "0 of 2,620", "– liters a minute"]
 

@@ -1,5 +1,6 @@
 import test_tabs { BrowserTab, css, open_tab, wait }
-import ./looking { numbers, open_lungs, point_to, skip }
+import ./helpers/acting { open_lungs, place, point_to, skip }
+import ./helpers/looking { numbers }
 
 with test_tabs
 
@@ -81,10 +82,10 @@ test "a hand's breath is kept as one, with no liters a minute, even during a pau
   )
   tab.click(button)
   wait(50ms)
-  point_to(tab, 0.0, 88.0)
+  point_to(tab, place(0.0, 88.0))
   tab.pointer_down()
   for depth in [60.0, 600.0, 570.0, 1000.0] {
-    point_to(tab, 0.0, 88.0 + depth * 11.0 / 1500.0)
+    point_to(tab, place(0.0, 88.0 + depth * 11.0 / 1500.0))
     skip(tab, 500ms)
   }
 

@@ -1,6 +1,6 @@
 import test_tabs { BoundingBox, BrowserTab, css, wait }
+import ./helpers/acting { open_lungs, pixel, skip, start_slide }
 import ./framing { Framing }
-import ./looking { open_lungs, skip }
 
 with test_tabs
 
@@ -39,8 +39,7 @@ test "a small phone shows all of each close-up's lines, and has room for the dee
     expect are_captions_clear(tab, framing)
 
     handle = framing.point_of(vec2(0, 88)).to_f64()
-    tab.finger_down(css("canvas"), handle.x, handle.y)
-    tab.finger_move(css("canvas"), handle.x, framing.height - 1.0)
+    start_slide(tab, pixel(handle.x, handle.y), pixel(handle.x, framing.height - 1.0))
     skip(tab, 800ms)
     expect tab.is_visible("1,500 mL")
     tab.finger_up()

@@ -1,5 +1,6 @@
-import test_tabs { BrowserTab, css, open_tab, wait }
-import ./looking { column, count_near, is_in_sight, numbers, open_lungs, point_to, skip, watch }
+import test_tabs { BrowserTab, css, wait }
+import ./helpers/acting { click, drag, open_lungs, place, point_to, skip, start_drag, watch }
+import ./helpers/looking { column, count_near, is_in_sight, numbers }
 
 with test_tabs
 
@@ -120,16 +121,14 @@ test "a hand that holds on through a clearing draws a new breath with its next p
   set_time_limit(20m)
   tab = open_lungs()
   wait(50ms)
-  point_to(tab, 0.0, 88.0)
-  tab.pointer_down()
-  point_to(tab, 0.0, 92.4)
+  start_drag(tab, place(0.0, 88.0), place(0.0, 92.4))
   skip(tab, 1s)
   expect_breath(tab, [594.0])
   tab.press_in("Clear the air", "enter")
   expect breath_on(tab) == dashes
   skip(tab, 5s)
   expect breath_on(tab) == dashes
-  point_to(tab, 0.0, 94.6)
+  point_to(tab, place(0.0, 94.6))
   skip(tab, 1s)
   expect_breath(tab, [297.0, 157.0, 140.0, 2425.0])
 }
@@ -145,10 +144,7 @@ test "a small laptop shows the button and the count above six rows, and a cleari
   tab.click("Slow, deep")
   tab.click("Walking")
   wait(50ms)
-  point_to(tab, 46.0, 84.0)
-  tab.pointer_down()
-  point_to(tab, 21.0, 23.0)
-  tab.pointer_up()
+  drag(tab, place(46.0, 84.0), place(21.0, 23.0))
   tab.click("Zoom in")
   skip(tab, 5s)
   for _ in 0..6 { tab.click("Keep this breath") }
@@ -175,9 +171,7 @@ test "a clearing leaves a pinched lung stale, until the pinch is let go" {
   set_time_limit(20m)
   tab = open_lungs()
   wait(50ms)
-  point_to(tab, -2.0, 39.5)
-  tab.pointer_down()
-  tab.pointer_up()
+  click(tab, place(-2.0, 39.5))
   tab.click("Running")
   tab.click("Hold")
   skip(tab, 10s)

@@ -1,21 +1,11 @@
-// Where taps and drags land on the page. Points are in pixels from the picture's top left.
+// Where taps and drags land on the page.
 import test_tabs { BrowserTab, css, wait }
-import ./looking { count_near, numbers, open_lungs, skip, steer, watch }
+import ./helpers/acting {
+  click, click_in_place, drag, open_lungs, open_paused, pixel, point_to, skip, slide, steer, watch,
+}
+import ./helpers/looking { count_near, numbers }
 
 with test_tabs
-
-fn open_paused() -> BrowserTab {
-  tab = open_lungs()
-  tab.click("Pause")
-  wait(50ms)
-  tab
-}
-
-fn click(tab: BrowserTab, x: F64, y: F64) {
-  tab.point_at(css("canvas"), x, y)
-  tab.pointer_down()
-  tab.pointer_up()
-}
 
 fn zoom_fully(tab: BrowserTab, x: F64, y: F64) {
   tab.finger_down(css("canvas"), x - 10.0, y)
@@ -47,24 +37,21 @@ test "a tap on a branch of 5 sacs shuts those alone, zoomed in or not" {
   set_time_limit(20m)
   tab = open_paused()
   if each(true, false) { zoom_fully(tab, 248.0, 247.0) }
-  click(tab, 248.0, 247.0)
+  click(tab, pixel(248.0, 247.0))
   expect stale_after_playing(tab) == 5.0 and sacs_reached(tab) == 2615.0
 }
 
 test "a click on a tube beside a ring pinches it, and leaves the ring" {
   set_time_limit(20m)
   tab = open_paused()
-  click(tab, 515.0, 410.0)
+  click(tab, pixel(515.0, 410.0))
   expect stale_after_playing(tab) == 32.0 and distances(tab) == [27.0, 82.0]
 }
 
 test "a drag from a tube beside a ring moves the ring, and pinches nothing" {
   set_time_limit(20m)
   tab = open_paused()
-  tab.point_at(css("canvas"), 515.0, 410.0)
-  tab.pointer_down()
-  tab.point_at(css("canvas"), 150.0, 300.0)
-  tab.pointer_up()
+  drag(tab, pixel(515.0, 410.0), pixel(150.0, 300.0))
   expect distances(tab) == [27.0, 46.0] and is_all_open(tab)
   watch(tab, 50ms)
   expect count_near(tab, -30.0, 60.0, :ivory) >= 2
@@ -74,24 +61,24 @@ test "a sac that's far from any tube has no faint fingers, and a tap on it pinch
   set_time_limit(20m)
   tab = open_paused()
   zoom_fully(tab, 490.0, 389.0)
-  tab.point_at(css("canvas"), 490.0, 389.0)
+  point_to(tab, pixel(490.0, 389.0))
   expect faint_fingers_near(tab, 490.0, 389.0) is none
-  click(tab, 490.0, 389.0)
+  click(tab, pixel(490.0, 389.0))
   expect is_all_open(tab)
 }
 
 test "a click just off the windpipe shuts it" {
   set_time_limit(20m)
   tab = open_paused()
-  click(tab, 320.0, 100.0)
+  click(tab, pixel(320.0, 100.0))
   expect stale_after_playing(tab) == 2620.0
 }
 
 test "a click on the trunk beside a pinched branch shuts both" {
   set_time_limit(20m)
   tab = open_paused()
-  click(tab, 224.0, 222.0)
-  click(tab, 237.0, 238.0)
+  click(tab, pixel(224.0, 222.0))
+  click(tab, pixel(237.0, 238.0))
   expect stale_after_playing(tab) == 1183.0
   expect (numbers(tab, css(".breath dd"))[0] - 272.0).abs() <= 3.0
 }
@@ -99,18 +86,18 @@ test "a click on the trunk beside a pinched branch shuts both" {
 test "a click on a pinch's finger lets it go, though there's another tube under it" {
   set_time_limit(20m)
   tab = open_paused()
-  click(tab, 237.0, 238.0)
+  click(tab, pixel(237.0, 238.0))
   expect not is_all_open(tab)
-  click(tab, 224.0, 222.0)
+  click(tab, pixel(224.0, 222.0))
   expect is_all_open(tab)
 }
 
 test "a click on the windpipe just below its pinch lets it go" {
   set_time_limit(20m)
   tab = open_paused()
-  click(tab, 300.0, 100.0)
+  click(tab, pixel(300.0, 100.0))
   expect not is_all_open(tab)
-  click(tab, 300.0, 122.0)
+  click(tab, pixel(300.0, 122.0))
   expect is_all_open(tab)
 }
 
@@ -130,7 +117,7 @@ fn faint_fingers_near(tab: BrowserTab, x: F64, y: F64) -> (F64, F64)? {
   pointed = reds(tab, grid)
   tab.hover(css("h1"))
   plain = reds(tab, grid)
-  tab.point_at(css("canvas"), x, y)
+  point_to(tab, pixel(x, y))
 
   var lit = List<(F64, F64)>()
   for index, point in grid {
@@ -145,7 +132,7 @@ test "the faint fingers move to whichever tube a breath brings under a still mou
   set_time_limit(20m)
   tab = open_lungs()
   wait(50ms)
-  tab.point_at(css("canvas"), 394.0, 287.0)
+  point_to(tab, pixel(394.0, 287.0))
 
   // These are the branch of 58 sacs at 0.3 seconds, the trunk of 702 at 1.9, and the branch at 3.7.
   for (time, x, y) in [(250ms, 394.0, 287.5), (1600ms, 399.0, 284.0), (1800ms, 394.0, 287.0)] {
@@ -162,10 +149,9 @@ test "a click shuts the tube that a breath has brought under it" {
   (time, reached) = each((1850ms, 1918.0), (3650ms, 2562.0))
   tab = open_lungs()
   wait(50ms)
-  tab.point_at(css("canvas"), 394.0, 287.0)
+  point_to(tab, pixel(394.0, 287.0))
   wait(time)
-  tab.pointer_down()
-  tab.pointer_up()
+  click_in_place(tab)
   skip(tab, 8s)
   expect sacs_reached(tab) == reached
 }
@@ -174,10 +160,10 @@ test "a slow, shaky click shuts the tube that it went down on" {
   set_time_limit(20m)
   tab = open_lungs()
   wait(300ms)
-  tab.point_at(css("canvas"), 394.0, 287.0)
+  point_to(tab, pixel(394.0, 287.0))
   tab.pointer_down()
   wait(1600ms)
-  tab.point_at(css("canvas"), 395.0, 287.0)
+  point_to(tab, pixel(395.0, 287.0))
   tab.pointer_up()
   skip(tab, 8s)
   expect sacs_reached(tab) == 2562.0
@@ -194,7 +180,7 @@ fn pictures_after_moves(by_keys: Bool, pointing: Pointing) -> List<List<Int>> {
     steer(tab, -8, -10)
   }
 
-  if pointing != :absent and not by_keys { tab.point_at(css("canvas"), 360.0, 250.0) }
+  if pointing != :absent and not by_keys { point_to(tab, pixel(360.0, 250.0)) }
   var pictures = List<List<Int>>(), y = 250.0
   for move in 0..3 {
     if move == 0 { wait(1500ms) }
@@ -207,7 +193,7 @@ fn pictures_after_moves(by_keys: Bool, pointing: Pointing) -> List<List<Int>> {
     }
 
     if pointing == :restless and not by_keys {
-      for x in [350.0, 360.0] { tab.point_at(css("canvas"), x, y) }
+      for x in [350.0, 360.0] { point_to(tab, pixel(x, y)) }
     }
 
     pictures.push(reds(tab, grid_around(360.0, y)))
@@ -231,7 +217,7 @@ test "with the crosshair on one tube, the faint fingers go to the mouse once it'
   tab = open_paused()
   tab.focus(css(".crosshair"))
   steer(tab, -20, -40)
-  tab.point_at(css("canvas"), 394.0, 287.0)
+  point_to(tab, pixel(394.0, 287.0))
   expect faint_fingers_near(tab, 394.0, 287.0) is some((x, y))
     and (x - 394.0).hypot(y - 287.0) < 2.5
 }
@@ -259,12 +245,6 @@ fn number_of(tab: BrowserTab, ring: Size) -> (F64, F64, F64) {
   (box.x + box.width / 2.0, box.y + box.height / 2.0, box.width / 2.0)
 }
 
-fn touch(tab: BrowserTab, x: F64, y: F64, to_x: F64, to_y: F64) {
-  tab.finger_down(css("canvas"), x, y)
-  tab.finger_move(css("canvas"), to_x, to_y)
-  tab.finger_up()
-}
-
 test "on a phone, a tap on a ring's number changes nothing, and a drag moves the ring" {
   set_time_limit(20m)
   tab = open_paused()
@@ -273,11 +253,11 @@ test "on a phone, a tap on a ring's number changes nothing, and a drag moves the
   for ring in 0..2 {
     (x, y, _) = number_of(tab, ring)
     before = distances(tab)
-    touch(tab, x, y, x, y)
+    slide(tab, pixel(x, y), pixel(x, y))
     expect is_all_open(tab) and distances(tab) == before and before[ring] == [27.0, 82.0][ring]
 
     // The number stays under the finger, as nearly as the sacs allow.
-    touch(tab, x, y, 100.0, 200.0)
+    slide(tab, pixel(x, y), pixel(100.0, 200.0))
     (moved_x, moved_y, _) = number_of(tab, ring)
     expect (moved_x - 100.0).hypot(moved_y - 200.0) < 4.0
     expect is_all_open(tab) and distances(tab)[ring] == 39.0
@@ -295,11 +275,11 @@ test "all of a number that shows takes a shaky tap or a drag, in any window and 
   for turn in 0..8 {
     (x, y, radius) = number_of(tab, 0)
     (across, down) = (F64(turn).cos() * radius, F64(turn).sin() * radius)
-    touch(tab, x + across, y + down, x + across + 3.0, y + down)
+    slide(tab, pixel(x + across, y + down), pixel(x + across + 3.0, y + down))
     expect is_all_open(tab) and number_of(tab, 0) == (x, y, radius)
 
     shift = if turn % 2 == 0 { 25.0 } else { -25.0 }
-    touch(tab, x + across, y + down, x + across, y + down + shift)
+    slide(tab, pixel(x + across, y + down), pixel(x + across, y + down + shift))
     wait(50ms)
     expect is_all_open(tab) and (number_of(tab, 0).1 - y - shift).abs() < 10.0
   }
@@ -310,12 +290,12 @@ test "a pinch's fingers show through a number, and take a tap before it" {
   tab = open_paused()
   tab.resize(390, 844)
   wait(50ms)
-  click(tab, 228.0, 147.0)
+  click(tab, pixel(228.0, 147.0))
   expect not is_all_open(tab) and tab.count(css(".covered")) == 0
 
   (x, y, _) = number_of(tab, 0)
-  touch(tab, x, y, 230.0, 142.0)
+  slide(tab, pixel(x, y), pixel(230.0, 142.0))
   expect not is_all_open(tab) and tab.texts(css(".covered")) == ["1"]
-  click(tab, 231.0, 143.0)
+  click(tab, pixel(231.0, 143.0))
   expect is_all_open(tab) and tab.count(css(".covered")) == 0
 }

@@ -1,63 +1,10 @@
-// Helpers for the tests that look at the picture. Places are in the figure's units.
-import test_tabs { BrowserTab, css, open_blank_tab, wait }
-
-// Beside the panel, the canvas is 800 by 600, so the figure fills it at five pixels to a unit.
-pub fn open_lungs() -> BrowserTab {
-  tab = open_blank_tab()
-  tab.add_gpu()
-  tab.resize(1160, 600)
-  tab.set_gpu_drawing(false)
-  tab.visit("/")
-  tab
-}
-
-// Drawing is slow here, so only the last two frames of a wait are drawn.
-pub fn watch(tab: BrowserTab, time: Duration) {
-  wait(time - 35ms)
-  tab.set_gpu_drawing(true)
-  wait(35ms)
-  tab.set_gpu_drawing(false)
-}
-
-// A frame can take four steps, so a quarter of the frames still keep time.
-pub fn skip(tab: BrowserTab, time: Duration) {
-  tab.set_frame_rate(15)
-  wait(time)
-  tab.set_frame_rate(60)
-}
-
-pub fn point_to(tab: BrowserTab, x: F64, y: F64) {
-  tab.point_at(css("canvas"), (x + 60.0) * 5.0, y * 5.0)
-}
-
-// Moves the crosshair by whole units. It starts in the middle of the canvas, at (20, 60).
-pub fn steer(tab: BrowserTab, right: Int, down: Int) {
-  for (units, less, more) in [(right, "left", "right"), (down, "up", "down")] {
-    key = if units < 0 { less } else { more }
-    for _ in 0..units.abs() / 10 { tab.press("shift+{key}") }
-    for _ in 0..units.abs() % 10 { tab.press(key) }
-  }
-}
-
-// Someone who works the picture by a mouse, or by the crosshair.
-pub data Pupil { tab: BrowserTab, by_keys: Bool, x: Int = 20, y: Int = 60 }
-
-pub fn Pupil.go_to(edit self, x: Int, y: Int) {
-  if @by_keys { steer(@tab, x - @x, y - @y) } else { point_to(@tab, F64(x), F64(y)) }
-  (@x, @y) = (x, y)
-}
-
-pub fn Pupil.grip(edit self, x: Int, y: Int) {
-  @go_to(x, y)
-  if @by_keys { @tab.press("enter") } else { @tab.pointer_down() }
-}
-
-pub fn Pupil.let_go(self) {
-  if @by_keys { @tab.press("enter") } else { @tab.pointer_up() }
-}
+// Helpers for page tests, which look at the picture. Places are in the scene's units.
+import test_tabs { BrowserTab, css }
+import ./acting { place }
 
 fn color_at(tab: BrowserTab, x: F64, y: F64) -> test_tabs.TestColor {
-  tab.color_at(css("canvas"), (x + 60.0) * 5.0, y * 5.0)
+  point = place(x, y)
+  tab.color_at(css("canvas"), point.x, point.y)
 }
 
 pub type Hue = dark | ivory | cyan | amber | red | violet | magenta | other
