@@ -2,7 +2,11 @@ import test_tabs { css, open_tab, wait }
 import ./helpers/acting {
   Pupil, click, open_lungs, place, point_to, skip, start_drag, steer, watch,
 }
-import ./helpers/looking { blue_near, column, count_near, count_under, hue_at, numbers }
+import ./helpers/looking { blue_near, count_near, count_under, hue_at }
+import ./helpers/reading {
+  amount, closeup_distances, handle_words, is_all_open, ledger_column, numbers, readout, stale_sacs,
+  story,
+}
 
 with test_tabs
 
@@ -113,11 +117,11 @@ test "a tap pinches a lung shut, and only that lung goes stale" {
 
 test "a button pinches a branch too" {
   tab = open_tab("/")
-  expect tab.is_disabled("Let all go")
+  expect is_all_open(tab)
   tab.click("Pinch a branch")
   tab.click("Pinch a branch")
   tab.click("Let all go")
-  expect tab.is_disabled("Let all go")
+  expect is_all_open(tab)
 }
 
 test "the keyboard can pinch the windpipe, and let it go" {
@@ -131,7 +135,7 @@ test "the keyboard can pinch the windpipe, and let it go" {
   expect tab.is_enabled("Let all go") and count_near(tab, 4.0, 20.0, :ivory) >= 4
 
   tab.press("enter")
-  expect tab.is_disabled("Let all go")
+  expect is_all_open(tab)
 }
 
 test "whatever a mouse can do in the picture, the keyboard can" {
@@ -147,7 +151,7 @@ test "whatever a mouse can do in the picture, the keyboard can" {
   pupil.go_to(21, 23)
   pupil.let_go()
   skip(tab, 300ms)
-  expect tab.texts(css(".labels b"))[1..] == ["27 cells from the room", "27 cells from the room"]
+  expect closeup_distances(tab) == [27.0, 27.0]
 
   // Only the lung on the left is still pinched, which has 1,347 of the sacs.
   for x in [-10, 10, 10] {
@@ -158,7 +162,7 @@ test "whatever a mouse can do in the picture, the keyboard can" {
   pupil.grip(0, 86)
   pupil.go_to(0, 90)
   skip(tab, 600ms)
-  expect tab.texts(css(".labels b"))[0] == "260 mL"
+  expect handle_words(tab) == "260 mL"
   pupil.let_go()
   expect tab.is_visible("Pull down")
 
@@ -261,13 +265,13 @@ test "a touch of the down arrow doesn't take the diaphragm out of the pointer's 
   wait(50ms)
   start_drag(tab, place(0.0, 88.0), place(0.0, 93.5))
   skip(tab, 600ms)
-  expect tab.texts(css(".labels b"))[0] == "750 mL"
+  expect handle_words(tab) == "750 mL"
 
   tab.key_down("down")
   skip(tab, 300ms)
   tab.key_up("down")
   skip(tab, 600ms)
-  expect tab.texts(css(".labels b"))[0] == "750 mL"
+  expect handle_words(tab) == "750 mL"
 }
 
 test "the diaphragm is held for just as long as the pointer or the key holds it" {
@@ -295,14 +299,14 @@ test "the diaphragm is held for just as long as the pointer or the key holds it"
 test "the figures and the words tell of the stale tips too" {
   set_time_limit(20m)
   tab = open_lungs()
-  expect tab.texts(css(".figures dd")) == ["0 of 2,620", "97% full"]
+  expect readout(tab, "Stale sacs") == "0 of 2,620"
+  expect readout(tab, "Oxygen in the blood") == "97% full"
   expect tab.texts(css(".labels span"))[..2] == ["14.0% oxygen", "6.0% carbon dioxide"]
 
   tab.click("Quick, shallow")
   skip(tab, 21s)
-  expect tab.has_text(css(".story"), "turns back before it reaches the far tips")
-  figures = numbers(tab, css(".figures dd"))
-  expect 500.0 < figures[0] < 1500.0 and 90.0 < figures[1] < 95.0
+  expect story(tab).contains("turns back before it reaches the far tips")
+  expect 500.0 < stale_sacs(tab) < 1500.0 and 90.0 < amount(tab, "Oxygen in the blood") < 95.0
   (oxygen, carbon_dioxide) =
     (numbers(tab, css(".labels .oxygen")), numbers(tab, css(".labels .carbon-dioxide")))
   expect oxygen[0] > 13.0 and oxygen[1] < 9.0 and carbon_dioxide[0] < carbon_dioxide[1]
@@ -320,7 +324,7 @@ test "a runner's warning stays up through the next breath" {
   tab.click("Running")
   skip(tab, 8s)
   for _ in 0..16 {
-    expect tab.has_text(css(".story"), "would be gasping")
+    expect story(tab).contains("would be gasping")
     skip(tab, 125ms)
   }
 }
@@ -331,23 +335,24 @@ test "the ledger's lines change, and still add up to the same totals" {
   expect tab.texts(css(".ledger th")) == ["In mL", "Oxygen", "Carbon dioxide"]
   expect tab.texts(css(".ledger td:nth-child(1)"))
     == ["Room", "Airway", "Blood", "Body", "Burned", "Total"]
-  (oxygen, carbon_dioxide) =
-    (column(tab, css("td:nth-child(2)")), column(tab, css("td:nth-child(3)")))
-  expect oxygen[0] == 8_360_000_000_000 and carbon_dioxide[0] == 16_000_000_000
+  (oxygen, carbon_dioxide) = (ledger_column(tab, "Oxygen"), ledger_column(tab, "Carbon dioxide"))
+  expect oxygen.room == 8_360_000_000_000 and carbon_dioxide.room == 16_000_000_000
 
   // The airway starts with 997.1024 mL of used air. For each of the 2,620 sacs, the blood has six
   // bright loads and five spent ones, and the body has one and a half spent ones.
-  expect oxygen[1..5] == [139_594_336, 162_964_000, 19_650_000, 0]
-  expect carbon_dioxide[1..5] == [59_826_144, 228_988_000, 33_798_000, 0]
+  expect oxygen.airway == 139_594_336 and carbon_dioxide.airway == 59_826_144
+  expect oxygen.blood == 162_964_000 and carbon_dioxide.blood == 228_988_000
+  expect oxygen.body == 19_650_000 and carbon_dioxide.body == 33_798_000
+  expect oxygen.burned == 0 and carbon_dioxide.burned == 0
 
   // A runner burns 21 mL a second.
   tab.click("Running")
   skip(tab, 5s)
-  (used, made) = (column(tab, css("td:nth-child(2)")), column(tab, css("td:nth-child(3)")))
-  expect used[0] < oxygen[0] and made[0] > carbon_dioxide[0]
-  expect 100_000_000 < used[4] <= 106_000_000 and made[4] == -used[4]
-  expect used[..5].sum() == used[5] == oxygen[5]
-  expect made[..5].sum() == made[5] == carbon_dioxide[5]
+  (used, made) = (ledger_column(tab, "Oxygen"), ledger_column(tab, "Carbon dioxide"))
+  expect used.room < oxygen.room and made.room > carbon_dioxide.room
+  expect 100_000_000 < used.burned <= 106_000_000 and made.burned == -used.burned
+  expect used.added_up() == used.total == oxygen.total
+  expect made.added_up() == made.total == carbon_dioxide.total
 }
 
 test "the buttons and the sliders set the same rhythm" {
@@ -376,8 +381,8 @@ test "no run of clicks and keys makes the page panic" {
     skip(tab, 300ms)
   }
 
-  oxygen = column(tab, css("td:nth-child(2)"))
-  expect oxygen[..5].sum() == oxygen[5] == 8_360_322_208_336
+  oxygen = ledger_column(tab, "Oxygen")
+  expect oxygen.added_up() == oxygen.total == 8_360_322_208_336
 }
 
 test "the picture comes back after the GPU is lost" {

@@ -1,39 +1,40 @@
-import test_tabs { BrowserTab, css, open_tab, wait }
+import test_tabs { css, open_tab, wait }
 import ./helpers/acting { click, open_lungs, place, skip, start_drag }
-import ./helpers/looking { is_in_sight, numbers }
+import ./helpers/looking { is_in_sight }
+import ./helpers/reading { breath_figures, expect_about, expect_volumes, no_breath, readout }
 
 with test_tabs
 
-fn figures_on(tab: BrowserTab) -> List<Text> { tab.texts(css(".breath dd")) }
-
-// "About" allows 10 mL, 60 sacs or 0.2 liters a minute, but the volumes have to add up as printed.
-fn expect_about(tab: BrowserTab, expected: [F64]) {
-  found = numbers(tab, css(".breath dd"))
-  expect found.size == expected.size and found[0] == found[1] + found[2]
-  for at, number in found {
-    expect (number - expected[at]).abs() <= [10.0, 10.0, 10.0, 60.0, 0.2][at]
-  }
-}
-
 test "before the first breath, the figures are dashes" {
-  expect figures_on(open_tab("/")) == ["– mL", "– mL", "– mL", "– of 2,620", "– liters a minute"]
+  tab = open_tab("/")
+  expect breath_figures(tab) == no_breath()
+  expect tab.texts(css(".breath dt")) == [
+    "Came in with this breath",
+    "Stayed in the tubes",
+    "Reached the sacs",
+    "Sacs reached",
+    "Fresh air to the sacs",
+  ]
 }
 
 test "the figures and the bar say where a calm breath went, and then a quick, shallow one" {
   set_time_limit(20m)
   tab = open_lungs()
   skip(tab, 15s)
-  expect_about(tab, [497.0, 159.0, 338.0, 2620.0, 5.4])
-  expect figures_on(tab)[3] == "2,620 of 2,620"
+  expect_volumes(tab, came_in: 497.0, in_tubes: 159.0, in_sacs: 338.0)
+  expect readout(tab, "Sacs reached") == "2,620 of 2,620"
+  expect_about(tab, "Fresh air to the sacs", 5.4, within: 0.2)
 
   whole = tab.bounding_box(css(".breath-bar")).width
   expect (tab.bounding_box(css(".breath-bar .in-tubes")).width / whole - 0.32).abs() < 0.01
   expect (tab.bounding_box(css(".breath-bar .in-sacs")).width / whole - 0.68).abs() < 0.01
 
   tab.click("Quick, shallow")
-  expect figures_on(tab)[4] == "– liters a minute"
+  expect readout(tab, "Fresh air to the sacs") == "– liters a minute"
   skip(tab, 15s)
-  expect_about(tab, [199.0, 144.0, 55.0, 1900.0, 2.2])
+  expect_volumes(tab, came_in: 199.0, in_tubes: 144.0, in_sacs: 55.0)
+  expect_about(tab, "Sacs reached", 1900.0, within: 60.0)
+  expect_about(tab, "Fresh air to the sacs", 2.2, within: 0.2)
 }
 
 test "a pinched lung gets none of a breath, and a pinched windpipe lets none in" {
@@ -42,12 +43,13 @@ test "a pinched lung gets none of a breath, and a pinched windpipe lets none in"
   wait(50ms)
   click(tab, place(-2.0, 39.5))
   skip(tab, 15s)
-  expect_about(tab, [243.0, 91.0, 152.0, 1273.0, 2.4])
-  expect figures_on(tab)[3] == "1,273 of 2,620"
+  expect_volumes(tab, came_in: 243.0, in_tubes: 91.0, in_sacs: 152.0)
+  expect readout(tab, "Sacs reached") == "1,273 of 2,620"
+  expect_about(tab, "Fresh air to the sacs", 2.4, within: 0.2)
 
   click(tab, place(0.0, 20.0))
   skip(tab, 10s)
-  expect figures_on(tab) == ["0 mL", "0 mL", "0 mL", "0 of 2,620", "0.0 liters a minute"]
+  expect breath_figures(tab) == ["0 mL", "0 mL", "0 mL", "0 of 2,620", "0.0 liters a minute"]
 }
 
 test "the figures follow a held breath as its pinch is let go" {
@@ -58,22 +60,25 @@ test "the figures follow a held breath as its pinch is let go" {
   click(tab, place(0.0, 20.0))
   start_drag(tab, place(0.0, 88.0), place(0.0, 92.4))
   skip(tab, 1s)
-  expect figures_on(tab) == ["0 mL", "0 mL", "0 mL", "0 of 2,620", "– liters a minute"]
+  expect breath_figures(tab) == ["0 mL", "0 mL", "0 mL", "0 of 2,620", "– liters a minute"]
 
   tab.press_in("Let all go", "enter")
   skip(tab, 3s)
-  expect_about(tab, [597.0, 159.0, 438.0, 2620.0])
+  expect_volumes(tab, came_in: 597.0, in_tubes: 159.0, in_sacs: 438.0)
+  expect_about(tab, "Sacs reached", 2620.0, within: 60.0)
+  expect readout(tab, "Fresh air to the sacs") == "– liters a minute"
 }
 
 test "Hold gives no liters a minute at once, and leaves the other figures up" {
   set_time_limit(20m)
   tab = open_lungs()
   skip(tab, 15s)
-  expected = figures_on(tab)[..4] + ["0.0 liters a minute"]
+  (flow, before) = (readout(tab, "Fresh air to the sacs"), breath_figures(tab))
+  expected = before.map(figure => figure.replace(flow, "0.0 liters a minute"))
   tab.click("Hold")
-  expect figures_on(tab) == expected
+  expect breath_figures(tab) == expected
   skip(tab, 1m)
-  expect figures_on(tab) == expected
+  expect breath_figures(tab) == expected
 }
 
 test "a small laptop shows the picture, the rhythm's controls and the figures together" {

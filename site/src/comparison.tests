@@ -1,21 +1,12 @@
-import test_tabs { BrowserTab, css, open_tab, wait }
+import test_tabs { css, open_tab, wait }
 import ./helpers/acting { open_lungs, place, point_to, skip }
-import ./helpers/looking { numbers }
+import ./helpers/reading { KeptRow, in_kept_row, kept_rows, leading_number }
 
 with test_tabs
 
-// The lines of each row.
-fn rows_on(tab: BrowserTab) -> List<List<Text>> {
-  List.filled_by(tab.count(css(".kept .breath-bar")), at => tab.texts(part_of(at, "p")))
-}
-
-fn part_of(row: Int, selector: Str) -> Text {
-  css(".kept tr:nth-child({row + 1} of :has(.breath-bar)) {selector}")
-}
-
 test "there's nothing to keep before the first breath" {
   tab = open_tab("/")
-  expect tab.is_disabled("Keep this breath") and rows_on(tab).is_empty()
+  expect tab.is_disabled("Keep this breath") and kept_rows(tab).is_empty()
 }
 
 test "three rhythms can be kept side by side, and their rows stay as they were" {
@@ -27,27 +18,25 @@ test "three rhythms can be kept side by side, and their rows stay as they were" 
     tab.click("Keep this breath")
   }
 
-  [calm, shallow, deep] = rows_on(tab) else panic("there should be three rows")
-  expect calm[..4] == ["16 a minute", "500 mL", "Sitting", "0 pinches"]
-  expect shallow[4..] == [
-    "200 mL: 144 in tubes, 56 in sacs",
-    "1,904 sacs reached",
-    "2.2 liters a minute to the sacs",
-    "351 stale, blood oxygen 95%",
-  ]
-  expect deep == [
-    "8 a minute",
-    "1,000 mL",
-    "Sitting",
-    "0 pinches",
-    "990 mL: 159 in tubes, 831 in sacs",
-    "2,620 sacs reached",
-    "6.6 liters a minute to the sacs",
-    "0 stale, blood oxygen 97%",
-  ]
+  [calm, shallow, deep] = kept_rows(tab) else panic("there should be three rows")
+  expect calm.manner == ["16 a minute", "500 mL"]
+  expect calm.activity == "Sitting" and calm.pinches == "0 pinches"
+  expect shallow.volumes == "200 mL: 144 in tubes, 56 in sacs"
+  expect shallow.sacs_reached == "1,904 sacs reached"
+  expect shallow.flow == "2.2 liters a minute to the sacs"
+  expect shallow.stale_and_blood == "351 stale, blood oxygen 95%"
+  expect deep == KeptRow {
+    manner: ["8 a minute", "1,000 mL"],
+    activity: "Sitting",
+    pinches: "0 pinches",
+    volumes: "990 mL: 159 in tubes, 831 in sacs",
+    sacs_reached: "2,620 sacs reached",
+    flow: "6.6 liters a minute to the sacs",
+    stale_and_blood: "0 stale, blood oxygen 97%",
+  }
 
   // On their one scale, the same 159 mL in the tubes are the same width.
-  widths = [0, 2].map(row => tab.bounding_box(part_of(row, "div.in-tubes")).width)
+  widths = [0, 2].map(row => tab.bounding_box(in_kept_row(row, "div.in-tubes")).width)
   expect widths[0] > 20.0 and (widths[0] - widths[1]).abs() < 0.5
 
   for button in ["Pause", "Calm", "Running", "Pinch a branch", "Keep this breath", "Play"] {
@@ -55,22 +44,22 @@ test "three rhythms can be kept side by side, and their rows stay as they were" 
   }
 
   skip(tab, 5s)
-  expect rows_on(tab) == [calm, shallow, deep, deep]
+  expect kept_rows(tab) == [calm, shallow, deep, deep]
 
   tab.press_in("Keep this breath", "enter")
   tab.press("space")
-  six = rows_on(tab)
+  six = kept_rows(tab)
   expect six.size == 6 and tab.is_disabled("Keep this breath")
-  expect six[5].has("Running") and six[5].has("1 pinch")
+  expect six[5].activity == "Running" and six[5].pinches == "1 pinch"
   expect not tab.overflows_horizontally(css(".kept > div"))
 
   tab.press_in("Remove breath 2", "enter")
-  expect rows_on(tab) == six[..1] + six[2..]
+  expect kept_rows(tab) == six[..1] + six[2..]
   tab.click("Keep this breath")
-  expect rows_on(tab) == six[..1] + six[2..] + six[5..]
+  expect kept_rows(tab) == six[..1] + six[2..] + six[5..]
 
   tab.reload()
-  expect rows_on(tab).is_empty()
+  expect kept_rows(tab).is_empty()
 }
 
 test "a hand's breath is kept as one, with no liters a minute, even during a pause" {
@@ -93,9 +82,9 @@ test "a hand's breath is kept as one, with no liters a minute, even during a pau
   tab.pointer_up()
   skip(tab, 500ms)
   tab.click("Keep this breath")
-  [row] = rows_on(tab) else panic("there should be one row")
-  expect row[0] == "By hand" and row[3] == volumes
-  expect row[5] == "– liters a minute to the sacs"
+  [row] = kept_rows(tab) else panic("there should be one row")
+  expect row.manner == ["By hand"] and row.volumes == volumes
+  expect row.flow == "– liters a minute to the sacs"
 }
 
 test "the keys can draw a breath in two goes during a pause, and keep it" {
@@ -113,8 +102,9 @@ test "the keys can draw a breath in two goes during a pause, and keep it" {
   }
 
   tab.press_in("Keep this breath", "enter")
-  expect rows_on(tab)[0][0] == "By hand"
-  expect 430.0 < numbers(tab, css(".kept b"))[0] <= 450.0
+  [row] = kept_rows(tab) else panic("there should be one row")
+  expect row.manner == ["By hand"]
+  expect leading_number(row.volumes) is some(came_in) and 430.0 < came_in <= 450.0
 }
 
 test "a breath whose depth changed on the way in is kept as mixed" {
@@ -124,6 +114,7 @@ test "a breath whose depth changed on the way in is kept as mixed" {
   tab.type("Depth", "1500")
   skip(tab, 2s)
   tab.click("Keep this breath")
-  expect rows_on(tab)[0][0] == "Mixed" and rows_on(tab)[0].has("– liters a minute to the sacs")
+  [row] = kept_rows(tab) else panic("there should be one row")
+  expect row.manner == ["Mixed"] and row.flow == "– liters a minute to the sacs"
   expect not tab.overflows_horizontally(css(".kept > div"))
 }

@@ -1,23 +1,16 @@
 import test_tabs { BrowserTab, css, wait }
 import ./helpers/acting { click, drag, open_lungs, place, point_to, skip, start_drag, watch }
-import ./helpers/looking { column, count_near, is_in_sight, numbers }
+import ./helpers/looking { count_near, is_in_sight }
+import ./helpers/reading {
+  Column, amount, breath_figures, closeup_distances, expect_about, expect_volumes, kept_rows,
+  ledger_column, no_breath, numbers, readout, stale_sacs,
+}
 
 with test_tabs
 
-fn stale_sacs(tab: BrowserTab) -> F64 { numbers(tab, css(".figures dd"))[0] }
-
-fn blood_percent(tab: BrowserTab) -> F64 { numbers(tab, css(".figures dd"))[1] }
-
-fn breath_on(tab: BrowserTab) -> List<Text> { tab.texts(css(".breath dd")) }
-
-const dashes: List<Text> = ["– mL", "– mL", "– mL", "– of 2,620", "– liters a minute"]
-
-// "About" allows 10 mL or 100 sacs.
-fn expect_breath(tab: BrowserTab, expected: [F64]) {
-  found = numbers(tab, css(".breath dd"))
-  for at, number in expected {
-    expect (found[at] - number).abs() <= [10.0, 10.0, 10.0, 100.0][at]
-  }
+// The ledger's counts, but for the room's and the airway's.
+fn counts_beyond_air(tab: BrowserTab) -> List<Column> {
+  ["Oxygen", "Carbon dioxide"].map(gas => Column { ..ledger_column(tab, gas), room: 0, airway: 0 })
 }
 
 test "clearing a minute of shallow breaths freshens every sac, and the far tips go stale again" {
@@ -27,11 +20,12 @@ test "clearing a minute of shallow breaths freshens every sac, and the far tips 
   skip(tab, 1m)
   tab.click("Pause")
   watch(tab, 200ms)
-  expect stale_sacs(tab) > 900.0 and (blood_percent(tab) - 90.0).abs() <= 2.0
+  expect stale_sacs(tab) > 900.0
+  expect_about(tab, "Oxygen in the blood", 90.0, within: 2.0)
   expect count_near(tab, -41.0, 82.0, :amber) >= 4 and count_near(tab, 78.0, 84.0, :amber) >= 15
 
-  // These are the lines for the blood, the body, what's burned and the total.
-  (blood, breath, lines) = (blood_percent(tab), breath_on(tab), tab.texts(css(".ledger td"))[6..])
+  (blood, breath) = (readout(tab, "Oxygen in the blood"), breath_figures(tab))
+  counts = counts_beyond_air(tab)
   tab.click("Clear the air")
   expect stale_sacs(tab) == 0.0
   expect tab.texts(css(".labels .oxygen")) == ["20.9% oxygen", "20.9% oxygen"]
@@ -41,19 +35,20 @@ test "clearing a minute of shallow breaths freshens every sac, and the far tips 
     expect count_near(tab, x, y, :amber) == 0 and count_near(tab, x, y, :cyan) >= 4
   }
 
-  expect blood_percent(tab) == blood and breath_on(tab) == breath
-  expect lines.size == 12 and tab.texts(css(".ledger td"))[6..] == lines
-  expect_breath(tab, [199.0, 144.0, 55.0])
+  expect readout(tab, "Oxygen in the blood") == blood and breath_figures(tab) == breath
+  expect counts_beyond_air(tab) == counts
+  expect_volumes(tab, came_in: 199.0, in_tubes: 144.0, in_sacs: 55.0)
 
   tab.click("Play")
   skip(tab, 15s)
-  expect stale_sacs(tab) == 0.0 and (blood_percent(tab) - 97.0).abs() <= 2.0
+  expect stale_sacs(tab) == 0.0
+  expect_about(tab, "Oxygen in the blood", 97.0, within: 2.0)
   skip(tab, 15s)
   oxygen = numbers(tab, css(".labels .oxygen"))
-  expect (stale_sacs(tab) - 210.0).abs() <= 100.0
+  expect_about(tab, "Stale sacs", 210.0, within: 100.0)
   expect (oxygen[0] - 14.7).abs() <= 0.5 and (oxygen[1] - 9.6).abs() <= 0.5
   skip(tab, 30s)
-  expect (stale_sacs(tab) - 880.0).abs() <= 100.0
+  expect_about(tab, "Stale sacs", 880.0, within: 100.0)
 }
 
 test "cleared lungs last longer through a held breath" {
@@ -62,9 +57,9 @@ test "cleared lungs last longer through a held breath" {
   tab.click("Hold")
   tab.click("Pause")
   tab.click("Clear the air")
-  expect (column(tab, css("td:nth-child(2)"))[1] - 208_000_000).abs() <= 10_000_000
-  expect column(tab, css("td:nth-child(3)"))[1] < 1_000_000
-  expect breath_on(tab) == dashes[..4] + ["0.0 liters a minute"]
+  expect (ledger_column(tab, "Oxygen").airway - 208_000_000).abs() <= 10_000_000
+  expect ledger_column(tab, "Carbon dioxide").airway < 1_000_000
+  expect breath_figures(tab) == no_breath(liters: "0.0")
   tab.click("Play")
   skip(tab, 20s)
   expect stale_sacs(tab) == 0.0
@@ -82,10 +77,12 @@ test "a body that's short of oxygen soon uses up a clearing" {
   tab = open_lungs()
   tab.click("Hold")
   skip(tab, 1m)
-  expect stale_sacs(tab) == 2620.0 and (blood_percent(tab) - 29.0).abs() <= 2.0
+  expect stale_sacs(tab) == 2620.0
+  expect_about(tab, "Oxygen in the blood", 29.0, within: 2.0)
   tab.click("Clear the air")
   skip(tab, 2s)
-  expect stale_sacs(tab) == 0.0 and (blood_percent(tab) - 93.0).abs() <= 2.0
+  expect stale_sacs(tab) == 0.0
+  expect_about(tab, "Oxygen in the blood", 93.0, within: 2.0)
   skip(tab, 8s)
   expect stale_sacs(tab) == 2620.0
 }
@@ -105,14 +102,14 @@ test "a clearing halfway through a breath in wipes its paint, and no part of it 
   tab.press_in("Clear the air", "space")
   watch(tab, 50ms)
   expect not is_painted(tab) and tab.is_checked("Show this breath")
-  expect_breath(tab, [497.0, 159.0, 338.0])
+  expect_volumes(tab, came_in: 497.0, in_tubes: 159.0, in_sacs: 338.0)
 
   tab.click("Play")
   for _ in 0..40 {
     skip(tab, 250ms)
-    expect numbers(tab, css(".breath dd"))[0] >= 480.0
+    expect amount(tab, "Came in with this breath") >= 480.0
     tab.click("Keep this breath")
-    expect tab.texts(css(".kept b"))[0] == "16 a minute"
+    expect kept_rows(tab).map(row => row.manner) == [["16 a minute", "500 mL"]]
     tab.click("Remove breath 1")
   }
 }
@@ -123,14 +120,15 @@ test "a hand that holds on through a clearing draws a new breath with its next p
   wait(50ms)
   start_drag(tab, place(0.0, 88.0), place(0.0, 92.4))
   skip(tab, 1s)
-  expect_breath(tab, [594.0])
+  expect_about(tab, "Came in with this breath", 594.0, within: 10.0)
   tab.press_in("Clear the air", "enter")
-  expect breath_on(tab) == dashes
+  expect breath_figures(tab) == no_breath()
   skip(tab, 5s)
-  expect breath_on(tab) == dashes
+  expect breath_figures(tab) == no_breath()
   point_to(tab, place(0.0, 94.6))
   skip(tab, 1s)
-  expect_breath(tab, [297.0, 157.0, 140.0, 2425.0])
+  expect_volumes(tab, came_in: 297.0, in_tubes: 157.0, in_sacs: 140.0)
+  expect_about(tab, "Sacs reached", 2425.0, within: 100.0)
 }
 
 // The rows, the choices, and the words over the picture, but for the close-ups' gases.
@@ -160,7 +158,8 @@ test "a small laptop shows the button and the count above six rows, and a cleari
 
   // The zoom moves this label, and so would the chest.
   (before, label) = (set_by_pupil(tab), tab.bounding_box(css(".labels p:nth-child(2)")))
-  expect before[1] == ["Slow, deep", "Walking"] and before[3][2] == "27 cells from the room"
+  expect tab.texts(css("[aria-pressed=true]")) == ["Slow, deep", "Walking"]
+  expect closeup_distances(tab) == [27.0, 27.0]
   tab.click("Clear the air")
   wait(200ms)
   expect set_by_pupil(tab) == before and tab.is_visible("Play") and tab.is_enabled("Zoom out")

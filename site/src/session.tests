@@ -3,7 +3,8 @@ import test_tabs { BrowserTab, css, wait }
 import ./helpers/acting {
   click, click_in_place, drag, open_lungs, open_paused, pixel, point_to, skip, slide, steer, watch,
 }
-import ./helpers/looking { count_near, numbers }
+import ./helpers/looking { count_near }
+import ./helpers/reading { amount, closeup_distances, expect_about, is_all_open, stale_sacs }
 
 with test_tabs
 
@@ -17,20 +18,16 @@ fn zoom_fully(tab: BrowserTab, x: F64, y: F64) {
   expect tab.is_disabled("Zoom in")
 }
 
-fn is_all_open(tab: BrowserTab) -> Bool { tab.is_disabled("Let all go") }
-
 fn stale_after_playing(tab: BrowserTab) -> F64 {
   tab.click("Play")
   skip(tab, 20s)
-  numbers(tab, css(".figures dd"))[0]
+  stale_sacs(tab)
 }
 
-fn sacs_reached(tab: BrowserTab) -> F64 { numbers(tab, css(".breath dd"))[3] }
-
-// How many cells from the room each close-up is.
-fn distances(tab: BrowserTab) -> List<F64> {
+// The words under the close-ups take a moment to follow a ring.
+fn settled_distances(tab: BrowserTab) -> List<F64> {
   skip(tab, 200ms)
-  numbers(tab, css(".labels b:has(+ .oxygen)"))
+  closeup_distances(tab)
 }
 
 test "a tap on a branch of 5 sacs shuts those alone, zoomed in or not" {
@@ -38,21 +35,21 @@ test "a tap on a branch of 5 sacs shuts those alone, zoomed in or not" {
   tab = open_paused()
   if each(true, false) { zoom_fully(tab, 248.0, 247.0) }
   click(tab, pixel(248.0, 247.0))
-  expect stale_after_playing(tab) == 5.0 and sacs_reached(tab) == 2615.0
+  expect stale_after_playing(tab) == 5.0 and amount(tab, "Sacs reached") == 2615.0
 }
 
 test "a click on a tube beside a ring pinches it, and leaves the ring" {
   set_time_limit(20m)
   tab = open_paused()
   click(tab, pixel(515.0, 410.0))
-  expect stale_after_playing(tab) == 32.0 and distances(tab) == [27.0, 82.0]
+  expect stale_after_playing(tab) == 32.0 and settled_distances(tab) == [27.0, 82.0]
 }
 
 test "a drag from a tube beside a ring moves the ring, and pinches nothing" {
   set_time_limit(20m)
   tab = open_paused()
   drag(tab, pixel(515.0, 410.0), pixel(150.0, 300.0))
-  expect distances(tab) == [27.0, 46.0] and is_all_open(tab)
+  expect settled_distances(tab) == [27.0, 46.0] and is_all_open(tab)
   watch(tab, 50ms)
   expect count_near(tab, -30.0, 60.0, :ivory) >= 2
 }
@@ -80,7 +77,7 @@ test "a click on the trunk beside a pinched branch shuts both" {
   click(tab, pixel(224.0, 222.0))
   click(tab, pixel(237.0, 238.0))
   expect stale_after_playing(tab) == 1183.0
-  expect (numbers(tab, css(".breath dd"))[0] - 272.0).abs() <= 3.0
+  expect_about(tab, "Came in with this breath", 272.0, within: 3.0)
 }
 
 test "a click on a pinch's finger lets it go, though there's another tube under it" {
@@ -153,7 +150,7 @@ test "a click shuts the tube that a breath has brought under it" {
   wait(time)
   click_in_place(tab)
   skip(tab, 8s)
-  expect sacs_reached(tab) == reached
+  expect amount(tab, "Sacs reached") == reached
 }
 
 test "a slow, shaky click shuts the tube that it went down on" {
@@ -166,7 +163,7 @@ test "a slow, shaky click shuts the tube that it went down on" {
   point_to(tab, pixel(395.0, 287.0))
   tab.pointer_up()
   skip(tab, 8s)
-  expect sacs_reached(tab) == 2562.0
+  expect amount(tab, "Sacs reached") == 2562.0
 }
 
 type Pointing = absent | still | restless
@@ -226,7 +223,7 @@ test "a finger leaves no faint fingers behind, and two zoom even if one is besid
   set_time_limit(20m)
   tab = open_paused()
   zoom_fully(tab, 525.0, 410.0)
-  expect is_all_open(tab) and distances(tab) == [27.0, 82.0]
+  expect is_all_open(tab) and settled_distances(tab) == [27.0, 82.0]
 
   tab.click("Show all")
   grid = grid_around(394.0, 287.0)
@@ -252,15 +249,17 @@ test "on a phone, a tap on a ring's number changes nothing, and a drag moves the
   wait(50ms)
   for ring in 0..2 {
     (x, y, _) = number_of(tab, ring)
-    before = distances(tab)
+    before = settled_distances(tab)
     slide(tab, pixel(x, y), pixel(x, y))
-    expect is_all_open(tab) and distances(tab) == before and before[ring] == [27.0, 82.0][ring]
+    expect is_all_open(tab)
+      and settled_distances(tab) == before
+      and before[ring] == [27.0, 82.0][ring]
 
     // The number stays under the finger, as nearly as the sacs allow.
     slide(tab, pixel(x, y), pixel(100.0, 200.0))
     (moved_x, moved_y, _) = number_of(tab, ring)
     expect (moved_x - 100.0).hypot(moved_y - 200.0) < 4.0
-    expect is_all_open(tab) and distances(tab)[ring] == 39.0
+    expect is_all_open(tab) and settled_distances(tab)[ring] == 39.0
   }
 }
 

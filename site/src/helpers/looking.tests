@@ -48,17 +48,6 @@ pub fn count_under(tab: BrowserTab, x: F64, y: F64, radius: F64, hue: Hue) -> In
     .count(seen => seen == hue)
 }
 
-// A column of the ledger, in nanoliters.
-pub fn column(tab: BrowserTab, cells: Str) -> List<Int> {
-  tab.texts(cells)
-    .filter_map(text => text.replace(",", "").replace(".", "").replace("−", "-").to_int())
-}
-
-// The number that each of these elements begins with.
-pub fn numbers(tab: BrowserTab, target: Str) -> List<F64> {
-  tab.texts(target).filter_map(text => text.replace(",", "").replace("%", "").cut(' ').0.to_float())
-}
-
 // Whether all of an element is in a window of this size.
 pub fn is_in_sight(tab: BrowserTab, target: Str, width: Int, height: Int) -> Bool {
   box = tab.bounding_box(target)
