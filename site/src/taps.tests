@@ -1,4 +1,4 @@
-// Where taps and drags land on the page.
+// Where taps and drags land on the page. targets.tests holds many more places to the same rule.
 import test_tabs { BrowserTab, css, wait }
 import ./helpers/acting {
   click, click_in_place, drag, open_lungs, open_paused, pixel, point_to, skip, slide, steer, watch,

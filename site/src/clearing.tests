@@ -1,3 +1,4 @@
+// What "Clear the air" does on the page.
 import test_tabs { BrowserTab, css, wait }
 import ./helpers/acting { click, drag, open_lungs, place, point_to, skip, start_drag, watch }
 import ./helpers/looking { count_near, is_in_sight }
