@@ -1,5 +1,5 @@
 import test_tabs { BoundingBox, BrowserTab, css, wait }
-import ./helpers/acting { open_lungs, pixel, skip, start_slide }
+import ./helpers/acting { open_lungs, pixel, skip, start_slide, watch }
 import ./framing { Framing }
 
 with test_tabs
@@ -66,4 +66,27 @@ test "each close-up's lines can be read in any window of 320 by 568, 667 by 375,
   }
 
   expect unreadable == []
+}
+
+test "on a phone, numbers match the rings to their close-ups, and no line crosses the chest" {
+  set_time_limit(20m)
+  tab = open_lungs()
+  tab.click("Hold")
+  tab.resize(390, 844)
+  watch(tab, 100ms)
+  expect tab.texts(css(".labels strong")) == ["1", "1", "2", "2"]
+
+  // Here a unit is 3.2 pixels. Each number is just under its ring, or on the rim of its lens.
+  places = [(21.0, 23.0, 6.0), (-28.0, 140.0, 20.0), (46.0, 84.0, 6.0), (28.0, 140.0, 20.0)]
+  for at, (x, y, reach) in places {
+    box = tab.bounding_box(css(".labels p:nth-child({at + 1} of :has(strong))"))
+    across = (box.x + box.width / 2.0 - 195.0) / 3.2 - x
+    down = (box.y + box.height / 2.0) / 3.2 - y
+    expect across.hypot(down) < reach
+  }
+
+  // The first ring's line would cross this dark gap, under the handle's words.
+  expect List
+    .filled_by(40, at => tab.color_at(css("canvas"), 140.0 + F64(at), 326.0).r)
+    .all(red => red < 50)
 }
