@@ -1,10 +1,12 @@
 // What "Clear the air" does on the page.
 import test_tabs { BrowserTab, css, wait }
-import ./helpers/acting { click, drag, open_lungs, place, point_to, skip, start_drag, watch }
+import ./helpers/acting {
+  click, drag, open_lungs, open_paused, place, point_to, skip, start_drag, watch,
+}
 import ./helpers/looking { count_near, is_in_sight }
 import ./helpers/reading {
   Column, amount, breath_figures, closeup_distances, expect_about, expect_volumes, kept_rows,
-  ledger_column, no_breath, numbers, readout, stale_sacs,
+  ledger_column, no_breath, numbers, readout, stale_sacs, story,
 }
 
 with test_tabs
@@ -186,4 +188,16 @@ test "a clearing leaves a pinched lung stale, until the pinch is let go" {
   tab.click("Let all go")
   tab.click("Clear the air")
   expect stale_sacs(tab) == 0.0
+}
+
+test "a runner's warning outlasts a clearing for as long as the pause does" {
+  set_time_limit(20m)
+  tab = open_paused()
+  for button in ["Running", "Quick, shallow", "Play"] { tab.click(button) }
+  skip(tab, 12s)
+  tab.click("Pause")
+  tab.click("Clear the air")
+  expect stale_sacs(tab) == 0.0
+  skip(tab, 10s)
+  expect stale_sacs(tab) == 0.0 and story(tab).contains("would be gasping")
 }

@@ -1,8 +1,13 @@
 // How the mouse, the fingers and the keys work the picture. taps.tests has where a tap lands.
 import test_tabs { css, wait }
-import ./helpers/acting { Pupil, open_lungs, place, point_to, skip, start_drag, steer, watch }
+import ./helpers/acting {
+  Pupil, click, click_in_place, open_lungs, open_paused, pixel, place, point_to, skip, start_drag,
+  start_slide, steer, watch,
+}
 import ./helpers/looking { count_near, hue_at }
-import ./helpers/reading { closeup_distances, handle_words, is_all_open }
+import ./helpers/reading {
+  closeup_distances, handle_words, is_all_open, kept_rows, leading_number, stale_after_playing,
+}
 
 with test_tabs
 
@@ -140,4 +145,81 @@ test "the diaphragm is held for just as long as the pointer or the key holds it"
     wait(50ms)
     expect tab.is_visible("Pull down") == not (by_pointer or by_key)
   }
+}
+
+test "neither a right click nor a canceled touch pinches, and a canceled pull lets go" {
+  set_time_limit(20m)
+  tab = open_paused()
+  point_to(tab, pixel(300.0, 100.0))
+  tab.right_click(css("canvas"))
+  expect is_all_open(tab)
+  tab.finger_down(css("canvas"), 300.0, 100.0)
+  tab.cancel_touch()
+  expect is_all_open(tab)
+
+  start_slide(tab, pixel(300.0, 440.0), pixel(300.0, 462.0))
+  skip(tab, 1s)
+  expect handle_words(tab) == "600 mL"
+  tab.cancel_touch()
+  expect handle_words(tab) == "Pull down"
+}
+
+test "tabbing away with the down arrow held finishes its breath, which can be kept" {
+  set_time_limit(20m)
+  tab = open_paused()
+  tab.focus(css("canvas"))
+  tab.key_down("down")
+  wait(1s)
+  expect handle_words(tab) != "Pull down"
+  tab.press("tab")
+  expect handle_words(tab) == "Pull down"
+
+  tab.click("Keep this breath")
+  [row] = kept_rows(tab) else panic("there should be one row")
+  expect row.manner == ["By hand"]
+  expect leading_number(row.volumes) is some(came_in) and (came_in - 448.0).abs() <= 10.0
+}
+
+test "Enter pinches once however long it's held, and not at all with Ctrl" {
+  set_time_limit(20m)
+  tab = open_paused()
+  tab.focus(css(".crosshair"))
+  steer(tab, -20, -40)
+  tab.press("ctrl+enter")
+  expect is_all_open(tab)
+
+  tab.key_down("enter")
+  expect not is_all_open(tab)
+  for _ in 0..3 {
+    tab.key_repeat("enter")
+    expect not is_all_open(tab)
+  }
+
+  tab.key_up("enter")
+  expect stale_after_playing(tab) == 2620.0
+}
+
+test "a click goes to what's under a still mouse, though the crosshair was used since it moved" {
+  set_time_limit(20m)
+  tab = open_paused()
+  point_to(tab, pixel(394.0, 287.0))
+  tab.focus(css(".crosshair"))
+  steer(tab, -20, -40)
+  click_in_place(tab)
+  expect stale_after_playing(tab) == 58.0
+}
+
+test "a second finger can't let a pinch go while the first holds the diaphragm" {
+  set_time_limit(20m)
+  tab = open_paused()
+  click(tab, pixel(300.0, 100.0))
+  start_slide(tab, pixel(300.0, 440.0), pixel(300.0, 462.0))
+  skip(tab, 1s)
+  tab.finger_down(css("canvas"), 300.0, 100.0, finger: 2)
+  tab.finger_up(finger: 2)
+  skip(tab, 200ms)
+  expect not is_all_open(tab) and handle_words(tab) == "0 mL"
+
+  tab.finger_up()
+  expect not is_all_open(tab) and handle_words(tab) == "Pull down"
 }

@@ -1,6 +1,6 @@
 // The panel's readouts, its words and its key. clearing.tests has the button that's among them.
 import test_tabs { css, open_tab }
-import ./helpers/acting { open_lungs, skip }
+import ./helpers/acting { open_lungs, open_paused, skip }
 import ./helpers/reading { amount, ledger_column, numbers, readout, stale_sacs, story }
 
 with test_tabs
@@ -67,4 +67,21 @@ test "the ledger's lines change, and still add up to the same totals" {
 test "a key explains the colors, and what stale means" {
   key = open_tab("/").texts(css(".key li"))
   expect key.size == 5 and key.has("Carbon dioxide, and stale air: under 10% oxygen")
+}
+
+test "the words above the controls change at depths of 10, 350 and 800 mL" {
+  set_time_limit(20m)
+  tab = open_paused()
+  for (depth, opening) in [
+    (0, "Hardly any air moves"),
+    (10, "The tubes hold about 150 mL"),
+    (340, "The tubes hold about 150 mL"),
+    (350, "Fresh air has to fill the tubes"),
+    (790, "Fresh air has to fill the tubes"),
+    (800, "A deep breath"),
+  ] {
+    tab.type("Depth", "{depth}")
+    skip(tab, 200ms)
+    expect story(tab).starts_with(opening)
+  }
 }

@@ -4,7 +4,9 @@ import ./helpers/acting {
   click, click_in_place, drag, open_lungs, open_paused, pixel, point_to, skip, slide, steer, watch,
 }
 import ./helpers/looking { count_near }
-import ./helpers/reading { amount, closeup_distances, expect_about, is_all_open, stale_sacs }
+import ./helpers/reading {
+  amount, closeup_distances, expect_about, is_all_open, stale_after_playing,
+}
 
 with test_tabs
 
@@ -16,12 +18,6 @@ fn zoom_fully(tab: BrowserTab, x: F64, y: F64) {
   tab.finger_up()
   tab.finger_up(finger: 2)
   expect tab.is_disabled("Zoom in")
-}
-
-fn stale_after_playing(tab: BrowserTab) -> F64 {
-  tab.click("Play")
-  skip(tab, 20s)
-  stale_sacs(tab)
 }
 
 // The words under the close-ups take a moment to follow a ring.
@@ -52,6 +48,14 @@ test "a drag from a tube beside a ring moves the ring, and pinches nothing" {
   expect settled_distances(tab) == [27.0, 46.0] and is_all_open(tab)
   watch(tab, 50ms)
   expect count_near(tab, -30.0, 60.0, :ivory) >= 2
+}
+
+test "a click inside a ring moves it to the sac that was clicked, and pinches nothing" {
+  set_time_limit(20m)
+  tab = open_paused()
+  expect settled_distances(tab) == [27.0, 82.0]
+  click(tab, pixel(400.0, 119.0))
+  expect is_all_open(tab) and settled_distances(tab) == [28.0, 82.0]
 }
 
 test "a sac that's far from any tube has no faint fingers, and a tap on it pinches nothing" {

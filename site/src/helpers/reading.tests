@@ -1,5 +1,6 @@
 // Helpers for page tests, which read the page's words and numbers by the names that it gives them.
 import test_tabs { BrowserTab, css }
+import ./acting { skip }
 
 // What the panel shows under a name, such as "Sacs reached".
 pub fn readout(tab: BrowserTab, name: Str) -> Text {
@@ -17,6 +18,13 @@ pub fn expect_about(tab: BrowserTab, name: Str, expected: F64, within: F64) {
 }
 
 pub fn stale_sacs(tab: BrowserTab) -> F64 { amount(tab, "Stale sacs") }
+
+// Plays a paused page for long enough that every sac behind a pinch goes stale.
+pub fn stale_after_playing(tab: BrowserTab) -> F64 {
+  tab.click("Play")
+  skip(tab, 20s)
+  stale_sacs(tab)
+}
 
 // All five of a breath's figures, as they're printed.
 pub fn breath_figures(tab: BrowserTab) -> List<Text> { tab.texts(css(".breath dd")) }
