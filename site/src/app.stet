@@ -4,6 +4,7 @@ import extra/zoomable/buttons
 import ./breath_panel
 import ./comparison { Comparison }
 import ./controls
+import ./display
 import ./framing { max_zoom }
 import ./hand { Hand }
 import ./labels
@@ -49,11 +50,11 @@ view Page() {
     <div class="figure">
       <Canvas/>
       <Aim/>
-      if session.has_gpu == true {
+      if display.has_gpu == true {
         <labels.Labels/>
         <ZoomButtons/>
       }
-      if session.has_gpu == false { <p class="alert">"This page needs WebGPU."</p> }
+      if display.has_gpu == false { <p class="alert">"This page needs WebGPU."</p> }
     </div>
   </main>
 }
@@ -66,7 +67,7 @@ view Canvas() {
     class.can-grip={session.under_pointer is :diaphragm | :ring(_) | :number(_)}
     class.can-pinch={session.under_pointer is :tube(_)}
     class.gripping={session.pointer.is_gripping()}
-    on.mount={session.show_on(element)}
+    on.mount={display.show_on(element)}
     on.pointerdown={session.press(event)}
     on.pointermove={session.move(event)}
     on.pointerup={session.lift(event)}

@@ -1,7 +1,5 @@
-// The page's state, and the tasks that step the world and draw it.
+// The page's state, and all that can change it.
 import browser
-import gpu
-import graphics
 import extra/gestures
 import ./crosshair { Crosshair }
 import ./diaphragm { Rhythm }
@@ -11,7 +9,7 @@ import ./kept { Kept }
 import ./ledger
 import ./report { Report }
 import ./scene/scene { Scene }
-import ./simulation { Activity, step_seconds }
+import ./simulation { Activity }
 import ./targets { Target, is_number_covered }
 import ./world { World }
 
@@ -24,9 +22,7 @@ var is_aiming = false
 var pointer_at: (F64, F64)? = none
 var fingers = gestures.Pointers()
 var first_finger = 0
-var screen: HTMLCanvasElement? = none
 pub var framing = Framing {}
-pub var has_gpu: Bool? = none
 pub var is_paused = false
 pub var shows_breath = false
 var is_key_down = false
@@ -86,8 +82,6 @@ pub fn pull_by_key(is_down: Bool) {
   @is_key_down = is_down
 }
 
-pub fn show_on(canvas: HTMLCanvasElement) { @screen = canvas }
-
 pub fn pinch_any() {
   cells = @world.worth_pinching()
   if not cells.is_empty() { @world.toggle_pinch(cells[Random.below(cells.size)]) }
@@ -97,7 +91,7 @@ pub fn release_all() { @world.release_all() }
 
 pub fn clear_air() {
   @world.clear_air()
-  update_figures()
+  update_readouts()
 }
 
 // The first finger down is the hand. Any other only helps to zoom.
@@ -160,6 +154,8 @@ pub fn stop_aiming() {
   @is_aiming = false
 }
 
+pub fn resize(width: F64, height: F64) { (@framing.width, @framing.height) = (width, height) }
+
 pub fn turn_wheel(event: PointerEvent) {
   @framing.follow(gestures.wheel(event, always_zooms: true))
 }
@@ -171,57 +167,13 @@ pub fn zoom_by(scale: F64) {
   @framing.follow(gestures.Motion { x, y, scale })
 }
 
-// A browser may take its GPU away, as after a long sleep, and then have none for a while.
-task find_gpu {
-  loop {
-    @has_gpu = await gpu.start()
-    if @has_gpu == true {
-      await gpu.lost()
-      @has_gpu = none
-    }
-
-    await sleep(2s)
-  }
-}
-
-// Figures that changed at every frame couldn't be read.
-task read_figures {
-  run while @has_gpu == true
-
-  loop {
-    await sleep(125ms)
-    update_figures()
-  }
-}
-
-fn update_figures() {
+pub fn update_readouts() {
   @summary = Report(@world, earlier: @summary)
   @counts = ledger.lines(@world.simulation.person)
 }
 
-task play {
-  run while @has_gpu == true and @screen is some(canvas)
-
-  picture = Scene(@world.anatomy)
-  var last_frame = await Window.next_frame(), unspent = step_seconds / 4.0
-  loop {
-    now = await Window.next_frame()
-
-    // Steps are all the same length. A hidden tab gets no frames, so the gap is limited.
-    unspent = min(unspent + (now - last_frame) / 1000.0, 4.25 * step_seconds)
-    last_frame = now
-    while unspent >= step_seconds {
-      step()
-      unspent -= step_seconds
-    }
-
-    fit(canvas)
-    picture.draw(canvas, @world, @shown_target, @framing, @shows_breath)
-  }
-}
-
 // Time goes on during a pause for as long as someone holds the diaphragm.
-fn step() {
+pub fn step() {
   @pointer.keep_hold(edit @world)
   @aim.hand.keep_hold(edit @world)
 
@@ -233,8 +185,8 @@ fn step() {
   if not @is_paused or @world.simulation.diaphragm.is_held() { @world.step() }
 }
 
-fn fit(canvas: HTMLCanvasElement) {
-  graphics.resize_to_display(canvas)
-  @framing.width = F64(max(canvas.client_width, 1))
-  @framing.height = F64(max(canvas.client_height, 1))
+pub fn new_scene() -> Scene { Scene(@world.anatomy) }
+
+pub fn draw(picture: Scene, canvas: HTMLCanvasElement) {
+  picture.draw(canvas, @world, @shown_target, @framing, @shows_breath)
 }
