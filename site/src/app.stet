@@ -66,7 +66,7 @@ view Canvas() {
     tabindex="0"
     class.can-grip={session.under_pointer is :diaphragm | :ring(_) | :number(_)}
     class.can-pinch={session.under_pointer is :tube(_)}
-    class.gripping={session.pointer.is_gripping()}
+    class.gripping={session.pointer.hand.is_gripping()}
     on.mount={display.show_on(element)}
     on.pointerdown={session.press(event)}
     on.pointermove={session.move(event)}
@@ -82,11 +82,11 @@ view Canvas() {
 
 // The crosshair and its keys only show while it has the focus.
 view Aim() {
-  (x, y) = session.aim.point(session.framing)
+  (x, y) = session.keyboard.crosshair.point(session.framing)
 
   <div
     class="crosshair"
-    class.gripping={session.aim.hand.is_gripping()}
+    class.gripping={session.keyboard.crosshair.hand.is_gripping()}
     role="application"
     aria-label="Crosshair"
     aria-describedby="crosshair-keys"

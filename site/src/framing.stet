@@ -61,6 +61,13 @@ pub fn Framing.follow(edit self, motion: gestures.Motion) {
   @zoom.follow(motion, Extent(@width, @width), Extent(@height, @height), max_zoom)
 }
 
+// It zooms toward the nearest point of the canvas, if the place is out of sight.
+pub fn Framing.zoom_toward(edit self, place: Vec2, scale: F64) {
+  point = @point_of(place).to_f64()
+  (x, y) = (min(max(point.x, 0.0), @width), min(max(point.y, 0.0), @height))
+  @follow(gestures.Motion { x, y, scale })
+}
+
 // The place in the figure that's drawn at a point of the canvas.
 pub fn Framing.place_at(self, x: F64, y: F64) -> Vec2 {
   camera = @camera()

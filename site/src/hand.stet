@@ -56,13 +56,13 @@ pub fn Hand.press(edit self, edit world: World, framing: Framing, at: Vec2) {
   @move(edit world, at)
 }
 
-// Call this once a press can't be a tap. Two fingers zoom, even beside a ring.
-pub fn Hand.start_drag(edit self, fingers: Size = 1) {
+// Call this once a press can't be a tap. Two touches zoom, even beside a ring.
+pub fn Hand.start_drag(edit self, touches: Size = 1) {
   claim never panics
 
   if @pressed is some(:tube(_)) { @pressed = Target.nothing }
   if @grip is :beside(index, offset) {
-    @grip = if fingers == 1 { :ring(index, offset) } else { :nothing }
+    @grip = if touches == 1 { :ring(index, offset) } else { :nothing }
   }
 }
 
