@@ -1,6 +1,7 @@
 // Watches the diaphragm, to tell where each breath begins and ends. Its volumes are in milliliters.
 import ./breath { Breath, Manner }
 import ./diaphragm { Diaphragm, Rhythm }
+import ./flow_basis { FlowBasis }
 import ./rules/person { Person }
 import ./simulation { Activity }
 
@@ -15,14 +16,33 @@ const whole_share = 0.98
 
 // A breath that hasn't ended. `highest` and `deepest` are the diaphragm's least and greatest pull.
 // `latest` is how the last step left it, and `fullest` is what would be recorded if it ended now.
-// `gave_setting` is whether the meter only has a `setting` because a hand drew this breath.
 type Inhale {
   manner: Manner,
   highest: F64,
   deepest: F64,
   latest: Breath? = none,
   fullest: Breath? = none,
-  gave_setting: Bool = false,
+}
+
+// Once a hand has had a part in a breath, all of it is by hand.
+fn Inhale.relabel(edit self, now: Manner) {
+  if @manner == now or @manner is :by_hand { return }
+  @manner = if now is :by_hand { :by_hand } else { :mixed }
+}
+
+// A rhythm's breath ends as soon as the diaphragm rises. A hand's ends once it has risen far
+// enough, or the rhythm has taken over.
+fn Inhale.goes_on(self, diaphragm: Diaphragm, descent: F64) -> Bool {
+  if @manner is :by_hand {
+    not diaphragm.follows_rhythm() and @deepest - diaphragm.pull < least_by_hand
+  } else {
+    descent >= 0.0
+  }
+}
+
+fn Inhale.extend_to(edit self, pull: F64) {
+  @highest = min(@highest, pull)
+  @deepest = max(@deepest, pull)
 }
 
 fn Inhale.is_reported(self) -> Bool {
@@ -47,15 +67,14 @@ fn Dropped.goes_on(self, diaphragm: Diaphragm, descent: F64) -> Bool {
 }
 
 // `pull` is where the diaphragm was at the last step, and `descent` is how far that step lowered
-// it. `setting` is the rhythm that was set when the last breath was drawn, unless it has changed
-// since.
+// it. `ended` is the last breath that ended and was reported.
 pub type Meter {
   pull: F64 = 0.0,
   descent: F64 = 0.0,
   inhale: Inhale? = none,
   dropped: Dropped? = none,
   ended: Breath? = none,
-  setting: Rhythm? = none,
+  flow_basis: FlowBasis = :outdated,
 }
 
 pub fn Meter.new() -> Meter { Meter {} }
@@ -64,41 +83,40 @@ pub fn Meter.new() -> Meter { Meter {} }
 pub fn Meter.follow(edit self, diaphragm: Diaphragm, rhythm: Rhythm) -> Bool {
   @descent = diaphragm.pull - @pull
   @pull = diaphragm.pull
-  if @setting != rhythm { @setting = none }
+  @flow_basis.note_rhythm(rhythm)
+
+  // Nothing is measured while the rest of a dropped breath is drawn.
   if @dropped is some(rest) and rest.goes_on(diaphragm, @descent) { return false }
   @dropped = none
 
-  is_by_hand = not diaphragm.follows_rhythm()
-  manner: Manner = if is_by_hand { :by_hand } else { :steady(rhythm) }
-
+  manner: Manner = if diaphragm.follows_rhythm() { :steady(rhythm) } else { :by_hand }
   if edit @inhale is some(inhale) {
-    if inhale.manner != manner and inhale.manner is not :by_hand {
-      inhale.manner = if is_by_hand { :by_hand } else { :mixed }
-    }
-
-    goes_on = if inhale.manner is :by_hand {
-      is_by_hand and inhale.deepest - diaphragm.pull < least_by_hand
-    } else {
-      @descent >= 0.0
-    }
-
-    if goes_on {
-      inhale.highest = min(inhale.highest, diaphragm.pull)
-      inhale.deepest = max(inhale.deepest, diaphragm.pull)
-      if diaphragm.is_held() and inhale.is_reported() and @setting is none {
-        (@setting, inhale.gave_setting) = (rhythm, true)
-      }
-
+    inhale.relabel(manner)
+    if inhale.goes_on(diaphragm, @descent) {
+      inhale.extend_to(@pull)
+      if diaphragm.is_held() and inhale.is_reported() { @flow_basis.note_pull(rhythm) }
       return false
     }
-
-    if inhale.is_reported() { @ended = inhale.record() }
-    if inhale.manner is :steady(_) { @setting = rhythm }
   }
 
-  begins = @descent > if is_by_hand { stir } else { 0.0 }
-  @inhale = if begins { Inhale { manner, highest: @pull - @descent, deepest: @pull } } else { none }
-  begins
+  @end_breath()
+  @begin_breath(manner)
+}
+
+fn Meter.end_breath(edit self) {
+  inhale = @inhale.take() else return
+  if inhale.is_reported() { @ended = inhale.record() }
+  @flow_basis.note_end(inhale.manner)
+}
+
+// Returns false if the diaphragm isn't on its way down.
+fn Meter.begin_breath(edit self, manner: Manner) -> Bool {
+  is_descending = @descent > if manner is :by_hand { stir } else { 0.0 }
+  if is_descending {
+    @inhale = Inhale { manner, highest: @pull - @descent, deepest: @pull }
+  }
+
+  is_descending
 }
 
 // Call this once the air has moved.
@@ -122,7 +140,7 @@ pub fn Meter.drop_breath(edit self, diaphragm: Diaphragm) {
   inhale = copy @inhale else return
   @ended = @last_finished(diaphragm)
   @inhale = none
-  if diaphragm.is_held() and inhale.gave_setting { @setting = none }
+  @flow_basis.note_clearing(diaphragm.is_held())
 
   rest: Dropped = if inhale.manner is :by_hand { :by_hand } else { :by_rhythm }
   if rest.goes_on(diaphragm, @descent) { @dropped = rest }
@@ -156,7 +174,7 @@ pub fn Meter.flow_to_sacs(self, diaphragm: Diaphragm, rhythm: Rhythm) -> Int? {
       and flow == last.figures.in_sacs * rhythm.rate
   }
 
-  last = if @setting == rhythm { @last_finished(diaphragm) } else { none }
+  last = if @flow_basis.speaks_for(rhythm) { @last_finished(diaphragm) } else { none }
   if diaphragm.is_held() or last?.manner == :by_hand { return none }
   if rhythm.rate == 0 or rhythm.depth == 0 { return 0 }
   if last is some(whole) and whole.manner == :steady(rhythm) { whole.flow_to_sacs() } else { none }
