@@ -85,7 +85,7 @@ canvas.gripping { cursor: grabbing; }
 
 .labels b { color: #f6ecdf; font-weight: 600; }
 
-/* src/framing.stet has a number's size too, so that a tap can find it. */
+/* src/outlines.stet has a number's size too, so that a tap can find it. */
 .labels strong {
   width: 1.35em;
   font-size: 1.3em;

@@ -40,12 +40,6 @@ pub fn Framing.lens_center(self, index: Size) -> Vec2 {
   @layout().first_lens + @layout().to_next_lens * F32(index)
 }
 
-// The width in pixels of the disc that a ring's number is on, as style.css has it.
-pub fn Framing.number_width(self) -> F32 {
-  font_size = F32(min(@width, @height) * 0.018).clamp(10, 20)
-  font_size * 1.3 * 1.35
-}
-
 pub fn Framing.camera(self) -> Camera2d {
   figure = @layout()
   size = @size() * max(figure.size.x / F32(@width), figure.size.y / F32(@height))

@@ -2,8 +2,8 @@
 import shading { Vec2, vec2 }
 import ./anatomy/chest
 import ./framing { lens_radius }
+import ./outlines { number_drop }
 import ./session
-import ./world { number_drop }
 
 pub view Labels() {
   <div class="labels">

@@ -3,14 +3,24 @@
 import shading { Vec2, mix, saturate, vec2 }
 import ./anatomy/chest
 import ./framing { Framing }
+import ./outlines { number_disc, outside_fingers, outside_number, outside_ring, ring_half_width }
 import ./rules/airway { room }
-import ./world { World, number_drop, ring_half_width, ring_radius }
+import ./world { World }
 
 // A pointer can miss by this many pixels on the screen.
 const reach_in_pixels: F32 = 10
 
-// Over the diaphragm, a ring can only be missed by this much, however small the screen is.
-const ring_reach_on_diaphragm: F32 = 2 - ring_half_width
+// Over the diaphragm, a ring comes first this far from the middle of its line, which is about the
+// usual 10 pixels on a laptop. It's in units so that a small screen leaves as much of the muscle.
+const ring_reach_on_diaphragm: F32 = 2
+
+// The diaphragm is taken in a band that's as wide as its muscle. The band starts at the foot of the
+// lungs, and is deeper than the muscle, so that a press just under that takes it too.
+const muscle_half_width: F32 = 50
+const muscle_band_depth: F32 = 7
+
+// It's also taken this far from the middle of its handle, which covers the words under the knob.
+const handle_reach: F32 = 8
 
 pub type Target = nothing | diaphragm | ring(index: Size) | number(index: Size) | tube(cell: Size)
 
@@ -57,7 +67,8 @@ pub fn target_at(world: World, framing: Framing, at: Vec2) -> Target {
   var nearest = nearest_ring(world, framing, at)
   if nearest.gap < 0 { return nearest.target }
 
-  is_by_ring = nearest.target is :ring(_) and nearest.gap < ring_reach_on_diaphragm
+  is_by_ring =
+    nearest.target is :ring(_) and nearest.gap < ring_reach_on_diaphragm - ring_half_width
   if is_on_diaphragm(world, at) and not is_by_ring { return :diaphragm }
 
   spec ring = nearest
@@ -165,34 +176,27 @@ fn fingers_gap(world: World, cell: Size, at: Vec2) -> F32 {
   claim never panics
 
   shape = world.anatomy.shapes[cell]
-  shape.outside_fingers(at - chest.stretched(shape.middle(), world.fullness()))
+  outside_fingers(shape, at - chest.stretched(shape.middle(), world.fullness()))
 }
 
 fn ring_gap(world: World, index: Size, at: Vec2) -> F32 {
   require index < world.probes.size
   claim never panics
 
-  (at - world.ring(index)).length() - ring_radius - ring_half_width
+  outside_ring(world.ring(index), at)
 }
 
 // Whether any pinch's fingers reach a ring's number.
 pub fn is_number_covered(world: World, framing: Framing, index: Size) -> Bool {
-  (middle, radius) = number_disc(world, framing, index)
+  (middle, radius) = number_disc(world.ring(index), framing)
   world.pinched().any(cell => fingers_gap(world, cell, middle) < radius)
-}
-
-// A number's middle and its radius, which takes in a dark rim of a pixel and a half.
-fn number_disc(world: World, framing: Framing, index: Size) -> (Vec2, F32) {
-  radius = framing.number_width() / 2 * framing.pixel()
-  (world.ring(index) + number_drop + vec2(0, radius), radius + 1.5 * framing.pixel())
 }
 
 fn number_gap(world: World, framing: Framing, index: Size, at: Vec2) -> F32 {
   require index < world.probes.size
   claim never panics
 
-  (middle, radius) = number_disc(world, framing, index)
-  (at - middle).length() - radius
+  outside_number(world.ring(index), framing, at)
 }
 
 // A breath moves a cell's ends, but doesn't widen it.
@@ -210,6 +214,6 @@ fn tube_gap(world: World, cell: Size, at: Vec2) -> F32 {
 fn is_on_diaphragm(world: World, at: Vec2) -> Bool {
   resting = chest.at_rest(at, world.fullness())
   below = resting.y - chest.diaphragm_y(resting.x)
-  is_on_muscle = resting.x.abs() < 50 and 0 < below < 7
-  is_on_muscle or (at - world.handle()).length() < 8
+  is_on_muscle = resting.x.abs() < muscle_half_width and 0 < below < muscle_band_depth
+  is_on_muscle or (at - world.handle()).length() < handle_reach
 }

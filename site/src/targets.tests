@@ -5,6 +5,7 @@ import shading { direction, random }
 import extra/zoomable/zoom { Zoom }
 import ./hand { Hand }
 import ./helpers/stepping { laptop, run }
+import ./outlines { finger_radius }
 import ./scene/tubes { Tube }
 
 const screens = [
@@ -36,7 +37,7 @@ fn sightings(world: World, framing: Framing, drawn: [Tube], at: Vec2) -> List<Li
   stage = world.stage(framing.camera(), framing.height.to_int_clamped(1, 9999))
   fingers = world.pinched().map(cell => {
     shape = world.anatomy.shapes[cell]
-    outside = shape.outside_fingers(at - stage.place(shape.middle()))
+    outside = outside_fingers(shape, at - stage.place(shape.middle()))
     Sighting { part: :fingers(cell), pixels: outside / stage.pixel }
   })
 
@@ -161,7 +162,7 @@ test "a tap near some pinches goes to what's drawn there, or lets go of one on i
     }
 
     for seed in index * 20..index * 20 + 20 {
-      distance = shape.finger_radius() * 3 + 12 * framing.pixel()
+      distance = finger_radius(shape) * 3 + 12 * framing.pixel()
       check_tap(edit world, framing, drawn, near(middle, distance, seed))
     }
 
@@ -230,9 +231,9 @@ test "every part of a pinch that's drawn can be tapped, in a full chest or an em
     world.toggle_pinch(cell)
     world.move_ring(0, middle)
 
-    spacing = shape.finger_radius() / 4.2
+    spacing = finger_radius(shape) / 4.2
     grid = List.filled_by(900, k => (vec2(F32(k % 30), F32(k / 30)) - 14.5) * spacing)
-    drawn = grid.filter(offset => shape.outside_fingers(offset) < -0.01)
+    drawn = grid.filter(offset => outside_fingers(shape, offset) < -0.01)
     expect drawn.size > 20
     for offset in drawn {
       expect target_at(world, laptop, middle + offset) == :tube(cell)

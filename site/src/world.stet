@@ -10,12 +10,6 @@ import ./rules/gas { milliliter, pooled }
 import ./scene/paint { Stage }
 import ./simulation { Activity, Simulation, step_seconds }
 
-pub const ring_radius: F32 = 2
-pub const ring_half_width: F32 = 0.28
-
-// On a tall canvas, a ring's number hangs from this far under its middle.
-pub const number_drop = vec2(0, ring_radius + 0.5)
-
 // `inhaled` is the milliliters that the sacs hold beyond their resting volume, and `draft` is how
 // fast air is coming in from the room, in liters a second.
 pub type World {

@@ -18,16 +18,6 @@ pub fn Shape.is_in_front(self) -> Bool { @feeds >= 4 }
 
 pub fn Shape.middle(self) -> Vec2 { @from.mix(@to, 0.5) }
 
-// A pinch is two fingers, which lie across the cell and meet in its middle.
-pub fn Shape.finger_radius(self) -> F32 { 0.65 + @radius() * 0.5 }
-
-// How far a point is outside those fingers, if each is drawn back by `apart`.
-pub fn Shape.outside_fingers(self, from_middle: Vec2, apart: F32 = 0) -> F32 {
-  (heading, radius) = ((@to - @from).normalize_or_zero(), @finger_radius())
-  from_tip = from_middle.cross(heading).abs() - apart
-  vec2(from_middle.dot(heading), from_tip - from_tip.clamp(radius, radius * 2.2)).length() - radius
-}
-
 fn tube_radius(sacs: F32) -> F32 { 0.105 * sacs.pow(0.42) }
 
 // The shapes are in the same order as the airway's cells.

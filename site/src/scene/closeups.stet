@@ -4,8 +4,9 @@ import gpu
 import graphics { RenderPass }
 import shading { Quad, Rgba, Vec2, abs, black, smoothstep }
 import ../framing { Framing, lens_radius }
+import ../outlines { ring_half_width, ring_radius }
 import ../rules/blood { vessel_count }
-import ../world { World, ring_half_width, ring_radius }
+import ../world { World }
 import ./lens { Lens }
 import ./paint { Stage, ivory }
 import ./readings { read_cell }

@@ -3,6 +3,7 @@ import gpu
 import graphics { RenderPass }
 import shading { Quad, Rgba, Vec2, black, saturate, smoothstep, sqrt }
 import ../anatomy/branching { Shape }
+import ../outlines { finger_radius, outside_fingers }
 import ../targets { Target }
 import ../world { World }
 import ./paint { Stage, ivory }
@@ -20,15 +21,15 @@ pub fn draw(edit pass: RenderPass, stage: Stage, world: World, target: Target) {
   pass.draw_quads(
     gpu.Buffer.of(shown),
     :alpha,
-    pinch => Quad.square(stage.place(pinch.shape.middle()), pinch.shape.finger_radius() * 5),
+    pinch => Quad.square(stage.place(pinch.shape.middle()), finger_radius(pinch.shape) * 5),
     (pixel, pinch) => pinch.color_at(pixel.position_2d(), stage),
   )
 }
 
 fn Pinch.color_at(self, at: Vec2, stage: Stage) -> Rgba {
   local = at - stage.place(@shape.middle())
-  radius = @shape.finger_radius()
-  outside = @shape.outside_fingers(local, apart: @shape.radius() * (1 - @closed))
+  radius = finger_radius(@shape)
+  outside = outside_fingers(@shape, local, apart: @shape.radius() * (1 - @closed))
 
   finger = ivory * (0.35 + sqrt(saturate(-outside / radius)) * 0.65)
   shadow = smoothstep(radius * 0.7, 0, outside) * 0.9 * @closed
