@@ -41,7 +41,8 @@ pub fn Crosshair.move(edit self, edit world: World, edit framing: Framing, dx: F
   @hand.move(edit world, @place(framing))
 }
 
-// Lets go of what it holds. Otherwise it takes hold of what's under it, or taps a tube.
+// Lets go of what it holds. Otherwise it takes hold of what's under it, or taps a tube. A key can't
+// tell a drag from a tap, so a number is taken at once, and a press beside a ring is always a tap.
 pub fn Crosshair.press(edit self, edit world: World, framing: Framing) {
   if @hand.is_gripping() {
     @let_go(edit world)
@@ -49,7 +50,7 @@ pub fn Crosshair.press(edit self, edit world: World, framing: Framing) {
   }
 
   @hand.press(edit world, framing, @place(framing))
-  if @hand.pressed is some(:number(_)) { @hand.start_drag() }
+  @hand.take_number()
   if not @hand.is_gripping() { @hand.let_go(edit world, is_tap: true) }
 }
 

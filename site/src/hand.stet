@@ -3,35 +3,53 @@ import shading { Vec2 }
 import ./anatomy/chest
 import ./diaphragm { max_depth }
 import ./framing { Framing }
-import ./targets { Target, ring_beside, target_at }
+import ./targets { Target, Targets, targets_at }
 import ./world { World }
 
+// While it's down, it keeps what a tap would go to, so that the chest can't move that from under
+// it.
+type Button = up | down(on: Target)
+
 // `relaxed_y` is where the pointer would be if the diaphragm were relaxed, so that taking hold of
-// it doesn't make it jump, and `y` is where it is. A press that's `beside` a ring or on its number
-// only takes hold once it turns out to be a drag. `offset` runs from the pointer to the ring, so
+// it doesn't make it jump, and `y` is where it is. `offset` runs from the pointer to the ring, so
 // that a number stays under the finger that drags it.
 type Grip =
   | nothing
   | diaphragm(relaxed_y: F32, y: F32)
   | ring(index: Size, offset: Vec2)
-  | beside(index: Size, offset: Vec2)
+  | ring_if_dragged(index: Size, offset: Vec2)
 
-// `pressed` is what it went down on, for as long as it's down.
-pub type Hand { pub readonly pressed: Target? = none, grip: Grip = :nothing }
+// The diaphragm and a ring are taken at once. A press beside a ring or on its number may still be a
+// tap, so it waits to be dragged.
+fn grip_for(found: Targets, world: World, at: Vec2) -> Grip? {
+  match (found.tap, found.ring) {
+    (:diaphragm, _) => Grip.diaphragm(at.y - world.handle_drop(), at.y)
+    (:ring(index), _) => Grip.ring(index, Vec2.zero())
+    (_, :ring(index)) => Grip.ring_if_dragged(index, Vec2.zero())
+    (_, :number(index)) => Grip.ring_if_dragged(index, world.ring(index) - at)
+    else => none
+  }
+}
+
+pub type Hand { button: Button = :up, grip: Grip = :nothing }
 
 pub fn Hand.new() -> Hand { Hand {} }
 
 // Whether what it pressed and holds is in this world.
 fn Hand.is_in(self, world: World) -> Bool {
-  if @grip is :ring(index, _) | :beside(index, _) and index >= world.probes.size { return false }
-  (@pressed else :nothing).is_in(world)
+  if @grip is :ring(index, _) | :ring_if_dragged(index, _) and index >= world.probes.size {
+    return false
+  }
+
+  if @button is :down(target) { target.is_in(world) } else { true }
 }
 
 pub fn Hand.is_gripping(self) -> Bool { @grip is :diaphragm(_, _) | :ring(_, _) }
 
-// What a tap at this place goes to. It's never kept, since the chest and the picture move.
+// What a tap at this place goes to. While the button is up that's never kept, since the chest and
+// the picture move.
 pub fn Hand.over(self, world: World, framing: Framing, at: Vec2) -> Target {
-  @pressed else target_at(world, framing, at)
+  if @button is :down(target) { target } else { targets_at(world, framing, at).tap }
 }
 
 pub fn Hand.press(edit self, edit world: World, framing: Framing, at: Vec2) {
@@ -41,18 +59,11 @@ pub fn Hand.press(edit self, edit world: World, framing: Framing, at: Vec2) {
   claim world.simulation.person == old world.simulation.person
 
   // It goes down on just what the faint fingers were showing.
-  claim if old @pressed is none { @pressed == (old self).over(old world, framing, at) }
+  claim if old @button is :up { @button == :down((old self).over(old world, framing, at)) }
 
-  target = target_at(world, framing, at)
-  @pressed = target
-  match ring_beside(world, framing, at) {
-    :ring(index) => @grip = :beside(index, Vec2.zero())
-    :number(index) => @grip = :beside(index, world.ring(index) - at)
-    else => {}
-  }
-
-  if target is :diaphragm { @grip = :diaphragm(at.y - world.handle_drop(), at.y) }
-  if target is :ring(index) { @grip = :ring(index, Vec2.zero()) }
+  found = targets_at(world, framing, at)
+  @button = :down(found.tap)
+  if grip_for(found, world, at) is some(grip) { @grip = grip }
   @move(edit world, at)
 }
 
@@ -60,20 +71,29 @@ pub fn Hand.press(edit self, edit world: World, framing: Framing, at: Vec2) {
 pub fn Hand.start_drag(edit self, touches: Size = 1) {
   claim never panics
 
-  if @pressed is some(:tube(_)) { @pressed = Target.nothing }
-  if @grip is :beside(index, offset) {
+  if @button is :down(:tube(_)) { @button = :down(:nothing) }
+  if @grip is :ring_if_dragged(index, offset) {
     @grip = if touches == 1 { :ring(index, offset) } else { :nothing }
+  }
+}
+
+// If it went down on a ring's number, it takes that ring without waiting for a drag.
+pub fn Hand.take_number(edit self) {
+  claim never panics
+
+  if @button is :down(:number(_)) and @grip is :ring_if_dragged(index, offset) {
+    @grip = :ring(index, offset)
   }
 }
 
 pub fn Hand.move(edit self, edit world: World, at: Vec2) {
   require @is_in(world)
   claim never panics
-  claim @is_in(world) and @pressed == old @pressed
+  claim @is_in(world) and @button == old @button
   claim world.simulation.person == old world.simulation.person
 
   match @grip {
-    :nothing | :beside(_, _) => {}
+    :nothing | :ring_if_dragged(_, _) => {}
     :ring(index, offset) => world.move_ring(index, at + offset)
     :diaphragm(relaxed_y, _) => @grip = :diaphragm(relaxed_y, at.y)
   }
@@ -96,13 +116,13 @@ pub fn Hand.let_go(edit self, edit world: World, is_tap: Bool = false) {
   require @is_in(world)
   claim never panics
   claim @is_in(world)
-  claim if is_tap and (old @pressed) is some(:tube(cell)) {
+  claim if is_tap and (old @button) is :down(:tube(cell)) {
     world.pinches() == (old world).pinches().with_item_at(cell, not (old world).pinches()[cell])
   } else {
     world.simulation.person == old world.simulation.person
   }
 
-  if is_tap and @pressed is some(:tube(cell)) { world.toggle_pinch(cell) }
+  if is_tap and @button is :down(:tube(cell)) { world.toggle_pinch(cell) }
   if @grip is :diaphragm(_, _) { world.let_diaphragm_go() }
   self = Hand()
 }

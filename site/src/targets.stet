@@ -41,17 +41,21 @@ fn Nearest.consider(edit self, target: Target, gap: F32) {
 
 fn reach(framing: Framing) -> F32 { reach_in_pixels * framing.pixel() }
 
-pub fn target_at(world: World, framing: Framing, at: Vec2) -> Target {
+// `tap` is what a tap goes to. `ring` is the nearest ring or number within reach, which a drag may
+// take though a tap would go to a tube.
+pub data Targets { tap: Target, ring: Target }
+
+pub fn targets_at(world: World, framing: Framing, at: Vec2) -> Targets {
   claim never panics
-  claim result.is_in(world)
+  claim result.tap.is_in(world) and result.ring.is_in(world)
 
   // Unless it's on that one's fingers, a tap on a ring or its number changes no pinch, and a tap on
   // a tube changes none on a different tube.
-  claim if result is :tube(cell) and not is_on_fingers(world, cell, at) {
+  claim if result.tap is :tube(cell) and not is_on_fingers(world, cell, at) {
     every index in 0..world.probes.size { not is_on_ring(world, framing, index, at) }
   }
 
-  claim if result is :tube(cell) and not is_on_fingers(world, cell, at) {
+  claim if result.tap is :tube(cell) and not is_on_fingers(world, cell, at) {
     if any under in 0..world.anatomy.shapes.size { is_on_tube(world, under, at) } {
       any under in 0..world.anatomy.shapes.size {
         is_on_tube(world, under, at) and world.anatomy.is_one_tube(cell, under)
@@ -59,19 +63,26 @@ pub fn target_at(world: World, framing: Framing, at: Vec2) -> Target {
     }
   }
 
+  ring = nearest_ring(world, framing, at)
+  Targets { tap: tap_target(world, framing, at, ring), ring: ring.target }
+}
+
+// A pinch's fingers come first, then a ring or its number, then the diaphragm, and then whatever is
+// nearest, which is a tube if the place is inside one.
+fn tap_target(world: World, framing: Framing, at: Vec2, ring: Nearest) -> Target {
+  proved require ring.target.is_in(world)
+
   // A pinch is drawn over the earlier ones.
   for cell in reverse world.pinched() {
     if fingers_gap(world, cell, at) < 0 { return :tube(cell) }
   }
 
-  var nearest = nearest_ring(world, framing, at)
-  if nearest.gap < 0 { return nearest.target }
+  if ring.gap < 0 { return ring.target }
 
-  is_by_ring =
-    nearest.target is :ring(_) and nearest.gap < ring_reach_on_diaphragm - ring_half_width
+  is_by_ring = ring.target is :ring(_) and ring.gap < ring_reach_on_diaphragm - ring_half_width
   if is_on_diaphragm(world, at) and not is_by_ring { return :diaphragm }
 
-  spec ring = nearest
+  var nearest = copy ring
   for cell in world.pinched() {
     invariant identical(nearest, ring) or 0 <= nearest.gap < ring.gap
     invariant nearest.target.is_in(world)
@@ -114,14 +125,6 @@ spec fn is_on_ring(world: World, framing: Framing, index: Size, at: Vec2) -> Boo
 
 spec fn is_on_tube(world: World, cell: Size, at: Vec2) -> Bool {
   world.anatomy.shapes[cell].is_in_front() and tube_gap(world, cell, at) < 0
-}
-
-// The ring or number that a drag from here would take, though a tap might go to a tube.
-pub fn ring_beside(world: World, framing: Framing, at: Vec2) -> Target {
-  claim never panics
-  claim result.is_in(world)
-
-  nearest_ring(world, framing, at).target
 }
 
 fn nearest_ring(world: World, framing: Framing, at: Vec2) -> Nearest {

@@ -236,7 +236,7 @@ test "every part of a pinch that's drawn can be tapped, in a full chest or an em
     drawn = grid.filter(offset => outside_fingers(shape, offset) < -0.01)
     expect drawn.size > 20
     for offset in drawn {
-      expect target_at(world, laptop, middle + offset) == :tube(cell)
+      expect targets_at(world, laptop, middle + offset).tap == :tube(cell)
     }
 
     world.release_all()
