@@ -16,7 +16,7 @@ fn counts_beyond_air(tab: BrowserTab) -> List<Column> {
   ["Oxygen", "Carbon dioxide"].map(gas => Column { ..ledger_column(tab, gas), room: 0, airway: 0 })
 }
 
-test "clearing a minute of shallow breaths freshens every sac, and the far tips go stale again" {
+test "clearing a minute of shallow breaths leaves no sac stale, and the far tips go stale again" {
   set_time_limit(20m)
   tab = open_lungs()
   tab.click("Quick, shallow")

@@ -61,7 +61,7 @@ fn percent(world: World, cell: Size, kind: Gas) -> F64 {
   F64(wall.level_in_air(world.simulation.person.airway.air[cell], kind)) / 10_000.0
 }
 
-// Each breath freshens some sacs for a moment. So that the warning doesn't flicker, it lasts until
+// Each breath keeps some sacs from being stale for a moment. So that the warning doesn't flicker, it lasts until
 // a whole breath has gone by without cause for it, and then long enough to be read.
 fn last_starved(world: World, stale_share: F64, earlier: Int?) -> Int? {
   if stale_share > 0.9 { return world.simulation.steps }

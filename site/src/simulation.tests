@@ -23,13 +23,13 @@ fn after(seconds: Int, rhythm: Rhythm, activity: Activity = :sitting) -> Outcome
   }
 }
 
-test "quick, shallow breaths leave the far tips stale, and the near ones fresh" {
+test "quick, shallow breaths leave the far tips stale, and the near ones rich in oxygen" {
   set_time_limit(120s)
   outcome = after(21, Pattern.shallow.rhythm)
   expect outcome.near >= 14 and outcome.far <= 8 and outcome.blood < 0.95
 }
 
-test "the same air in deeper breaths keeps every tip fresh" {
+test "the same air in deeper breaths keeps every tip rich in oxygen" {
   set_time_limit(120s)
   outcome = after(21, each(Pattern.calm, Pattern.deep).rhythm)
   expect outcome.near >= 14 and outcome.far >= 14 and outcome.blood > 0.96
@@ -53,7 +53,7 @@ test "a sitter burns 240 mL of oxygen a minute, a walker 540 and a runner 1,260"
   expect simulation.person.burned * 60 == a_minute * milliliter
 }
 
-test "on the same breaths, a walker's sacs are staler than a sitter's, and fresher than a runner's" {
+test "on the same breaths, a walker's sacs are staler than a sitter's, but not than a runner's" {
   set_time_limit(120s)
   far = Activity.all.map(activity => after(8, Pattern.calm.rhythm, activity).far)
   expect far[0] > far[1] > far[2]

@@ -2,7 +2,7 @@
 // and a sac at each tip, and a breath only ever moves air between a cell and its parent.
 import ./fresh { Fresh }
 import ./gas {
-  Amount, Gas, Mix, Volume, blend, can_pool, fresh_air, milliliter, pour, total, used_air,
+  Amount, Gas, Mix, Volume, blend, can_pool, milliliter, outdoor_air, pour, total, used_air,
 }
 import ./wall
 
@@ -51,7 +51,7 @@ pub fn Airway.new(take tree: Tree) -> Airway {
   claim result.tree == tree and not result.is_pinched.has(true)
 
   var air = tree.cells.map(cell => used_air(cell.volume))
-  air[room] = fresh_air(tree.cells[room].volume)
+  air[room] = outdoor_air(tree.cells[room].volume)
   all_open = List.filled(air.size, false)
   Airway { tree, air, is_pinched: all_open, is_cut_off: all_open, fresh: Fresh(all_open.size, 0) }
 }

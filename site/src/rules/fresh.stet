@@ -1,5 +1,7 @@
 // How much of the air in each cell is fresh, which means that it was in the room when this breath
 // began. It's a mark on the air and not a gas: it's told how the air moved, and can't move any.
+//
+// The word has only this meaning in the code. It says nothing of how much oxygen the air has.
 import ./gas { Mix, Volume }
 
 // `taken` is what the blood has taken from the sacs, and `at_start` is what the room had.

@@ -19,7 +19,7 @@ pub table Gas    | label: Str {
 pub data Mix { oxygen: Amount = 0, carbon_dioxide: Amount = 0, nitrogen: Amount = 0 }
 
 // Outdoor air is 20.9% oxygen and 0.04% carbon dioxide. Its argon is counted as nitrogen.
-pub fn fresh_air(volume: Amount) -> Mix { air(volume, volume * 209 / 1000, volume / 2500) }
+pub fn outdoor_air(volume: Amount) -> Mix { air(volume, volume * 209 / 1000, volume / 2500) }
 
 // The air in a resting person's sacs is about 14% oxygen and 6% carbon dioxide.
 pub fn used_air(volume: Amount) -> Mix { air(volume, volume * 14 / 100, volume * 6 / 100) }

@@ -1,4 +1,4 @@
-expect fresh_air(10_000) == Mix { oxygen: 2090, carbon_dioxide: 4, nitrogen: 7906 }
+expect outdoor_air(10_000) == Mix { oxygen: 2090, carbon_dioxide: 4, nitrogen: 7906 }
 
 test "pouring moves the same share of each gas" {
   var places = [Mix { oxygen: 200, carbon_dioxide: 40, nitrogen: 760 }, Mix { oxygen: 1 }]
@@ -8,8 +8,8 @@ test "pouring moves the same share of each gas" {
 }
 
 test "a place gives no more than it has, and no less than nothing" {
-  var air = fresh_air(1000)
+  var air = outdoor_air(1000)
   expect air.remove(-3.0) == Mix {}
-  expect air.remove(7.0) == fresh_air(1000)
+  expect air.remove(7.0) == outdoor_air(1000)
   expect air == Mix {}
 }

@@ -119,7 +119,7 @@ pub fn exchange(edit air: Mix, edit blood: Mix) {
   claim never panics
   claim allows(old air, old blood, air, blood)
 
-  // However pressure is worked out, the room's air has to freshen spent blood.
+  // However pressure is worked out, the room's air has to renew spent blood.
   claim if old air.oxygen * 5 > old air.volume() and old blood.oxygen < full_load * 9 / 10 {
     blood.oxygen > old blood.oxygen
   }

@@ -1,5 +1,5 @@
 import ./airway { sac_volume }
-import ./gas { fresh_air }
+import ./gas { outdoor_air }
 
 const spent_blood = Mix { oxygen: 4800, carbon_dioxide: 8000 }
 
@@ -18,8 +18,8 @@ test "each gas crosses the other way if the sac is staler than the blood" {
   expect blood == Mix { oxygen: 2401, carbon_dioxide: 10_250 }
 }
 
-test "fresh air all but fills the blood" {
-  var air = fresh_air(1_000_000), blood = spent_blood
+test "outdoor air all but fills the blood" {
+  var air = outdoor_air(1_000_000), blood = spent_blood
   for _ in 0..20 { exchange(edit air, edit blood) }
   expect full_load - 10 <= blood.oxygen <= full_load
 }

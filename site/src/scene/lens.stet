@@ -4,7 +4,7 @@ import shading { Rgb, Rgba, Vec2, abs, cos, floor, fract, mix, rgb, sign, sin, s
 import ../anatomy/chest { oval_distance, smooth_max }
 import ../framing { lens_radius }
 import ../probe { Crossing }
-import ./paint { Stage, air_color, blood_color, fresh_glow, hash, ivory, molecules, tissue_color }
+import ./paint { Stage, air_color, blood_color, hash, ivory, molecules, oxygen_glow, tissue_color }
 import ./readings { Reading }
 import ./sparks { Spark }
 
@@ -48,14 +48,15 @@ fn Lens.air_at(self, at: Vec2, depth: F32, stage: Stage) -> Rgb {
   is_stalk = smoothstep(0.05, -0.1, inlet.y)
   rim = smoothstep(0.25, -0.05, depth).powi(2)
   air = air_color(@sac.oxygen).mix(air_color(@stalk.oxygen), is_stalk) * (0.16 + rim * 0.6)
-  plume = smoothstep(0.8, 0, (inlet * vec2(1.7, 1)).length()) * @sac.freshening(@stalk, stage.draft)
+  plume =
+    smoothstep(0.8, 0, (inlet * vec2(1.7, 1)).length()) * @sac.oxygen_inflow(@stalk, stage.draft)
 
   blur = stage.pixel / lens_radius * 6
   (in_sac, in_stalk) = (at / @sac_radius() * 5.5 + @center, at * 10 - vec2(0.5, @sac.intake * 40))
   roaming = molecules(in_sac, @sac.oxygen, @sac.carbon_dioxide, stage.time, blur)
   passing = molecules(in_stalk, @stalk.oxygen, @stalk.carbon_dioxide, stage.time, blur)
   dotted = air
-    .mix(fresh_glow * 0.6, plume * 0.7)
+    .mix(oxygen_glow * 0.6, plume * 0.7)
     .mix(roaming.rgb(), roaming.a * smoothstep(0.02, 0.12, @sac_radius() - at.length()))
     .mix(passing.rgb(), passing.a * is_stalk)
 

@@ -4,7 +4,7 @@ import ../anatomy/chest
 
 pub const oxygen_color = rgb(0.04, 0.66, 1)
 pub const carbon_dioxide_color = rgb(1, 0.45, 0.03)
-pub const fresh_glow = rgb(0.16, 0.9, 1.3)
+pub const oxygen_glow = rgb(0.16, 0.9, 1.3)
 pub const tissue_color = rgb(0.8, 0.4, 0.42)
 
 // Only a breath's fresh air is this color, and only while it's shown.

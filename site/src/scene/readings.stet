@@ -23,8 +23,8 @@ pub data Reading {
   is_cut_off: Bool,
 }
 
-// How strongly the room's air is pouring into a sac from its stalk, from 0.0 to 1.0.
-pub fn Reading.freshening(self, stalk: Reading, draft: F32) -> F32 {
+// How strongly air that's rich in oxygen is pouring into a sac from its stalk, from 0.0 to 1.0.
+pub fn Reading.oxygen_inflow(self, stalk: Reading, draft: F32) -> F32 {
   if @is_cut_off {
     0
   } else {

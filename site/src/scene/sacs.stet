@@ -3,7 +3,7 @@ import gpu
 import graphics { RenderPass }
 import shading { Quad, Rgb, Rgba, Vec2, mix, saturate, sin, smoothstep, sqrt, vec2, white }
 import ../anatomy/branching { Shape, sac_spacing }
-import ./paint { Stage, air_color, blood_color, fresh_glow, hash, molecules }
+import ./paint { Stage, air_color, blood_color, hash, molecules, oxygen_glow }
 import ./readings { Reading }
 
 // The air reaches this far from a sac's center, where its blood reaches 1.0.
@@ -78,11 +78,11 @@ fn Sac.air_at(self, local: Vec2, stage: Stage, reading: Reading, stalk: Reading)
   dome = sqrt(saturate(1 - local.length_squared() / (wall * wall)))
   shine = smoothstep(0.3, 0, (local + vec2(0.25, 0.3)).length())
 
-  // A sac lights up from its stalk while the room's air is arriving.
+  // A sac lights up from its stalk while air that's rich in oxygen is arriving.
   plume = smoothstep(1.7, 0.2, (local - @inlet * 0.6).length())
-  fresh = reading.freshening(stalk, stage.draft) * plume
-  air = air_color(mix(reading.oxygen, stalk.oxygen, fresh)).mix(fresh_glow, fresh * fresh)
-  lit = air * (0.2 + dome * 0.8 + fresh * 0.25) + white * (shine * 0.15)
+  inflow = reading.oxygen_inflow(stalk, stage.draft) * plume
+  air = air_color(mix(reading.oxygen, stalk.oxygen, inflow)).mix(oxygen_glow, inflow * inflow)
+  lit = air * (0.2 + dome * 0.8 + inflow * 0.25) + white * (shine * 0.15)
 
   blur = stage.pixel / @radius(reading) * 2.2
   dots =

@@ -3,12 +3,12 @@ import gpu
 import graphics { RenderPass }
 import shading { Quad, Rgb, Vec2, smoothstep }
 import ../rules/gas { Gas }
-import ./paint { Stage, carbon_dioxide_color, fresh_glow }
+import ./paint { Stage, carbon_dioxide_color, oxygen_glow }
 
 pub data Spark { at: Vec2, radius: F32, color: Rgb, opacity: F32 }
 
 pub fn Spark.new(at: Vec2, radius: F32, kind: Gas, opacity: F32) -> Spark {
-  color = if kind == :oxygen { fresh_glow } else { carbon_dioxide_color * 1.3 }
+  color = if kind == :oxygen { oxygen_glow } else { carbon_dioxide_color * 1.3 }
   Spark { at, radius, color, opacity }
 }
 
