@@ -16,13 +16,13 @@ html, body { margin: 0; height: 100%; overflow: hidden; }
 
 main {
   display: grid;
-  grid-template: "panel figure" 100dvh / 360px minmax(0, 1fr);
+  grid-template: "panel picture" 100dvh / 360px minmax(0, 1fr);
   background: #0b1122;
   font-variant-numeric: tabular-nums;
 }
 
-.figure { grid-area: figure; position: relative; overflow: hidden; container-type: size; }
-.figure > .alert { position: absolute; inset: 1rem 1rem auto; }
+.picture { grid-area: picture; position: relative; overflow: hidden; container-type: size; }
+.picture > .alert { position: absolute; inset: 1rem 1rem auto; }
 .zoom { position: absolute; inset: 0 auto auto 0; width: 122px; height: 48px; }
 
 canvas { display: block; width: 100%; height: 100%; touch-action: none; outline-offset: -3px; }
@@ -127,13 +127,13 @@ canvas.gripping { cursor: grabbing; }
 .story { min-height: 4.35em; font-size: 13.5px; line-height: 1.45; color: #c5cfe8; }
 
 /* The first column fits the longest count, so that the button stays still as it changes. */
-.panel .figures { grid-template-columns: 112px auto 1fr; align-items: end; gap: 4px; }
-.figures dl { display: block; margin: 0; }
-.figures dl:last-child { text-align: right; }
-.figures dd { white-space: nowrap; }
-:is(.figures, .breath) dt, .axis { font-size: 12px; color: var(--muted-foreground); }
-:is(.figures, .breath) dd { margin: 0; font-size: 22px; font-weight: 600; line-height: 1.2; }
-:is(.figures, .breath) small { font-size: 12px; font-weight: 400; color: var(--muted-foreground); }
+.panel .vitals { grid-template-columns: 112px auto 1fr; align-items: end; gap: 4px; }
+.vitals dl { display: block; margin: 0; }
+.vitals dl:last-child { text-align: right; }
+.vitals dd { white-space: nowrap; }
+:is(.vitals, .breath) dt, .axis { font-size: 12px; color: var(--muted-foreground); }
+:is(.vitals, .breath) dd { margin: 0; font-size: 22px; font-weight: 600; line-height: 1.2; }
+:is(.vitals, .breath) small { font-size: 12px; font-weight: 400; color: var(--muted-foreground); }
 
 .panel .breath { gap: 4px; }
 .breath dl { display: grid; grid-template-columns: auto auto; gap: 3px 0; margin: 0; }
@@ -177,7 +177,7 @@ canvas.gripping { cursor: grabbing; }
 
 /* In a nearly square window, the panel would leave too little width for the close-ups' words. */
 @media (max-width: 900px) and (orientation: portrait), (width < 667px) and (min-height: 568px) {
-  main { grid-template: "figure" 66dvh "panel" 34dvh / minmax(0, 1fr); }
+  main { grid-template: "picture" 66dvh "panel" 34dvh / minmax(0, 1fr); }
   .panel > :first-child, .breath { order: -1; }
   .panel { gap: 12px; padding-top: 12px; border-right: 0; border-top: 1px solid #1c2540; }
   .panel h1 { font-size: 19px; }

@@ -1,4 +1,4 @@
-// The page: a panel of controls beside the figure that the GPU draws.
+// The page: a panel of controls beside the picture that the GPU draws.
 import browser
 import extra/zoomable/buttons
 import ./breath_panel
@@ -47,7 +47,7 @@ view Page() {
       <readouts.Key/>
       <readouts.Ledger/>
     </aside>
-    <div class="figure">
+    <div class="picture">
       <Canvas/>
       <Aim/>
       if display.has_gpu == true {

@@ -152,7 +152,7 @@ test "a small laptop shows the button and the count above six rows, and a cleari
   tab.click("Pause")
   tab.scroll_by(css(".panel"), 0.0, -2000.0)
   wait(200ms)
-  for part in ["h1", "canvas", "section:has(.slider)", ".figures", ".breath"] {
+  for part in ["h1", "canvas", "section:has(.slider)", ".vitals", ".breath"] {
     expect is_in_sight(tab, css(part), 1160, 600)
   }
 

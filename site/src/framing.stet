@@ -1,4 +1,4 @@
-// How the figure fits in the canvas, and which part of it someone has zoomed in on.
+// How the scene fits in the canvas, and which part of it someone has zoomed in on.
 import shading { Camera2d, Vec2, vec2 }
 import extra/gestures
 import extra/zoomable/zoom { Extent, Zoom }
@@ -41,14 +41,14 @@ pub fn Framing.lens_center(self, index: Size) -> Vec2 {
 }
 
 pub fn Framing.camera(self) -> Camera2d {
-  figure = @layout()
-  size = @size() * max(figure.size.x / F32(@width), figure.size.y / F32(@height))
-  middle = figure.top_left + figure.size / 2 + (vec2(F32(@zoom.x), F32(@zoom.y)) - 0.5) * size
+  layout = @layout()
+  size = @size() * max(layout.size.x / F32(@width), layout.size.y / F32(@height))
+  middle = layout.top_left + layout.size / 2 + (vec2(F32(@zoom.x), F32(@zoom.y)) - 0.5) * size
   zoomed = size / F32(@zoom.scale)
   Camera2d { top_left: middle - zoomed / 2, size: zoomed }
 }
 
-// The size of a pixel, in the figure's units.
+// The size of a pixel, in the scene's units.
 pub fn Framing.pixel(self) -> F32 { @camera().size.y / F32(@height) }
 
 pub fn Framing.follow(edit self, motion: gestures.Motion) {
@@ -62,7 +62,7 @@ pub fn Framing.zoom_toward(edit self, place: Vec2, scale: F64) {
   @follow(gestures.Motion { x, y, scale })
 }
 
-// The place in the figure that's drawn at a point of the canvas.
+// The place in the scene that's drawn at a point of the canvas.
 pub fn Framing.place_at(self, x: F64, y: F64) -> Vec2 {
   camera = @camera()
   camera.top_left + vec2(F32(x), F32(y)) / @size() * camera.size

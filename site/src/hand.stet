@@ -1,4 +1,4 @@
-// What a pointer does to the world. Its places are in the figure's units.
+// What a pointer does to the world. Its places are in the scene's units.
 import shading { Vec2 }
 import ./anatomy/chest
 import ./diaphragm { max_depth }

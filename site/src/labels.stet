@@ -1,4 +1,4 @@
-// The words that lie over the figure.
+// The words that lie over the picture.
 import shading { Vec2, vec2 }
 import ./anatomy/chest
 import ./framing { lens_radius }
@@ -41,7 +41,7 @@ view Numbers() {
   }
 }
 
-// It hangs from a place in the figure.
+// It hangs from a place in the scene.
 view Label(at: Vec2, children: view()) {
   point = session.framing.point_of(at).to_f64()
 

@@ -1,4 +1,4 @@
-// The panel's figures.
+// The panel's readouts of the lungs and the blood. breath_panel.stet has a breath's figures.
 import extra/data_table
 import ./ledger
 import ./rules/airway { stale_percent }
@@ -8,7 +8,7 @@ import ./session
 pub view Sacs() {
   summary = session.summary
 
-  <section class="figures">
+  <section class="vitals">
     <dl>
       <dt>"Stale sacs"</dt>
       <dd class="carbon-dioxide">

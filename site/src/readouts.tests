@@ -5,7 +5,7 @@ import ./helpers/reading { amount, ledger_column, numbers, readout, stale_sacs, 
 
 with test_tabs
 
-test "the figures and the words tell of the stale tips too" {
+test "the readouts and the words tell of the stale tips too" {
   set_time_limit(20m)
   tab = open_lungs()
   expect readout(tab, "Stale sacs") == "0 of 2,620"

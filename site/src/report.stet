@@ -1,4 +1,4 @@
-// What the page says about the lungs, in figures and in words.
+// What the page says about the lungs, in readouts and in words.
 import ./rules/gas { Gas }
 import ./rules/wall
 import ./simulation { step_seconds }
@@ -61,8 +61,8 @@ fn percent(world: World, cell: Size, kind: Gas) -> F64 {
   F64(wall.level_in_air(world.simulation.person.airway.air[cell], kind)) / 10_000.0
 }
 
-// Each breath keeps some sacs from being stale for a moment. So that the warning doesn't flicker, it lasts until
-// a whole breath has gone by without cause for it, and then long enough to be read.
+// Each breath keeps some sacs from being stale for a moment. So that the warning doesn't flicker,
+// it lasts until a whole breath has gone by without cause for it, and then long enough to be read.
 fn last_starved(world: World, stale_share: F64, earlier: Int?) -> Int? {
   if stale_share > 0.9 { return world.simulation.steps }
   step = try earlier

@@ -37,7 +37,7 @@ test "a little air seeps into a held breath, and the words allow for it" {
   expect not report.story.words.contains("No air")
 }
 
-// The stories that are told, in order, if the figures are read about as often as the page does.
+// The stories that are told, in order, if the readouts are updated about as often as the page does.
 fn stories_during(seconds: Int, edit world: World, edit report: Report) -> List<Story> {
   var stories: List<Story> = [report.story]
   for _ in 0..seconds * 60 / 8 {
@@ -62,7 +62,7 @@ test "a runner who is short of air is warned once, until the breaths are enough"
   expect stories_during(8, edit world, edit report) == [:starved, :deep]
 }
 
-test "the stale sacs are just those behind a pinch, and each close-up has its own sac's figures" {
+test "the stale sacs are just those behind a pinch, and each close-up has its own sac's readouts" {
   set_time_limit(120s)
   var world = World()
   branch = world.worth_pinching()[0]

@@ -1,4 +1,4 @@
-// What's drawn at a place, for a tap or a drag to go to. Places and gaps are in the figure's units,
+// What's drawn at a place, for a tap or a drag to go to. Places and gaps are in the scene's units,
 // and a gap is negative inside a thing.
 import shading { Vec2, mix, saturate, vec2 }
 import ./anatomy/chest

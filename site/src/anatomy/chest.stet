@@ -1,5 +1,5 @@
 // The shape of the chest at rest, and how a breath stretches it. The windpipe runs down x = 0, and
-// the whole figure is about 120 units high.
+// the whole body is about 120 units high.
 import shading { Vec2, abs, sqrt, vec2 }
 
 pub const mouth = vec2(0, 11)

@@ -13,7 +13,7 @@ const breath_color = rgb(1.25, 0.15, 1.05)
 // Whatever a pupil can move or has put there is this color.
 pub const ivory = rgb(0.95, 0.88, 0.78)
 
-// What every shader needs to know of this frame. `pixel` is the size of one, in the figure's units.
+// What every shader needs to know of this frame. `pixel` is the size of one, in the scene's units.
 // `fullness` runs from 0.0 to 1.0, and `draft` is the liters a second that are being breathed in.
 // `blood_travel` counts seconds, but runs faster when the blood does.
 pub data Stage {

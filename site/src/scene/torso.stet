@@ -17,7 +17,7 @@ pub fn color_at(at: Vec2, stage: Stage) -> Rgb {
   with_lung_bed(behind, resting, stage)
 }
 
-// Roughly how far a point of the resting figure is outside its neck, shoulders and waist.
+// Roughly how far a point of the resting body is outside its neck, shoulders and waist.
 fn skin_distance(at: Vec2) -> F32 {
   side = abs(at.x) - 54 + smoothstep(85, 135, at.y) * 12
   shoulder = 12 + abs(at.x) * 0.12 + (at.x / 54).powi(4) * 9 - at.y
