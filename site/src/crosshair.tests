@@ -15,13 +15,13 @@ test "it takes hold of a ring by its number" {
   expect crosshair.hand.is_gripping() and world.ring(0) == home
   crosshair.move(edit world, edit framing, -150.0, 100.0)
   crosshair.press(edit world, framing)
-  expect world.ring(0).x < 0 and world.pinched() == []
+  expect world.ring(0).x < 0 and world.pinched_cells() == []
 }
 
 test "it pinches a tube that's beside a ring" {
   var world = World(), framing = Framing { width: 800.0, height: 600.0 }, crosshair = Crosshair()
   crosshair.move(edit world, edit framing, 115.0, 110.0)
   crosshair.press(edit world, framing)
-  expect world.pinched().map(cell => world.anatomy.shapes[cell].feeds) == [32]
+  expect world.pinched_cells().map(cell => world.anatomy.shapes[cell].feeds) == [32]
   expect not crosshair.hand.is_gripping()
 }

@@ -117,7 +117,8 @@ pub fn Hand.let_go(edit self, edit world: World, is_tap: Bool = false) {
   claim never panics
   claim @is_in(world)
   claim if is_tap and (old @button) is :down(:tube(cell)) {
-    world.pinches() == (old world).pinches().with_item_at(cell, not (old world).pinches()[cell])
+    world.pinch_flags()
+      == (old world).pinch_flags().with_item_at(cell, not (old world).pinch_flags()[cell])
   } else {
     world.simulation.person == old world.simulation.person
   }

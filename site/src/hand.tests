@@ -44,7 +44,7 @@ test "a tap on one lung's tube stops that lung alone, and a tap beside the pinch
   }
 
   tap(edit world, vec2(-8.5, 44))
-  expect world.pinched().is_empty()
+  expect world.pinched_cells().is_empty()
 }
 
 test "a tap that lets one pinch go leaves the other lung shut" {
@@ -61,7 +61,7 @@ test "a tap on one of a pinch's fingers lets it go" {
   var world = World()
   tap(edit world, vec2(-7, 43))
   tap(edit world, vec2(-10.5, 40.2))
-  expect world.pinched() == []
+  expect world.pinched_cells() == []
 }
 
 test "a pinch that covers a ring can be let go by its fingers, and not by the rest of the ring" {
@@ -72,16 +72,16 @@ test "a pinch that covers a ring can be let go by its fingers, and not by the re
   expect [on_tube, on_finger].all(at => (at - world.ring(0)).length() < 2.28)
 
   tap(edit world, on_tube)
-  expect world.pinched().size == 1
+  expect world.pinched_cells().size == 1
   tap(edit world, on_finger)
-  expect world.pinched() == []
+  expect world.pinched_cells() == []
 }
 
 test "a tap on a thin tube leaves the trunk beside it open" {
   var world = World()
   thin = copy world.anatomy.shapes[2529]
   tap(edit world, thin.from.mix(thin.to, 0.1))
-  expect world.pinched().map(cell => world.anatomy.shapes[cell].feeds) == [thin.feeds]
+  expect world.pinched_cells().map(cell => world.anatomy.shapes[cell].feeds) == [thin.feeds]
 }
 
 test "with the windpipe pinched, a pull draws no air" {
@@ -96,7 +96,7 @@ test "a drag across a tube pinches nothing" {
   var world = World(), hand = Hand()
   hand.press(edit world, laptop, vec2(0, 20))
   hand.let_go(edit world)
-  expect world.pinched().is_empty()
+  expect world.pinched_cells().is_empty()
 }
 
 test "a close-up's ring can be dragged to a sac in the other lung" {

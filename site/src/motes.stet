@@ -14,19 +14,19 @@ pub data Mote { at: Vec2, velocity: Vec2 = Vec2.zero(), kind: Gas = :oxygen, age
 pub fn Mote.opacity(self) -> F32 { smoothstep(0, 0.2, @age) * smoothstep(lifetime, 1.5, @age) }
 
 // `owed` is the fraction of a mote that has been breathed out, but not yet shown.
-pub type Room { pub readonly motes: List<Mote> = [], owed: F32 = 0, seed: Int = 0 }
+pub type Motes { pub readonly floating: List<Mote> = [], owed: F32 = 0, seed: Int = 0 }
 
-pub fn Room.new() -> Room {
-  var room = Room {}
-  for k in 0..drifting_count { room.add_drifting(age: lifetime * F32(k) / drifting_count) }
-  room
+pub fn Motes.new() -> Motes {
+  var motes = Motes {}
+  for k in 0..drifting_count { motes.add_drifting(age: lifetime * F32(k) / drifting_count) }
+  motes
 }
 
 // `draft` is the liters a second that are going in, and `breath` is the air at the windpipe's top.
-pub fn Room.step(edit self, seconds: F32, draft: F32, breath: Mix) {
-  for edit mote in @motes { mote.drift(seconds, max(draft, 0)) }
-  @motes.retain(mote => mote.age < lifetime and (draft <= 0 or (mote.at - mouth).length() > 2))
-  if @motes.size < drifting_count { @add_drifting() }
+pub fn Motes.step(edit self, seconds: F32, draft: F32, breath: Mix) {
+  for edit mote in @floating { mote.drift(seconds, max(draft, 0)) }
+  @floating.retain(mote => mote.age < lifetime and (draft <= 0 or (mote.at - mouth).length() > 2))
+  if @floating.size < drifting_count { @add_drifting() }
 
   @owed += max(-draft, 0) * seconds * puffed_per_liter
   while @owed >= 1 {
@@ -44,21 +44,21 @@ fn Mote.drift(edit self, seconds: F32, suction: F32) {
   @age += seconds
 }
 
-fn Room.add_drifting(edit self, age: F32 = 0) {
+fn Motes.add_drifting(edit self, age: F32 = 0) {
   across = @roll() + @roll() - 1
   at = vec2(across * 55, @roll() * (mouth.y + across.abs() * 8))
-  @motes.push(Mote { at, age })
+  @floating.push(Mote { at, age })
 }
 
-fn Room.puff(edit self, breath: Mix) {
+fn Motes.puff(edit self, breath: Mix) {
   across = @roll() * 2 - 1
   is_oxygen = @roll() * F32(breath.oxygen + breath.carbon_dioxide) < F32(breath.oxygen)
   velocity = vec2(across * 0.9, -1) * (8 + @roll() * 16)
   kind: Gas = if is_oxygen { :oxygen } else { :carbon_dioxide }
-  @motes.push(Mote { at: mouth + vec2(across * 1.8, 0), velocity, kind, age: 0.1 })
+  @floating.push(Mote { at: mouth + vec2(across * 1.8, 0), velocity, kind, age: 0.1 })
 }
 
-fn Room.roll(edit self) -> F32 {
+fn Motes.roll(edit self) -> F32 {
   @seed = @seed +% 1
   random(@seed)
 }

@@ -1,7 +1,7 @@
 fn after_a_second(draft: F32, breath: Mix) -> List<Mote> {
-  var room = Room()
-  for _ in 0..60 { room.step(1.0 / 60.0, draft, breath) }
-  room.motes
+  var motes = Motes()
+  for _ in 0..60 { motes.step(1.0 / 60.0, draft, breath) }
+  motes.floating
 }
 
 test "a breath out has as much carbon dioxide as the windpipe's air" {

@@ -73,7 +73,7 @@ fn last_starved(world: World, stale_share: F64, earlier: Int?) -> Int? {
 
 fn story_of(world: World, is_starved: Bool) -> Story {
   rhythm = world.simulation.rhythm
-  if not world.pinched().is_empty() { return :pinched }
+  if not world.pinched_cells().is_empty() { return :pinched }
   if not world.simulation.diaphragm.follows_rhythm() { return :by_hand }
   if rhythm.rate == 0 or rhythm.depth == 0 { return :held }
   if is_starved { return :starved }

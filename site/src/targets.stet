@@ -73,7 +73,7 @@ fn tap_target(world: World, framing: Framing, at: Vec2, ring: Nearest) -> Target
   proved require ring.target.is_in(world)
 
   // A pinch is drawn over the earlier ones.
-  for cell in reverse world.pinched() {
+  for cell in reverse world.pinched_cells() {
     if fingers_gap(world, cell, at) < 0 { return :tube(cell) }
   }
 
@@ -83,7 +83,7 @@ fn tap_target(world: World, framing: Framing, at: Vec2, ring: Nearest) -> Target
   if is_on_diaphragm(world, at) and not is_by_ring { return :diaphragm }
 
   var nearest = copy ring
-  for cell in world.pinched() {
+  for cell in world.pinched_cells() {
     invariant identical(nearest, ring) or 0 <= nearest.gap < ring.gap
     invariant nearest.target.is_in(world)
 
@@ -105,7 +105,7 @@ fn pinch_beside(world: World, framing: Framing, cell: Size, at: Vec2) -> Target 
   claim result.is_in(world) and result is :tube(picked) and world.anatomy.is_one_tube(picked, cell)
 
   var nearest = Nearest { target: :tube(cell), gap: reach(framing) }
-  for pinch in world.pinched() {
+  for pinch in world.pinched_cells() {
     if world.anatomy.is_one_tube(pinch, cell) {
       nearest.consider(:tube(pinch), fingers_gap(world, pinch, at))
     }
@@ -115,7 +115,7 @@ fn pinch_beside(world: World, framing: Framing, cell: Size, at: Vec2) -> Target 
 }
 
 spec fn is_on_fingers(world: World, cell: Size, at: Vec2) -> Bool {
-  world.pinches()[cell] and fingers_gap(world, cell, at) < 0
+  world.pinch_flags()[cell] and fingers_gap(world, cell, at) < 0
 }
 
 spec fn is_on_ring(world: World, framing: Framing, index: Size, at: Vec2) -> Bool {
@@ -192,7 +192,7 @@ fn ring_gap(world: World, index: Size, at: Vec2) -> F32 {
 // Whether any pinch's fingers reach a ring's number.
 pub fn is_number_covered(world: World, framing: Framing, index: Size) -> Bool {
   (middle, radius) = number_disc(world.ring(index), framing)
-  world.pinched().any(cell => fingers_gap(world, cell, middle) < radius)
+  world.pinched_cells().any(cell => fingers_gap(world, cell, middle) < radius)
 }
 
 fn number_gap(world: World, framing: Framing, index: Size, at: Vec2) -> F32 {

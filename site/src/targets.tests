@@ -35,7 +35,7 @@ data Sighting { part: Part, pixels: F32 }
 // There's a list for each kind of part, in the order that they take a tap.
 fn sightings(world: World, framing: Framing, drawn: [Tube], at: Vec2) -> List<List<Sighting>> {
   stage = world.stage(framing.camera(), framing.height.to_int_clamped(1, 9999))
-  fingers = world.pinched().map(cell => {
+  fingers = world.pinched_cells().map(cell => {
     shape = world.anatomy.shapes[cell]
     outside = outside_fingers(shape, at - stage.place(shape.middle()))
     Sighting { part: :fingers(cell), pixels: outside / stage.pixel }
@@ -99,12 +99,12 @@ fn due_cell(world: World, part: Part, fingers: [Sighting]) -> Size? {
 // Taps a place, checks which pinches changed, and puts them back.
 fn check_tap(edit world: World, framing: Framing, drawn: [Tube], at: Vec2) {
   seen = sightings(world, framing, drawn, at)
-  before = world.pinched()
+  before = world.pinched_cells()
   var hand = Hand()
   hand.press(edit world, framing, at)
   took_diaphragm = world.simulation.diaphragm.is_held()
   hand.let_go(edit world, is_tap: true)
-  after = world.pinched()
+  after = world.pinched_cells()
   changed = before.filter(cell => not after.has(cell)) + after.filter(cell => not before.has(cell))
 
   due = due_parts(seen)
@@ -203,7 +203,7 @@ test "a drag moves a ring if it begins within 10 pixels of it, and changes no pi
     hand.start_drag()
     hand.move(edit world, away)
     hand.let_go(edit world)
-    expect (world.ring(0).x < 0) == is_beside and world.pinched() == []
+    expect (world.ring(0).x < 0) == is_beside and world.pinched_cells() == []
     world.move_ring(0, home)
   }
 }

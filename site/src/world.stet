@@ -3,7 +3,7 @@ import shading { Camera2d, Vec2, vec2 }
 import ./anatomy/branching { Anatomy }
 import ./anatomy/chest
 import ./diaphragm { Rhythm, max_depth }
-import ./motes { Room }
+import ./motes { Motes }
 import ./probe { Probe }
 import ./rules/airway { sac_volume }
 import ./rules/gas { milliliter, pooled }
@@ -17,7 +17,7 @@ pub type World {
   pub readonly sacs_by_distance: List<Int>,
   pub readonly simulation: Simulation,
   pub readonly probes: List<Probe>,
-  pub readonly room: Room = Room(),
+  pub readonly motes: Motes = Motes(),
   pub readonly inhaled: F64 = 0.0,
   draft: F64 = 0.0,
   blood_travel: F64 = 0.0,
@@ -38,7 +38,8 @@ pub fn World.new() -> World {
   }
 }
 
-pub spec fn World.pinches(self) -> [Bool] { @simulation.person.airway.is_pinched }
+// Whether each cell is pinched shut.
+pub spec fn World.pinch_flags(self) -> [Bool] { @simulation.person.airway.is_pinched }
 
 pub fn World.step(edit self) {
   require @simulation.steps < Int.max_value()  // That would take five billion years.
@@ -76,7 +77,7 @@ fn World.follow_flows(edit self, drawn_in: Int) {
   @inhaled = (F64(pooled(sacs).volume()) - F64(sacs.size) * F64(sac_volume)) / F64(milliliter)
   @draft += (F64(drawn_in) / F64(1000 * milliliter) / step_seconds - @draft) * 0.25
   @blood_travel += step_seconds * 3.0 / F64(@simulation.activity.steps_per_flow)
-  @room.step(step_seconds, F32(@draft), @simulation.person.airway.air[airway.room + 1])
+  @motes.step(step_seconds, F32(@draft), @simulation.person.airway.air[airway.room + 1])
 }
 
 pub fn World.set_rhythm(edit self, rhythm: Rhythm) {
@@ -116,10 +117,10 @@ pub fn World.clear_air(edit self) {
 }
 
 // The cells that are pinched shut.
-pub fn World.pinched(self) -> List<Size> {
-  claim every cell in result { cell < @pinches().size and @pinches()[cell] }
-  claim every cell in 0..@pinches().size {
-    if @pinches()[cell] { result.has(cell) }
+pub fn World.pinched_cells(self) -> List<Size> {
+  claim every cell in result { cell < @pinch_flags().size and @pinch_flags()[cell] }
+  claim every cell in 0..@pinch_flags().size {
+    if @pinch_flags()[cell] { result.has(cell) }
   }
 
   var cells = List<Size>()
@@ -133,16 +134,17 @@ pub fn World.pinched(self) -> List<Size> {
 pub fn World.toggle_pinch(edit self, cell: Size) {
   require airway.room < cell < @anatomy.shapes.size
   claim never panics
-  claim @pinches() == (old self).pinches().with_item_at(cell, not (old self).pinches()[cell])
+  claim @pinch_flags()
+    == (old self).pinch_flags().with_item_at(cell, not (old self).pinch_flags()[cell])
 
   @simulation.person.set_pinched(cell, not @simulation.person.airway.is_pinched[cell])
 }
 
 pub fn World.release_all(edit self) {
   claim never panics
-  claim not @pinches().has(true)
+  claim not @pinch_flags().has(true)
 
-  for cell in @pinched() { @simulation.person.set_pinched(cell, false) }
+  for cell in @pinched_cells() { @simulation.person.set_pinched(cell, false) }
 }
 
 // The open cells whose pinching would plainly show: each feeds a good patch of sacs, and is clear
@@ -150,7 +152,7 @@ pub fn World.release_all(edit self) {
 pub fn World.worth_pinching(self) -> List<Size> {
   claim never panics
   claim every cell in result {
-    airway.room < cell < @pinches().size and not @pinches()[cell]
+    airway.room < cell < @pinch_flags().size and not @pinch_flags()[cell]
   }
 
   var cells = List<Size>()

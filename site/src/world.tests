@@ -24,7 +24,7 @@ test "nothing is shown going in or out of a pinched windpipe" {
   // Five seconds is long enough for the last breath's puff to fade.
   world.toggle_pinch(1)
   for _ in 0..330 { world.step() }
-  expect world.room.motes.count(mote => mote.velocity != Vec2.zero()) == 0
+  expect world.motes.floating.count(mote => mote.velocity != Vec2.zero()) == 0
   expect world.draft.abs() < 0.000_001
 }
 
@@ -81,7 +81,7 @@ fn World.make(edit self, move: Move) {
 fn World.run_soundly(edit self, steps: Int) {
   for _ in 0..steps { @step() }
   expect -0.2 < @fullness() < 1.2 and @draft.abs() < 5.0
-  expect @room.motes.size < 4000 and @probes.all(watcher => watcher.crossings.size < 1000)
+  expect @motes.floating.size < 4000 and @probes.all(watcher => watcher.crossings.size < 1000)
   expect @simulation.person.airway.sacs().all(sac => sac.nitrogen >= sac_volume * 2 / 3)
 }
 

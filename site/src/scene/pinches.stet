@@ -13,7 +13,8 @@ import ./paint { Stage, ivory }
 data Pinch { shape: Shape, closed: F32 }
 
 pub fn draw(edit pass: RenderPass, stage: Stage, world: World, target: Target) {
-  var shown = world.pinched().map(cell => Pinch { shape: world.anatomy.shapes[cell], closed: 1 })
+  var shown =
+    world.pinched_cells().map(cell => Pinch { shape: world.anatomy.shapes[cell], closed: 1 })
   if target is :tube(cell) and not world.simulation.person.airway.is_pinched[cell] {
     shown.push(Pinch { shape: world.anatomy.shapes[cell], closed: 0 })
   }

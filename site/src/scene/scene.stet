@@ -57,7 +57,7 @@ pub fn Scene.draw(
   var frame = Frame.new(canvas)
   stage = Stage { ..world.stage(framing.camera(), frame.height), shows_breath }
   cells = gpu.Buffer.of(readings.read_cells(world.simulation.person, world.anatomy))
-  motes = world.room.motes.map(mote => Spark(mote.at, 0.2, mote.kind, mote.opacity()))
+  motes = world.motes.floating.map(mote => Spark(mote.at, 0.2, mote.kind, mote.opacity()))
   depths = tubes.render_depths(edit frame, stage, @branches)
   picture = frame.render_to_texture(frame.width, frame.height, transparent, (edit pass) => {
     pass.camera = stage.camera
