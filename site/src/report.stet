@@ -9,6 +9,9 @@ const band_count = 30
 // Breaths of fewer milliliters than this miss the farthest sacs, or barely reach them.
 const shallow_depth = 350
 
+// From this many milliliters a breath is called deep, and about four fifths of it reach the sacs.
+const deep_depth = 800
+
 const seconds_to_read = 3.0
 
 pub table Story | words: Str {
@@ -77,5 +80,6 @@ fn story_of(world: World, is_starved: Bool) -> Story {
   if not world.simulation.diaphragm.follows_rhythm() { return :by_hand }
   if rhythm.rate == 0 or rhythm.depth == 0 { return :held }
   if is_starved { return :starved }
-  if rhythm.depth < shallow_depth { :shallow } else if rhythm.depth < 800 { :calm } else { :deep }
+  if rhythm.depth < shallow_depth { return :shallow }
+  if rhythm.depth < deep_depth { :calm } else { :deep }
 }

@@ -9,11 +9,7 @@ pub type Amount = Int where 0 <= it <= max_amount
 // An amount of all three gases together.
 pub type Volume = Int where 0 <= it <= 3 * max_amount
 
-pub table Gas    | label: Str {
-  oxygen         | "Oxygen"
-  carbon_dioxide | "Carbon dioxide"
-  nitrogen       | "Nitrogen"
-}
+pub type Gas = oxygen | carbon_dioxide | nitrogen
 
 // The gas that's in one place.
 pub data Mix { oxygen: Amount = 0, carbon_dioxide: Amount = 0, nitrogen: Amount = 0 }
@@ -194,6 +190,6 @@ pub fn pooled(places: [Mix]) -> Mix {
   claim every gas: Gas { result.amount(gas) == total(places, gas) }
 
   var pool = Mix {}
-  for mix in places { pool.add(mix) }
+  pool.add_all(places)
   pool
 }

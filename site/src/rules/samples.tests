@@ -1,6 +1,5 @@
 import ./airway { Cell, Tree, room_volume, sac_volume, sip }
 
-pub const near_branch = 3
 pub const far_branch = 4
 pub const near_sac = 8
 pub const far_sac = 9
