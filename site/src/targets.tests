@@ -6,6 +6,7 @@ import extra/zoomable/zoom { Zoom }
 import ./hand { Hand }
 import ./helpers/stepping { laptop, run }
 import ./outlines { finger_radius }
+import ./scene/paint { Stage }
 import ./scene/tubes { Tube }
 
 const screens = [
@@ -34,7 +35,8 @@ data Sighting { part: Part, pixels: F32 }
 
 // There's a list for each kind of part, in the order that they take a tap.
 fn sightings(world: World, framing: Framing, drawn: [Tube], at: Vec2) -> List<List<Sighting>> {
-  stage = world.stage(framing.camera(), framing.height.to_int_clamped(1, 9999))
+  stage =
+    Stage(world, framing.camera(), framing.height.to_int_clamped(1, 9999), shows_breath: false)
   fingers = world.pinched_cells().map(cell => {
     shape = world.anatomy.shapes[cell]
     outside = outside_fingers(shape, at - stage.place(shape.middle()))

@@ -1,5 +1,5 @@
 // The simulation, and where its parts are. It has nothing on the GPU, so it outlives a lost one.
-import shading { Camera2d, Vec2, vec2 }
+import shading { Vec2, vec2 }
 import ./anatomy/branching { Anatomy }
 import ./anatomy/chest
 import ./diaphragm { Rhythm, max_depth }
@@ -7,7 +7,6 @@ import ./motes { Motes }
 import ./probe { Probe }
 import ./rules/airway { sac_volume }
 import ./rules/gas { milliliter, pooled }
-import ./scene/paint { Stage }
 import ./simulation { Activity, Simulation, step_seconds }
 
 // `inhaled` is the milliliters that the sacs hold beyond their resting volume, and `draft` is how
@@ -19,8 +18,8 @@ pub type World {
   pub readonly probes: List<Probe>,
   pub readonly motes: Motes = Motes(),
   pub readonly inhaled: F64 = 0.0,
-  draft: F64 = 0.0,
-  blood_travel: F64 = 0.0,
+  pub readonly draft: F64 = 0.0,
+  pub readonly blood_travel: F64 = 0.0,
 }
   // The airway that's drawn is the one that's counted.
   claim @anatomy.depicts(@simulation.person.airway.tree)
@@ -184,16 +183,4 @@ pub fn World.handle_drop(self) -> F32 {
 // Air that's trapped behind a pinch keeps the diaphragm down, and its handle with it.
 pub fn World.handle(self) -> Vec2 {
   vec2(0, 88 + max(@handle_drop(), @fullness() * chest.diaphragm_travel))
-}
-
-// The clocks start over every hour, since an F32 would grow too coarse to move things smoothly.
-pub fn World.stage(self, camera: Camera2d, pixels_high: Size) -> Stage {
-  Stage {
-    camera,
-    pixel: camera.size.y / F32(pixels_high),
-    time: F32(F64(@simulation.steps) * step_seconds % 3600.0),
-    fullness: @fullness(),
-    draft: F32(@draft),
-    blood_travel: F32(@blood_travel % 3600.0),
-  }
 }

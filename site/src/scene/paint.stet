@@ -1,6 +1,8 @@
 // The colors and small helpers that all the shaders share. style.css has the same colors.
 import shading { Camera2d, Rgb, Rgba, Vec2, floor, fract, rgb, sin, smoothstep, step, vec2 }
 import ../anatomy/chest
+import ../simulation { step_seconds }
+import ../world { World }
 
 pub const oxygen_color = rgb(0.04, 0.66, 1)
 pub const carbon_dioxide_color = rgb(1, 0.45, 0.03)
@@ -23,7 +25,20 @@ pub data Stage {
   fullness: F32,
   draft: F32,
   blood_travel: F32,
-  shows_breath: Bool = false,
+  shows_breath: Bool,
+}
+
+// The clocks start over every hour, since an F32 would grow too coarse to move things smoothly.
+pub fn Stage.new(world: World, camera: Camera2d, pixels_high: Size, shows_breath: Bool) -> Stage {
+  Stage {
+    camera,
+    pixel: camera.size.y / F32(pixels_high),
+    time: F32(F64(world.simulation.steps) * step_seconds % 3600.0),
+    fullness: world.fullness(),
+    draft: F32(world.draft),
+    blood_travel: F32(world.blood_travel % 3600.0),
+    shows_breath,
+  }
 }
 
 // Where a point of the resting chest is now.

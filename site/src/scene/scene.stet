@@ -55,7 +55,7 @@ pub fn Scene.draw(
   shows_breath: Bool,
 ) {
   var frame = Frame.new(canvas)
-  stage = Stage { ..world.stage(framing.camera(), frame.height), shows_breath }
+  stage = Stage(world, framing.camera(), frame.height, shows_breath)
   cells = gpu.Buffer.of(readings.read_cells(world.simulation.person, world.anatomy))
   motes = world.motes.floating.map(mote => Spark(mote.at, 0.2, mote.kind, mote.opacity()))
   depths = tubes.render_depths(edit frame, stage, @branches)
