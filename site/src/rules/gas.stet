@@ -65,7 +65,16 @@ pub inline fn Mix.add(edit self, more: Mix) {
 pub fn Mix.add_all(edit self, places: [Mix]) {
   claim every gas: Gas { @amount(gas) == old @amount(gas) + total(places, gas) }
 
-  for mix in places { @add(mix) }
+  for at, mix in places {
+    invariant every gas: Gas { @amount(gas) == old @amount(gas) + total(places[..at], gas) }
+
+    // No part of the sum is more than the whole, which is why `pooled` can't overflow.
+    prove every gas: Gas {
+      total(places[..at], gas) + mix.amount(gas) <= total(places, gas)
+    }
+
+    @add(mix)
+  }
 }
 
 // Takes out the same share of each gas, from 0.0 to 1.0, and returns what it took.
