@@ -97,7 +97,7 @@ These are proved:
 
 These are only tested:
 
-- **It trades the air in each open tube and sac with the room,** at once, even during a pause, so that it's like the room's. It leaves the kept rows and the zoom alone. Nothing is painted until the next breath begins.
+- **A clearing trades the air in each open tube and sac with the room,** at once, even during a pause, so that it's like the room's. It leaves the kept rows and the zoom alone. Nothing is painted until the next breath begins.
 - **A breath that's still being drawn is dropped,** and the rest of it isn't reported. One that a hand or the keyboard has just let go is finished, and can still be kept.
 - **A hand's next pull begins a new breath,** even if it never let go. A pull that's under way at the clearing is the rest of the dropped breath, until the hand stops, turns back or lets go.
 
@@ -109,7 +109,7 @@ These rules hold for a mouse, a finger and the crosshair, at any zoom and howeve
 - **A tap doesn't change the wrong pinch.** Unless it's on that pinch's fingers, a tap on a ring or its number changes no pinch, and a tap on a tube of 4 sacs or more changes none on a different tube.
 - **A press goes to what the faint fingers would show** at that place and moment.
 
-It's only tested that the outlines which those go by are what's drawn, that a tube ends at its forks, and that a tap is told from a drag. So are these:
+It's only tested that the outlines which those go by are what's drawn, that a tube ends at its forks, and that a tap is told from a drag. These are only tested too:
 
 - **A tap goes to what's drawn under it as it goes down.** A pinch's fingers come first, then a ring with its inside and its number, and then a tube. Where tubes overlap, it's the one that the point is deepest inside. A tap on none of those goes to the nearest within 10 pixels on the screen, or else does nothing.
 - **A tube can be pinched if it feeds 4 sacs or more.** The finer ones are drawn behind the sacs, and a tap on one is like a tap on a sac. About 20 small tubes lie wholly under wider ones, so a tap there goes to the wider.
